@@ -1,0 +1,52 @@
+// What the farmer tells us: the ingredients, the growth stages and the equipment.
+
+// These ranges are far beyond any farm's, and let every total be worked out exactly in an i128.
+pub type Kg = Decimal(3)
+pub type Weight = Kg where 0 < it <= 100_000, "must be from 0.001 to 100000 kg"
+pub type KronerPerKg = Decimal(4)
+pub type Price = KronerPerKg where 0 <= it <= 1_000_000
+pub type Level = Decimal(6)
+pub type Content = Level where -1_000_000_000 <= it <= 1_000_000_000
+
+pub type BlendStep = Int where 1 <= it <= 100 and 100 % it == 0, "must divide 100"
+
+pub data Ingredient { name: Text, price: Price }
+
+// Something that a stage can limit, with each ingredient's content of it. It's either a nutrient,
+// or one ingredient's percentage of the feed, of which that ingredient has 100 and the others 0.
+pub data Measure { name: Text, contents: List<Content> }
+
+pub type Side = min | max
+
+// `measure` is a position in the farm's measures.
+pub data Limit { measure: Size, side: Side, bound: Content }
+
+pub data Stage {
+  name: Text,
+  feed: Weight,  // what one piglet eats during the stage
+  limits: List<Limit> = [],
+  barred: List<Size> = [],  // positions in the farm's ingredients
+}
+
+pub data Equipment { batch: Weight, step: Weight, blend_step: BlendStep }
+  where batch.units % step.units == 0
+
+pub data Farm {
+  ingredients: List<Ingredient>,
+  measures: List<Measure>,
+  stages: List<Stage>,
+  equipment: Equipment,
+}
+  where every measure in measures { measure.contents.size == ingredients.size },
+    every stage in stages {
+      every limit in stage.limits { limit.measure < measures.size }
+    },
+    every stage in stages {
+      every barred in stage.barred { barred < ingredients.size }
+    }
+
+pub fn Equipment.steps_per_batch(self) -> Int {
+  claim result * @step.units == @batch.units
+
+  @batch.units / @step.units
+}

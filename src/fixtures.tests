@@ -1,0 +1,33 @@
+// Farms that several modules' tests share.
+import ./farm { Equipment, Farm, Ingredient, Limit, Measure, Stage }
+
+// Small enough to solve by hand. The early stage needs 25% fish meal, since it can't have soy, and
+// the late stage needs 20% soy. Peas would give the late stage's protein at a higher cost.
+pub fn small_farm() -> Farm {
+  Farm {
+    ingredients: [
+      Ingredient { name: "barley", price: 1 },
+      Ingredient { name: "soy", price: 4 },
+      Ingredient { name: "fish", price: 11 },
+      Ingredient { name: "peas", price: 2.5 },
+    ],
+    measures: [Measure { name: "protein", contents: [100, 400, 500, 200] }],
+    stages: [
+      Stage {
+        name: "early",
+        feed: 2,
+        limits: [Limit { measure: 0, side: :min, bound: 200 }],
+        barred: [1],
+      },
+      Stage {
+        name: "late",
+        feed: 10,
+        limits: [
+          Limit { measure: 0, side: :min, bound: 160 },
+          Limit { measure: 0, side: :max, bound: 180 },
+        ],
+      },
+    ],
+    equipment: Equipment { batch: 100, step: 5, blend_step: 10 },
+  }
+}

@@ -1,0 +1,162 @@
+// Decides, in exact arithmetic, whether recipes and blends may be fed. The search works in floats
+// and can only propose a Draft. What's printed is a Plan, which only this module can make.
+import ./farm { Content, Farm, Kg, Limit, Stage }
+
+pub type Steps = Int where 0 <= it <= 100_000_000  // The largest batch has this many grams.
+pub type Percent = Int where 0 <= it <= 100
+
+pub table Silo | title: Str {
+  a            | "Silo A"
+  b            | "Silo B"
+}
+
+// The weighing steps of each ingredient in one batch for each silo.
+pub data Recipes { a: List<Steps>, b: List<Steps> }
+
+// A stage's blend is the percentage of its feed that comes from silo A.
+pub data Draft { recipes: Recipes, blends: List<Percent> }
+
+pub type Plan { pub readonly farm: Farm, pub readonly draft: Draft }
+  claim keeps_the_rules(@farm, @draft)
+
+pub spec fn keeps_the_rules(farm: Farm, draft: Draft) -> Bool {
+  fills_a_batch(farm, draft.recipes.a)
+    and fills_a_batch(farm, draft.recipes.b)
+    and draft.blends.size == farm.stages.size
+    and every at, stage in farm.stages { suits(farm, draft.recipes, stage, draft.blends[at]) }
+}
+
+spec fn fills_a_batch(farm: Farm, recipe: [Steps]) -> Bool {
+  recipe.size == farm.ingredients.size
+    and recipe.sum() * farm.equipment.step.units == farm.equipment.batch.units
+}
+
+spec fn suits(farm: Farm, recipes: Recipes, stage: Stage, blend: Percent) -> Bool {
+  blend % farm.equipment.blend_step == 0
+    and (every limit in stage.limits { is_within(farm, recipes, blend, limit) })
+    and every barred in stage.barred {
+      (blend == 0 or recipes.a.get(barred) == 0) and (blend == 100 or recipes.b.get(barred) == 0)
+    }
+}
+
+// The feed's level is the mean of its ingredients' contents, by weight. Both sides of the
+// comparison are multiplied by the steps in 100 batches, so that nothing is divided.
+spec fn is_within(farm: Farm, recipes: Recipes, blend: Percent, limit: Limit) -> Bool {
+  measure = farm.measures.get(limit.measure) else return false
+  fed = blend * held(recipes.a, measure.contents)
+    + (100 - blend) * held(recipes.b, measure.contents)
+  bound = limit.bound.units * 100 * farm.equipment.steps_per_batch()
+  match limit.side {
+    :min => fed >= bound
+    :max => fed <= bound
+  }
+}
+
+spec fn held(recipe: [Steps], contents: [Content]) -> Int {
+  range_list(0, min(recipe.size, contents.size)).sum(at => recipe[at] * contents[at].units)
+}
+
+// Returns none if the draft breaks a rule.
+pub fn accept(farm: Farm, draft: Draft) -> Plan? {
+  claim (result is not none) == keeps_the_rules(farm, draft)
+  claim if result is some(plan) { plan.farm == farm and plan.draft == draft }
+
+  if not is_one_batch(farm, draft.recipes.a) or not is_one_batch(farm, draft.recipes.b) {
+    return none
+  }
+
+  if draft.blends.size != farm.stages.size { return none }
+  for stage, blend in draft.blends {
+    if not can_feed(farm, draft.recipes, stage, blend) { return none }
+  }
+
+  Plan { farm, draft }
+}
+
+fn is_one_batch(farm: Farm, recipe: [Steps]) -> Bool {
+  claim result == fills_a_batch(farm, recipe)
+
+  recipe.size == farm.ingredients.size and recipe.sum() == farm.equipment.steps_per_batch()
+}
+
+// Whether this blend of the two recipes may be fed to the stage at this position.
+pub fn can_feed(farm: Farm, recipes: Recipes, stage: Size, blend: Percent) -> Bool {
+  require stage < farm.stages.size
+  require recipes.a.size == farm.ingredients.size, recipes.b.size == farm.ingredients.size
+  claim result == suits(farm, recipes, farm.stages[stage], blend)
+
+  blend % farm.equipment.blend_step == 0
+    and farm.stages[stage].barred.all(barred => recipes.blended_steps(barred, blend) == 0)
+    and farm.stages[stage].limits.all(limit => meets(farm, recipes, blend, limit))
+}
+
+fn meets(farm: Farm, recipes: Recipes, blend: Percent, limit: Limit) -> Bool {
+  require limit.measure < farm.measures.size
+  require recipes.a.size == farm.ingredients.size, recipes.b.size == farm.ingredients.size
+  claim result == is_within(farm, recipes, blend, limit)
+
+  fed = recipes.blended_content(farm.measures[limit.measure].contents, blend)
+  bound = i128(limit.bound.units) * 100 * farm.equipment.steps_per_batch()
+  if limit.side is :min { fed >= bound } else { fed <= bound }
+}
+
+// The steps of one ingredient in 100 batches of blended feed.
+pub fn Recipes.blended_steps(self, ingredient: Size, blend: Percent) -> Int {
+  blend * @a[ingredient] + (100 - blend) * @b[ingredient]
+}
+
+// The contents of all the steps in 100 batches of blended feed, added up.
+fn Recipes.blended_content(self, contents: [Content], blend: Percent) -> i128 {
+  total_content(@a, contents) * blend + total_content(@b, contents) * (100 - blend)
+}
+
+fn total_content(recipe: [Steps], contents: [Content]) -> i128 {
+  require recipe.size == contents.size
+  claim result == held(recipe, contents)
+
+  var total: i128 = 0
+  for at, steps in recipe { total += i128(steps) * contents[at].units }
+  total
+}
+
+pub fn Plan.recipe(self, silo: Silo) -> [Steps] {
+  match silo {
+    :a => @draft.recipes.a
+    :b => @draft.recipes.b
+  }
+}
+
+// How much of a stage's feed comes from this silo.
+pub fn Plan.drawn(self, stage: Size, silo: Silo) -> Percent {
+  match silo {
+    :a => @draft.blends[stage]
+    :b => 100 - @draft.blends[stage]
+  }
+}
+
+// What to weigh out of each ingredient for one batch.
+pub fn Plan.weights(self, silo: Silo) -> List<Kg> {
+  claim result.size == @farm.ingredients.size
+  claim every at, weight in result {
+    weight.units == @recipe(silo)[at] * @farm.equipment.step.units
+  }
+
+  claim result.sum(weight => weight.units) == @farm.equipment.batch.units
+
+  recipe = @recipe(silo)
+  var weights = List<Kg>()
+  for at, steps in recipe {
+    invariant weights.sum(weight => weight.units) == recipe[..at].sum() * @farm.equipment.step.units
+
+    weights.push(@farm.equipment.step * steps)
+  }
+
+  weights
+}
+
+// The harm that a bar is there to prevent, in terms of what the farmer weighs and feeds.
+pub proof fn no_piglet_eats_what_is_barred(plan: Plan, stage: Size, silo: Silo, ingredient: Size) {
+  require stage < plan.farm.stages.size, plan.farm.stages[stage].barred.has(ingredient)
+
+  claim plan.drawn(stage, silo) == 0 or plan.weights(silo)[ingredient] == 0
+}

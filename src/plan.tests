@@ -1,0 +1,51 @@
+import ./fixtures { small_farm }
+
+const with_fish: List<Steps> = [15, 0, 5, 0]  // 200 of protein
+const with_soy: List<Steps> = [16, 4, 0, 0]   // 160 of protein
+
+fn is_accepted(a: List<Steps>, b: List<Steps>, blends: List<Percent>) -> Bool {
+  accept(small_farm(), Draft { recipes: Recipes { a, b }, blends }) is not none
+}
+
+test "feed that's exactly at a limit is accepted" {
+  expect is_accepted(with_fish, with_soy, [100, 0])
+  expect is_accepted(with_fish, with_soy, [100, 50])
+  expect is_accepted(with_soy, with_fish, [0, 100])
+}
+
+test "feed that's past a limit is refused" {
+  expect not is_accepted(with_fish, with_soy, [100, 60])
+  expect not is_accepted(with_fish, [17, 3, 0, 0], [100, 0])
+}
+
+test "a limit has no tolerance" {
+  var farm = small_farm()
+  farm.stages[0].limits[0].bound = 200.000001
+  draft = Draft { recipes: Recipes { a: with_fish, b: with_soy }, blends: [100, 0] }
+  expect accept(farm, draft) is none
+}
+
+test "a recipe is exactly one batch" {
+  expect not is_accepted([16, 0, 5, 0], with_soy, [100, 0])
+  expect not is_accepted(with_fish, [14, 5, 0, 0], [100, 0])
+  expect not is_accepted(with_fish, [16, 4], [100, 0])
+}
+
+test "a stage can't draw on a silo that holds what it bars" {
+  rich: List<Steps> = [10, 0, 10, 0]
+  expect is_accepted(rich, [17, 0, 3, 0], [90, 0])
+  expect not is_accepted(rich, with_soy, [90, 0])
+  expect not is_accepted(with_soy, rich, [10, 100])
+}
+
+test "each stage has a blend that the feeder can be set to" {
+  expect not is_accepted(with_fish, with_soy, [100, 5])
+  expect not is_accepted(with_fish, with_soy, [100])
+}
+
+test "weights are in kilograms" {
+  draft = Draft { recipes: Recipes { a: with_fish, b: with_soy }, blends: [100, 0] }
+  plan = accept(small_farm(), draft) else panic("the draft keeps the rules")
+  expect plan.weights(:a) == [75, 0, 25, 0]
+  expect plan.weights(:b) == [80, 20, 0, 0]
+}
