@@ -1,0 +1,75 @@
+// What a plan costs. Totals are exact, so that plans can be compared, and are rounded only to be
+// shown.
+import ./farm { Farm, Ingredient, KronerPerKg }
+import ./plan { Percent, Plan, Steps }
+
+pub type Kroner = Decimal(2)
+
+// An exact cost is a price in its smallest units, times the grams eaten, times the steps in 100
+// batches. This is how many of those make a krone.
+pub fn parts_per_krone(farm: Farm) -> i128 {
+  i128(10_000 * 1_000 * 100) * farm.equipment.steps_per_batch()
+}
+
+spec fn priced(recipe: [Steps], ingredients: [Ingredient]) -> Int {
+  range_list(0, min(recipe.size, ingredients.size))
+    .sum(at => recipe[at] * ingredients[at].price.units)
+}
+
+spec fn spent_in(plan: Plan, at: Int) -> Int {
+  stage = plan.farm.stages.get(at) else return 0
+  blend = plan.draft.blends.get(at) else return 0
+  from_a = blend * priced(plan.draft.recipes.a, plan.farm.ingredients)
+  from_b = (100 - blend) * priced(plan.draft.recipes.b, plan.farm.ingredients)
+  stage.feed.units * (from_a + from_b)
+}
+
+pub spec fn spent(plan: Plan) -> Int {
+  range_list(0, plan.farm.stages.size).sum(stage => spent_in(plan, stage))
+}
+
+// The exact cost of all that one piglet eats.
+pub fn per_piglet(plan: Plan) -> i128 {
+  claim result == spent(plan)
+
+  var total: i128 = 0
+  for stage in 0..plan.farm.stages.size { total += of_stage(plan, stage) }
+  total
+}
+
+// The exact cost of what one piglet eats in one stage.
+pub fn of_stage(plan: Plan, stage: Size) -> i128 {
+  require stage < plan.farm.stages.size
+  claim result == spent_in(plan, stage)
+
+  blended_price(plan, plan.draft.blends[stage]) * plan.farm.stages[stage].feed.units
+}
+
+pub fn in_kroner(farm: Farm, exact: i128) -> Kroner {
+  Kroner.units(nearest(exact, parts_per_krone(farm) / 100))
+}
+
+pub fn per_kg(plan: Plan, blend: Percent) -> KronerPerKg {
+  KronerPerKg.units(
+    nearest(blended_price(plan, blend), 100 * plan.farm.equipment.steps_per_batch())
+  )
+}
+
+fn nearest(dividend: i128, divisor: i128) -> Int {
+  Int(dividend.div_round(divisor, :half_up) else panic("a batch has at least one step"))
+}
+
+// The prices of all the steps in 100 batches of blended feed, added up.
+fn blended_price(plan: Plan, blend: Percent) -> i128 {
+  total_price(plan.draft.recipes.a, plan.farm.ingredients) * blend
+    + total_price(plan.draft.recipes.b, plan.farm.ingredients) * (100 - blend)
+}
+
+fn total_price(recipe: [Steps], ingredients: [Ingredient]) -> i128 {
+  require recipe.size == ingredients.size
+  claim result == priced(recipe, ingredients)
+
+  var total: i128 = 0
+  for at, steps in recipe { total += i128(steps) * ingredients[at].price.units }
+  total
+}
