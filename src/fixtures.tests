@@ -1,5 +1,6 @@
 // Farms that several modules' tests share.
 import ./farm { Equipment, Farm, Ingredient, Limit, Measure, Stage }
+import ./input
 
 // Small enough to solve by hand. The early stage needs 25% fish meal, since it can't have soy, and
 // the late stage needs 20% soy. Peas would give the late stage's protein at a higher cost.
@@ -30,4 +31,12 @@ pub fn small_farm() -> Farm {
     ],
     equipment: Equipment { batch: 100, step: 5, blend_step: 10 },
   }
+}
+
+pub const example_ingredients: Str = embed "../example/ingredients.csv"
+pub const example_stages: Str = embed "../example/stages.csv"
+
+pub fn example_farm() -> Farm {
+  equipment = Equipment { batch: 2000, step: 0.5, blend_step: 1 }
+  input.read_stages(example_stages, input.read_ingredients(example_ingredients), equipment)
 }

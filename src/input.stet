@@ -1,0 +1,139 @@
+// Turns the farmer's two sheets into a Farm. README.md describes their layout.
+import unicode
+import ./farm {
+  Content, Equipment, Farm, Ingredient, Kg, KronerPerKg, Level, Limit, Measure, Side, Stage,
+}
+import ./sheet { Names, Row, Sheet }
+
+// What the ingredients' sheet says.
+pub type Catalog {
+  ingredients: List<Ingredient> = [],
+  ingredient_names: Names = Names {},
+  nutrients: List<Measure> = [],
+  nutrient_names: Names = Names {},
+}
+
+pub fn read_ingredients(text: Str) -> Catalog {
+  listed = sheet.parse(text)
+  header = listed.header
+  if header.cells.is_empty() or header.cells[0].lower_ascii() != "price" {
+    fail header.mistake("the second column must be headed \"price\"")
+  }
+
+  if listed.rows.is_empty() { fail header.mistake("no ingredients are listed") }
+
+  var catalog = Catalog {}
+  for name in header.cells[1..] {
+    catalog.nutrient_names.add(name, header)
+    catalog.nutrients.push(Measure { name, contents: [] })
+  }
+
+  for row in listed.rows {
+    catalog.ingredient_names.add(row.label, row)
+    price = listed.number<KronerPerKg>(row, 0, 0, 1_000_000)
+    catalog.ingredients.push(Ingredient { name: row.label, price })
+    for at, edit nutrient in catalog.nutrients {
+      nutrient.contents.push(content(listed, row, at + 1))
+    }
+  }
+
+  catalog
+}
+
+fn content(listed: Sheet, row: Row, column: Size) -> Content {
+  listed.number<Level>(row, column, -1_000_000_000, 1_000_000_000)
+}
+
+// What a row of the stages' sheet is about.
+type Subject =
+  | feed
+  | level(side: Side, nutrient: Size)
+  | percentage(side: Side, ingredient: Size)
+  | bar(ingredient: Size)
+
+pub fn read_stages(text: Str, catalog: Catalog, equipment: Equipment) -> Farm {
+  listed = sheet.parse(text)
+  if listed.header.cells.is_empty() { fail listed.header.mistake("no stages are listed") }
+
+  var subjects = List<Subject>()
+  for row in listed.rows {
+    subject = catalog.subject(row)
+    if subjects.has(subject) { fail row.mistake("\"{row.label}\" is listed twice") }
+    subjects.push(subject)
+  }
+
+  feed_row = subjects.find(:feed) else fail listed.header.mistake("there's no \"feed\" row")
+  var stages = List<Stage>(), measures = catalog.nutrients
+  for column, name in listed.header.cells {
+    var stage = Stage {
+      name,
+      feed: listed.number<Kg>(listed.rows[feed_row], column, 0.001, 100_000),
+    }
+
+    for at, row in listed.rows {
+      if row.cells[column].is_empty() { continue }
+      match subjects[at] {
+        :feed => {}
+        :level(side, measure) =>
+          stage.limits.push(Limit { measure, side, bound: content(listed, row, column) })
+        :percentage(side, ingredient) => {
+          bound = listed.number<Level>(row, column, 0, 100)
+          if side is :max and bound == 0 {
+            stage.barred.push_unique(ingredient)
+          } else {
+            measure = find_or_push(edit measures, catalog.percentage_of(ingredient))
+            stage.limits.push(Limit { measure, side, bound })
+          }
+        }
+        :bar(ingredient) => if says_yes(row, column) { stage.barred.push_unique(ingredient) }
+      }
+    }
+
+    stages.push(stage)
+  }
+
+  Farm { ingredients: catalog.ingredients, measures, stages, equipment }
+}
+
+fn Catalog.subject(self, row: Row) -> Subject {
+  (keyword, rest) = row.label.cut(' ')
+  name = unicode.trim(rest else "")
+  match keyword.lower_ascii() {
+    "feed" if name.is_empty() => :feed
+    "min" => :level(:min, @nutrient(name, row))
+    "max" => :level(:max, @nutrient(name, row))
+    "min%" => :percentage(:min, @ingredient(name, row))
+    "max%" => :percentage(:max, @ingredient(name, row))
+    "bar" => :bar(@ingredient(name, row))
+    else =>
+      fail row.mistake("\"{row.label}\" should be feed, or begin with min, max, min%, max% or bar")
+  }
+}
+
+fn Catalog.nutrient(self, name: Str, row: Row) -> Size {
+  @nutrient_names.find(name) else fail row.mistake("no nutrient is named \"{name}\"")
+}
+
+fn Catalog.ingredient(self, name: Str, row: Row) -> Size {
+  @ingredient_names.find(name) else fail row.mistake("no ingredient is named \"{name}\"")
+}
+
+fn Catalog.percentage_of(self, ingredient: Size) -> Measure {
+  var contents = List.filled(@ingredients.size, Content(0))
+  contents[ingredient] = 100
+  Measure { name: "% {@ingredients[ingredient].name}", contents }
+}
+
+fn find_or_push(edit measures: List<Measure>, take measure: Measure) -> Size {
+  if measures.find(measure) is some(at) { return at }
+  measures.push(measure)
+  measures.size - 1
+}
+
+fn says_yes(row: Row, column: Size) -> Bool {
+  match row.cells[column].lower_ascii() {
+    "yes" => true
+    "no" => false
+    else => fail row.mistake("{row.label}: expected yes or no, but found \"{row.cells[column]}\"")
+  }
+}
