@@ -3,14 +3,14 @@ import ./farm { Equipment, Farm, Ingredient, Limit, Measure, Stage }
 import ./input
 
 // Small enough to solve by hand. The early stage needs 25% fish meal, since it can't have soy, and
-// the late stage needs 20% soy. Peas would give the late stage's protein at a higher cost.
+// the late stage needs 20% soy. Peas alone would suit the early stage, but cost 0.50 kr/kg more.
 pub fn small_farm() -> Farm {
   Farm {
     ingredients: [
       Ingredient { name: "barley", price: 1 },
       Ingredient { name: "soy", price: 4 },
       Ingredient { name: "fish", price: 11 },
-      Ingredient { name: "peas", price: 2.5 },
+      Ingredient { name: "peas", price: 4 },
     ],
     measures: [Measure { name: "protein", contents: [100, 400, 500, 200] }],
     stages: [
@@ -39,4 +39,17 @@ pub const example_stages: Str = embed "../example/stages.csv"
 pub fn example_farm() -> Farm {
   equipment = Equipment { batch: 2000, step: 0.5, blend_step: 1 }
   input.read_stages(example_stages, input.read_ingredients(example_ingredients), equipment)
+}
+
+pub fn farm_of(ingredients: Text, stages: Text) -> Farm {
+  input.read_stages(stages, input.read_ingredients(ingredients), small_farm().equipment)
+}
+
+pub fn is_near(found: [F64], expected: [F64]) -> Bool {
+  if found.size != expected.size { return false }
+  for at, value in found {
+    if not ((value - expected[at]).abs() < 1e-6) { return false }
+  }
+
+  true
 }

@@ -1,7 +1,7 @@
 import ./fixtures { example_farm, small_farm }
 import ./sheet { Mistake }
 
-const ingredients = "ingredient,price,protein\nbarley,1,100\nsoy,4,400\nfish,11,500\npeas,2.5,200\n"
+const ingredients = "ingredient,price,protein\nbarley,1,100\nsoy,4,400\nfish,11,500\npeas,4,200\n"
 
 fn farm_with(rows: Str) -> Farm {
   read_stages(

@@ -1,0 +1,30 @@
+// Alternates the linear programs for the recipes and for the shares, until the cost stops falling.
+import ./model { Mix, Model }
+
+const first_reach = 0.25
+const last_reach = 0.002  // This is well below the finest blend step.
+const max_rounds = 60
+
+// Returns a mix that no small change improves. Another start may lead to a cheaper one.
+pub fn settle(model: Model, start: [F64]) -> Mix? {
+  var mix = try model.best_recipes(start), reach = first_reach
+  for _ in 0..max_rounds {
+    shares = model.best_shares(mix, reach) else break
+    moved = distance(shares, mix.shares)
+    if moved < last_reach { break }
+
+    if model.best_recipes(shares) is some(next) and next.cost < mix.cost - 1e-9 {
+      mix = next
+    } else {
+      reach = moved / 2.0
+    }
+  }
+
+  mix
+}
+
+fn distance(shares: [F64], others: [F64]) -> F64 {
+  var farthest = 0.0
+  for stage, share in shares { farthest = max(farthest, (share - others[stage]).abs()) }
+  farthest
+}

@@ -1,0 +1,160 @@
+// The farm in floats, and its two linear programs. A stage's feed is a share times a recipe, so the
+// problem is linear in the recipes or in the shares, but not in both at once.
+import math
+import ./farm { Farm, Limit }
+import ./simplex { Constraint, Solver, Variable }
+
+// What it costs to miss a limit by its whole size, in typical prices. Limits may be missed, at this
+// cost, so that the search can start from shares that no recipes suit.
+const miss_penalty = 1000.0
+
+// A limit, scaled so that its bound is about 1, and turned so that it's a minimum.
+pub data Requirement { contents: List<F64>, least: F64 }
+
+// A stage, whose `portion` is its part of all that a piglet eats.
+pub data Diet { portion: F64, requirements: List<Requirement>, barred: List<Size> }
+
+// Prices are multiples of the typical one.
+pub data Model { prices: List<F64>, diets: List<Diet> }
+
+// A plan before rounding. The recipes are fractions of a batch, and each stage's share is the
+// fraction that it draws from silo A. The cost is per kilogram, and includes the penalties.
+pub data Mix { a: List<F64>, b: List<F64>, shares: List<F64>, cost: F64 }
+
+pub fn Model.new(farm: Farm) -> Model {
+  paid = farm.ingredients.map(ingredient => ingredient.price).filter(price => price > 0).sorted()
+  typical_price = if paid.is_empty() { 1.0 } else { F64(paid[(paid.size - 1) / 2]) }
+  total_feed = F64(farm.stages.sum(stage => stage.feed.units))
+  Model {
+    prices: farm.ingredients.map(ingredient => F64(ingredient.price) / typical_price),
+    diets: farm.stages.map(stage => Diet {
+      portion: F64(stage.feed.units) / total_feed,
+      requirements: stage.limits.map(limit => requirement(farm, limit)),
+      barred: stage.barred,
+    }),
+  }
+}
+
+fn requirement(farm: Farm, limit: Limit) -> Requirement {
+  contents = farm.measures[limit.measure].contents.map(content => F64(content))
+
+  // A bound at or near 0 would make the contents too large for the solver.
+  var scale = F64(limit.bound).abs()
+  for content in contents { scale = max(scale, content.abs() / 1000.0) }
+  if scale == 0.0 { scale = 1.0 }
+  if limit.side is :max { scale = -scale }
+  Requirement {
+    contents: contents.map(content => content / scale),
+    least: F64(limit.bound) / scale,
+  }
+}
+
+// The cheapest recipes for these shares. There are none if the bars leave a silo empty.
+pub fn Model.best_recipes(self, shares: [F64]) -> Mix? {
+  var solver = @recipe_program(shares).solver()
+  if solver.solve() is not :optimal { return none }
+  Mix {
+    a: List.filled_by(@prices.size, at => solver.value(at)),
+    b: List.filled_by(@prices.size, at => solver.value(@prices.size + at)),
+    shares: copy shares,
+    cost: solver.cost(),
+  }
+}
+
+// The cheapest shares within `reach` of the mix's.
+//
+// Least-cost recipes leave the stages right at their limits, so with the recipes held still hardly
+// any share could move. This program lets the recipes follow, and ignores only the product of the
+// two changes, which is small if `reach` is.
+pub fn Model.best_shares(self, mix: Mix, reach: F64) -> List<F64>? {
+  var program = @recipe_program(mix.shares)
+  first_share = program.variables.size
+  difference = List.filled_by(@prices.size, at => mix.a[at] - mix.b[at])
+  for edit constraint in program.constraints { constraint.weights.grow_by(@diets.size, 0.0) }
+
+  var row = 0
+  for stage, diet in @diets {
+    share = mix.shares[stage]
+    program.variables.push(Variable {
+      cost: diet.portion * math.dot(@prices, difference),
+      low: if diet.allows(mix.b) { max(share - reach, 0.0) } else { share },
+      high: if diet.allows(mix.a) { min(share + reach, 1.0) } else { share },
+    })
+
+    for needed in diet.requirements {
+      slope = math.dot(needed.contents, difference)
+      program.constraints[row].weights[first_share + stage] = slope
+      program.constraints[row].low += slope * share
+      row += 1
+    }
+  }
+
+  var solver = program.solver()
+  if solver.solve() is not :optimal { return none }
+  List.filled_by(@diets.size, stage => without_traces(solver.value(first_share + stage)))
+}
+
+fn Diet.allows(self, recipe: [F64]) -> Bool {
+  @barred.all(ingredient => recipe[ingredient] <= simplex.tolerance)
+}
+
+// A stage that drew a rounding error from a silo would bar ingredients from it for nothing.
+fn without_traces(share: F64) -> F64 {
+  if share < 1e-6 { 0.0 } else if share > 1.0 - 1e-6 { 1.0 } else { share }
+}
+
+data Program { variables: List<Variable> = [], constraints: List<Constraint> = [] }
+
+fn Program.solver(self) -> Solver { Solver(@variables, @constraints) }
+
+// The variables are silo A's fractions, silo B's, and how far each stage misses its limits. The
+// constraints are each stage's requirements, in order, and then that each recipe adds up to 1.
+fn Model.recipe_program(self, shares: [F64]) -> Program {
+  var program = Program {}
+  program.variables.append(@fractions(shares))
+  program.variables.append(@fractions(shares.map(share => 1.0 - share)))
+  first_miss = program.variables.size
+  program.variables.grow_by(@diets.size, Variable {
+    cost: miss_penalty,
+    low: 0.0,
+    high: F64.infinity(),
+  })
+
+  for stage, diet in @diets {
+    for needed in diet.requirements {
+      var weights = @blended(needed.contents, shares[stage])
+      weights[first_miss + stage] = 1.0
+      program.constraints.push(Constraint { weights, low: needed.least, high: F64.infinity() })
+    }
+  }
+
+  for share in [1.0, 0.0] {
+    weights = @blended(List.filled(@prices.size, 1.0), share)
+    program.constraints.push(Constraint { weights, low: 1.0, high: 1.0 })
+  }
+
+  program
+}
+
+// The variables of a silo from which each stage draws this much.
+fn Model.fractions(self, drawn: [F64]) -> List<Variable> {
+  portion = math.dot(@diets.map(diet => diet.portion), drawn)
+  var fractions = @prices.map(price => Variable { cost: price * portion, low: 0.0, high: 1.0 })
+  for stage, diet in @diets {
+    if drawn[stage] == 0.0 { continue }
+    for ingredient in diet.barred { fractions[ingredient].high = 0.0 }
+  }
+
+  fractions
+}
+
+// The weights that give a blend's content from the recipe program's variables.
+fn Model.blended(self, contents: [F64], share: F64) -> List<F64> {
+  var weights = List.filled(2 * contents.size + @diets.size, 0.0)
+  for at, content in contents {
+    weights[at] = content * share
+    weights[contents.size + at] = content * (1.0 - share)
+  }
+
+  weights
+}
