@@ -1,6 +1,8 @@
 // Farms that several modules' tests share.
+import ./cost
 import ./farm { Equipment, Farm, Ingredient, Limit, Measure, Stage }
 import ./input
+import ./plan { Plan }
 
 // Small enough to solve by hand. The early stage needs 25% fish meal, since it can't have soy, and
 // the late stage needs 20% soy. Peas alone would suit the early stage, but cost 0.50 kr/kg more.
@@ -52,4 +54,11 @@ pub fn is_near(found: [F64], expected: [F64]) -> Bool {
   }
 
   true
+}
+
+// Whether the plan costs this much per piglet, or both are none.
+pub fn costs(found: Plan?, kroner: F64?) -> Bool {
+  plan = found else return kroner is none
+  exact = F64(cost.per_piglet(plan)) / F64(cost.parts_per_krone(plan.farm))
+  kroner is some(expected) and is_near([exact], [expected])
 }

@@ -61,6 +61,14 @@ pub fn Model.best_recipes(self, shares: [F64]) -> Mix? {
   }
 }
 
+// The program for the recipes, with no limit allowed to be missed. Its first variables are silo A's
+// fractions, and then silo B's.
+pub fn Model.strict_solver(self, shares: [F64]) -> Solver {
+  var program = @recipe_program(shares)
+  for edit miss in program.variables[2 * @prices.size..] { miss.high = 0.0 }
+  program.solver()
+}
+
 // The cheapest shares within `reach` of the mix's.
 //
 // Least-cost recipes leave the stages right at their limits, so with the recipes held still hardly

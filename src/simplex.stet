@@ -83,7 +83,7 @@ pub fn Solver.solve(edit self) -> Outcome {
 
 fn Solver.row(self, row: Size) -> [F64] { @tableau.chunk(row, @nonbasic.size) }
 
-fn Solver.nearest_in_range(self, variable: Size) -> F64 {
+pub fn Solver.nearest_in_range(self, variable: Size) -> F64 {
   @values[variable].clamp(@variables[variable].low, @variables[variable].high)
 }
 

@@ -1,0 +1,147 @@
+// Finds recipes in whole weighing steps for given blends, by branch and bound. Rounding each weight
+// to its nearest step wouldn't do, since least-cost recipes sit right at their limits.
+import ./farm { Farm }
+import ./model { Model }
+import ./plan { Draft, Percent, Plan, Recipes, Steps, accept }
+import ./simplex { Solver }
+
+// A plan, with its cost in the model's units.
+pub data Rounded { plan: Plan, cost: F64 }
+
+// Keeps one variable within a range of steps.
+data Split { variable: Size, low: Int, high: Int }
+
+// A part of the search that's been put off, and the least that its recipes could cost.
+data Branch { splits: List<Split>, cost: F64 }
+
+type Tree {
+  steps_per_batch: F64,
+  order: List<Size>,  // the variables, in the order in which they're rounded
+  cutoff: F64,
+  splits_left: Int,
+  waiting: Heap<Branch> = Heap(),
+}
+
+// The cheapest plan below `cutoff` that's found within `max_splits`.
+pub fn round(
+  farm: Farm,
+  model: Model,
+  blends: [Percent],
+  cutoff: F64,
+  max_splits: Int,
+) -> Rounded? {
+  var root = model.strict_solver(to_shares(blends)), best: Rounded? = none
+  var tree = Tree {
+    steps_per_batch: F64(farm.equipment.steps_per_batch()),
+    order: most_potent_first(model),
+    cutoff,
+    splits_left: max_splits,
+  }
+
+  tree.put_off([], solved_cost(edit root))
+
+  while tree.splits_left > 0 {
+    branch = tree.waiting.pop(is_cheaper) else break
+    if branch.cost >= tree.cutoff { break }
+
+    // Starting each dive from the root keeps rounding errors from building up.
+    var solver = copy root
+    for split in branch.splits { tree.apply(edit solver, split) }
+    if not tree.dive(edit solver, branch.splits) { continue }
+    plan = accept(farm, Draft { recipes: tree.recipes(solver), blends: copy blends }) else continue
+    best = Rounded { plan, cost: solver.cost() }
+    tree.cutoff = just_below(solver.cost())
+  }
+
+  best
+}
+
+pub fn to_shares(blends: [Percent]) -> List<F64> { blends.map(blend => F64(blend) / 100.0) }
+
+// A smaller saving than this isn't worth searching for.
+pub fn just_below(cost: F64) -> F64 { cost * (1.0 - 1e-6) }
+
+fn is_cheaper(a: Branch, b: Branch) -> Bool { a.cost < b.cost }
+
+fn solved_cost(edit solver: Solver) -> F64 {
+  if solver.solve() is :optimal { solver.cost() } else { F64.infinity() }
+}
+
+// A step of an amino acid moves a level far more than a step of barley does. Those are rounded
+// first, while the grain is still free to make up for them.
+fn most_potent_first(model: Model) -> List<Size> {
+  var potency = List.filled(model.prices.size, 0.0)
+  for diet in model.diets {
+    for needed in diet.requirements {
+      for at, content in needed.contents { potency[at] = max(potency[at], content.abs()) }
+    }
+  }
+
+  List.filled_by(2 * potency.size, at => Size(at)).sorted_by(at => -potency[at % potency.size])
+}
+
+// Rounds one variable after another in the cheaper direction, and puts off the other. Returns
+// whether that ends with whole steps below the cutoff.
+fn Tree.dive(edit self, edit solver: Solver, take splits: List<Split>) -> Bool {
+  var cost = solved_cost(edit solver)
+  while cost < @cutoff {
+    variable = @order.first_where(each => not @is_whole(solver, each)) else return true
+    if @splits_left == 0 { return false }
+    @splits_left -= 1
+
+    (down, up) = @halves(solver, variable)
+    var raised = copy solver
+    @apply(edit solver, down)
+    @apply(edit raised, up)
+    (down_cost, up_cost) = (solved_cost(edit solver), solved_cost(edit raised))
+    (chosen, other) = if up_cost < down_cost { (up, down) } else { (down, up) }
+    if chosen == up { solver = raised }
+    @put_off(splits + [other], max(down_cost, up_cost))
+    splits.push(chosen)
+    cost = min(down_cost, up_cost)
+  }
+
+  false
+}
+
+fn Tree.put_off(edit self, take splits: List<Split>, cost: F64) {
+  if cost < @cutoff { @waiting.push(Branch { splits, cost }, is_cheaper) }
+}
+
+fn Tree.apply(self, edit solver: Solver, split: Split) {
+  solver.restrict(
+    split.variable,
+    F64(split.low) / @steps_per_batch,
+    F64(split.high) / @steps_per_batch,
+  )
+}
+
+// The solver may leave a value outside its range, by less than its tolerance.
+fn Tree.steps(self, solver: Solver, variable: Size) -> F64 {
+  solver.nearest_in_range(variable) * @steps_per_batch
+}
+
+fn Tree.is_whole(self, solver: Solver, variable: Size) -> Bool {
+  steps = @steps(solver, variable)
+  (steps - steps.round()).abs() < 1e-6
+}
+
+// The whole steps in a variable's range that are below its value, and those that are above.
+fn Tree.halves(self, solver: Solver, variable: Size) -> (Split, Split) {
+  range = solver.variable(variable)
+  below = whole(@steps(solver, variable).floor())
+  (
+    Split { variable, low: whole(range.low * @steps_per_batch), high: below },
+    Split { variable, low: below + 1, high: whole(range.high * @steps_per_batch) },
+  )
+}
+
+fn Tree.recipes(self, solver: Solver) -> Recipes {
+  var a = List.filled_by(@order.size, variable => whole(@steps(solver, variable)))
+  b = a.split_off(a.size / 2)
+  Recipes { a, b }
+}
+
+fn whole(steps: F64) -> Steps {
+  steps.round().to_int() else panic("a fraction is from 0 to 1")
+}

@@ -1,0 +1,31 @@
+import ./exhaustive { least_cost, tiny_farm }
+import ./fixtures { costs, farm_of }
+
+fn rounded(farm: Farm, blends: List<Percent>) -> Plan? {
+  round(farm, Model(farm), blends, F64.infinity(), 10_000)?.plan
+}
+
+test "rounds away from the nearest step if a limit needs it" {
+  // 21 kg of soy would do, and the steps are 5 kg.
+  farm = farm_of("name,price,protein\nbarley,1,0\nsoy,3,100", "stage,a\nfeed,1\nmin protein,21")
+  plan = rounded(farm, [100]) else panic("there's a plan")
+  expect plan.weights(:a) == [75, 25]
+}
+
+test "there's no plan if the limits fall between two steps" {
+  farm = farm_of(
+    "name,price,protein\nbarley,1,0\nsoy,3,100",
+    "stage,a\nfeed,1\nmin protein,21\nmax protein,24",
+  )
+  expect rounded(farm, [100]) is none
+}
+
+type Quarters = Int where 0 <= it <= 4
+
+test "matches trying every pair of recipes" (seed: u32, quarters: [Quarters; 3]) {
+  farm = tiny_farm(seed)
+  blends = quarters.map(count => Percent(25 * count))
+  var choices = List<List<Int>>()
+  for blend in blends { choices.push([blend]) }
+  expect costs(rounded(farm, blends), least_cost(farm, choices))
+}
