@@ -1,0 +1,121 @@
+// Looks for the cheapest plan: it settles each start, lists the feeder's settings near the best
+// results, and rounds recipes for the most promising of those.
+import parallel
+import ./alternation
+import ./farm { Farm }
+import ./model { Mix, Model }
+import ./plan { Percent, Plan }
+import ./rounding { Rounded, just_below, to_shares }
+import ./starts
+
+// How hard to look. It's counted in work and not in time, so that every machine gives the same
+// plan.
+data Effort {
+  visits: Int,     // settings whose neighbors are tried
+  roundings: Int,  // settings that get a quick rounding
+  splits: Int,     // for the thorough rounding of the best one
+}
+
+const start_count = 120
+const full_effort = Effort { visits: 40, roundings: 200, splits: 10_000 }
+const quick_splits_per_ingredient = 8
+
+// Blends that the feeder can be set to, and the least that a plan with them could cost.
+data Setting { blends: List<Percent>, cost: F64 }
+
+// Returns none if no plan was found, which doesn't show that there's none.
+pub fn cheapest_plan(farm: Farm) -> Plan? {
+  model = Model(farm)
+  var mixes = settle_all(model, starts.varied(farm, start_count))
+  best = try mixes.min_by(mix => mix.cost)
+
+  var roomier = List<List<F64>>()
+  for ingredient in 0..farm.ingredients.size {
+    for start in starts.making_room_for(farm, ingredient, best.shares) {
+      roomier.push_unique(start)
+    }
+  }
+
+  mixes.append(settle_all(model, roomier))
+  round_cheapest(farm, model, mixes, F64.infinity(), full_effort)
+}
+
+fn settle_all(model: Model, all_starts: [List<F64>]) -> List<Mix> {
+  parallel.map(all_starts, start => alternation.settle(model, start)).filter_map(mix => mix)
+}
+
+fn round_cheapest(
+  farm: Farm,
+  model: Model,
+  mixes: [Mix],
+  take cutoff: F64,
+  effort: Effort,
+) -> Plan? {
+  settings = settings_near(model, mixes, farm.equipment.blend_step, effort.visits)
+  quick_splits = quick_splits_per_ingredient * farm.ingredients.size
+  var best: Plan? = none
+  for setting in settings.first_items(effort.roundings) {
+    if setting.cost >= cutoff { break }
+    rounded = rounding.round(farm, model, setting.blends, cutoff, quick_splits) else continue
+    (best, cutoff) = (rounded.plan, just_below(rounded.cost))
+  }
+
+  blends = best?.draft.blends else (try settings.first()).blends
+  rounding.round(farm, model, blends, cutoff, effort.splits)?.plan else best
+}
+
+// Starts from each mix's nearest setting, and keeps trying the neighbors of the cheapest one that
+// it hasn't yet visited. Returns all that it tried, cheapest first.
+fn settings_near(model: Model, mixes: [Mix], blend_step: Int, visits: Int) -> List<Setting> {
+  var seen = Set<List<Percent>>(), visited = List<Setting>()
+  var waiting = evaluate(model, mixes.map(mix => nearest_blends(mix.shares, blend_step)), edit seen)
+  for _ in 0..visits {
+    cheapest = waiting.find_min_by(setting => setting.cost) else break
+    next = waiting.remove(cheapest)
+    waiting.append(evaluate(model, neighbors(next.blends, blend_step), edit seen))
+    visited.push(next)
+  }
+
+  (visited + waiting).sorted_by(setting => setting.cost)
+}
+
+// Costs those of the candidates that haven't been seen before.
+fn evaluate(
+  model: Model,
+  candidates: [List<Percent>],
+  edit seen: Set<List<Percent>>,
+) -> List<Setting> {
+  unseen = candidates.map(silo_a_first).filter(blends => seen.add(blends))
+  parallel.map(unseen, blends => setting_of(model, blends)).filter_map(setting => setting)
+}
+
+fn setting_of(model: Model, blends: List<Percent>) -> Setting? {
+  Setting { blends, cost: (try model.best_recipes(to_shares(blends))).cost }
+}
+
+// Swapping the silos gives the same plan, so the one that the youngest piglets favor is called A.
+fn silo_a_first(blends: List<Percent>) -> List<Percent> {
+  swapped = blends.map(blend => Percent(100 - blend))
+  if blends < swapped { swapped } else { blends }
+}
+
+fn nearest_blends(shares: [F64], blend_step: Int) -> List<Percent> {
+  shares.map(share => {
+    steps = (share * F64(100 / blend_step)).round().to_int() else panic("a share is from 0 to 1")
+    Percent(steps * blend_step)
+  })
+}
+
+// The blends with one stage moved by one step.
+fn neighbors(blends: List<Percent>, blend_step: Int) -> List<List<Percent>> {
+  var found = List<List<Percent>>()
+  for stage, blend in blends {
+    for change in [-blend_step, blend_step] {
+      var neighbor = blends
+      neighbor[stage] = Percent.of(blend + change) else continue
+      found.push(neighbor)
+    }
+  }
+
+  found
+}

@@ -1,0 +1,25 @@
+import ./exhaustive { least_cost, tiny_farm }
+import ./fixtures { costs, farm_of, small_farm }
+
+test "finds the plan that was worked out by hand" {
+  plan = cheapest_plan(small_farm()) else panic("there's a plan")
+  expect plan.weights(:a) == [75, 0, 25, 0]
+  expect plan.weights(:b) == [80, 20, 0, 0]
+  expect plan.draft.blends == [100, 0]
+}
+
+test "needs may rise and fall" {
+  farm = farm_of(
+    "name,price,protein\nbarley,1,0\nsoy,3,100",
+    "stage,a,b,c,d,e\nfeed,1,1,1,1,1\nmin protein,50,10,60,30,20",
+  )
+  plan = cheapest_plan(farm) else panic("there's a plan")
+  expect costs(plan, 5.0 + 2.0 * 1.7)  // No stage gets more soy than it needs.
+}
+
+// The search promises no optimum, but on farms this small it should try everything that matters.
+test "matches trying every recipe and every blend" (seed: u32) {
+  farm = tiny_farm(seed)
+  every_blend: List<Int> = [0, 25, 50, 75, 100]
+  expect costs(cheapest_plan(farm), least_cost(farm, List.filled(3, every_blend)))
+}
