@@ -1,13 +1,14 @@
 // Decides, in exact arithmetic, whether recipes and blends may be fed. The search works in floats
 // and can only propose a Draft. What's printed is a Plan, which only this module can make.
-import ./farm { Content, Farm, Kg, Limit, Stage }
+import ./farm { Content, Farm, Kg, Level, Limit, Stage }
 
 pub type Steps = Int where 0 <= it <= 100_000_000  // The largest batch has this many grams.
 pub type Percent = Int where 0 <= it <= 100
 
-pub table Silo | title: Str {
-  a            | "Silo A"
-  b            | "Silo B"
+// `unblended` is the blend that draws on that silo alone.
+pub table Silo | title: Str | unblended: Percent {
+  a            | "Silo A"   | 100
+  b            | "Silo B"   | 0
 }
 
 // The weighing steps of each ingredient in one batch for each silo.
@@ -132,6 +133,15 @@ pub fn Plan.drawn(self, stage: Size, silo: Silo) -> Percent {
     :a => @draft.blends[stage]
     :b => 100 - @draft.blends[stage]
   }
+}
+
+// How much of a measure there is in a stage's feed, rounded to be shown.
+pub fn Plan.level(self, stage: Size, measure: Size, places: Int) -> Level {
+  fed = @draft.recipes.blended_content(@farm.measures[measure].contents, @draft.blends[stage])
+  unit = Int(10).pow(Level.places - places)
+  count = fed.div_round(100 * @farm.equipment.steps_per_batch() * unit, :half_up)
+    else panic("a batch has at least one step")
+  Level.units(Int(count) * unit)
 }
 
 // What to weigh out of each ingredient for one batch.

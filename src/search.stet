@@ -76,7 +76,10 @@ fn settings_near(model: Model, mixes: [Mix], blend_step: Int, visits: Int) -> Li
     visited.push(next)
   }
 
-  (visited + waiting).sorted_by(setting => setting.cost)
+  // Costs that differ only by rounding errors are equal as F32s. The simpler setting then wins.
+  (visited + waiting).sorted_by(
+    setting => (F32(setting.cost), setting.blends.count(blend => blend != 100))
+  )
 }
 
 // Costs those of the candidates that haven't been seen before.

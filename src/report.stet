@@ -1,0 +1,93 @@
+// Lays a plan out for the farmer.
+import unicode { Align }
+import ./cost
+import ./farm { Farm, Kg }
+import ./plan { Plan, Silo }
+
+pub fn describe(plan: Plan) -> Text {
+  [mixing_sheet(plan, :a), mixing_sheet(plan, :b), feeding(plan), levels(plan)].join("\n")
+}
+
+fn mixing_sheet(plan: Plan, silo: Silo) -> Text {
+  if plan.draft.blends.all(blend => blend == 100 - silo.unblended) {
+    return "{silo.title} isn't needed.\n"
+  }
+
+  equipment = plan.farm.equipment
+  places = places_in(equipment.step)
+  var rows: List<List<Text>> = [["Ingredient", "kg", "Scale reads"]], on_scale = Kg(0)
+  for at, weight in plan.weights(silo) {
+    if weight == 0 { continue }
+    on_scale += weight
+    rows.push([plan.farm.ingredients[at].name, fixed(weight, places), fixed(on_scale, places)])
+  }
+
+  batch = "{fixed(equipment.batch, places)} kg at {cost.per_kg(plan, silo.unblended)} kr/kg"
+  section("{silo.title}: mixing sheet for {batch}", rows)
+}
+
+fn feeding(plan: Plan) -> Text {
+  farm = plan.farm
+  var places = 0
+  for stage in farm.stages { places = max(places, places_in(stage.feed)) }
+
+  var rows: List<List<Text>> = [["Stage", "Silo A", "Silo B", "kg/piglet", "kr/kg", "kr/piglet"]]
+  for at, stage in farm.stages {
+    rows.push([
+      stage.name,
+      "{plan.drawn(at, :a)}%",
+      "{plan.drawn(at, :b)}%",
+      fixed(stage.feed, places),
+      "{cost.per_kg(plan, plan.draft.blends[at])}",
+      "{cost.in_kroner(farm, cost.of_stage(plan, at))}",
+    ])
+  }
+
+  section("Blends", rows) + "\nCost per piglet: {cost.in_kroner(farm, cost.per_piglet(plan))} kr\n"
+}
+
+fn levels(plan: Plan) -> Text {
+  var rows: List<List<Text>> = [[""]]
+  for stage in plan.farm.stages { rows[0].push(stage.name) }
+  for at, measure in plan.farm.measures {
+    places = level_places(plan.farm, at)
+    var row: List<Text> = [measure.name]
+    for stage in 0..plan.farm.stages.size { row.push(fixed(plan.level(stage, at, places), places)) }
+    rows.push(row)
+  }
+
+  section("Levels in the blended feed", rows)
+}
+
+// With fewer places than a limit has, a level that meets it could seem not to.
+fn level_places(farm: Farm, measure: Size) -> Int {
+  var places = 2
+  for stage in farm.stages {
+    for limit in stage.limits {
+      if limit.measure == measure { places = max(places, places_in(limit.bound)) }
+    }
+  }
+
+  places
+}
+
+// A table with names in its first column, and numbers in the rest.
+fn section(title: Str, rows: [List<Text>]) -> Text {
+  var alignments = List.filled(rows[0].size, Align.right)
+  alignments[0] = :left
+  var text = "{title}\n"
+  for line in unicode.format_table(rows, alignments).lines() { text.add("  {line}\n") }
+  text
+}
+
+fn places_in<D: Decimal>(number: D) -> Int {
+  number.text().without_trailing_zeros().cut('.').1?.size else 0
+}
+
+// Leaves off the zeros past this many places.
+fn fixed<D: Decimal>(number: D, places: Int) -> Text {
+  require places_in(number) <= places <= D.places
+
+  digits = number.text()
+  digits.first_bytes(digits.size - (D.places - places)).trim_suffix(".")
+}
