@@ -17,5 +17,6 @@ test "finds the only share that works, from a start that misses the limits" {
 
 test "there's no mix if the bars leave a silo empty" {
   farm = farm_of("name,price\noats,1\nrye,1", "stage,a,b\nfeed,1,1\nbar oats,yes,\nbar rye,,yes")
-  expect settle(Model(farm), [1.0, 0.5]) is none
+  expect settle(Model(farm), [1.0, 1.0]) is none
+  expect settle(Model(farm), [1.0, 0.5])?.shares == [1.0, 0.0]  // Stretching parts the stages.
 }

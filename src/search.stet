@@ -68,7 +68,13 @@ fn round_cheapest(
 // it hasn't yet visited. Returns all that it tried, cheapest first.
 fn settings_near(model: Model, mixes: [Mix], blend_step: Int, visits: Int) -> List<Setting> {
   var seen = Set<List<Percent>>(), visited = List<Setting>()
-  var waiting = evaluate(model, mixes.map(mix => nearest_blends(mix.shares, blend_step)), edit seen)
+  var nearest = List<List<Percent>>()
+  for mix in mixes { nearest.push(nearest_blends(mix.shares, blend_step)) }
+  if mixes.min_by(mix => mix.cost) is some(best) {
+    for shares in squeezed(best.shares) { nearest.push(nearest_blends(shares, blend_step)) }
+  }
+
+  var waiting = evaluate(model, nearest, edit seen)
   for _ in 0..visits {
     cheapest = waiting.find_min_by(setting => setting.cost) else break
     next = waiting.remove(cheapest)
@@ -80,6 +86,19 @@ fn settings_near(model: Model, mixes: [Mix], blend_step: Int, visits: Int) -> Li
   (visited + waiting).sorted_by(
     setting => (F32(setting.cost), setting.blends.count(blend => blend != 100))
   )
+}
+
+// The shares, drawn toward one silo or the other. With a stronger recipe in the far silo these
+// often give the same feeds, but they round differently.
+fn squeezed(shares: [F64]) -> List<List<F64>> {
+  var variants = List<List<F64>>()
+  for end in [0.0, 1.0] {
+    for percent in 2..=50 by 2 {
+      variants.push(shares.map(share => share + (end - share) * F64(percent) / 100.0))
+    }
+  }
+
+  variants
 }
 
 // Costs those of the candidates that haven't been seen before.
