@@ -11,14 +11,26 @@ import ./starts
 // How hard to look. It's counted in work and not in time, so that every machine gives the same
 // plan.
 data Effort {
-  visits: Int,     // settings whose neighbors are tried
-  roundings: Int,  // settings that get a quick rounding
-  splits: Int,     // for the thorough rounding of the best one
+  visits: Int,  // how many settings have their neighbors tried
+  passes: List<Pass>,
 }
 
+// One pass of rounding over the most promising settings.
+data Pass { settings: Size, splits_per_ingredient: Int }
+
 const start_count = 120
-const full_effort = Effort { visits: 40, roundings: 200, splits: 10_000 }
-const quick_splits_per_ingredient = 8
+
+const full_effort = Effort {
+  visits: 60,
+  passes: [
+    Pass { settings: 200, splits_per_ingredient: 10 },
+    Pass { settings: 16, splits_per_ingredient: 100 },
+    Pass { settings: 4, splits_per_ingredient: 400 },
+  ],
+}
+
+// This many settings are rounded at once, and then the cutoff is lowered.
+const wave_size = 8
 
 // Blends that the feeder can be set to, and the least that a plan with them could cost.
 data Setting { blends: List<Percent>, cost: F64 }
@@ -52,16 +64,30 @@ fn round_cheapest(
   effort: Effort,
 ) -> Plan? {
   settings = settings_near(model, mixes, farm.equipment.blend_step, effort.visits)
-  quick_splits = quick_splits_per_ingredient * farm.ingredients.size
   var best: Plan? = none
-  for setting in settings.first_items(effort.roundings) {
-    if setting.cost >= cutoff { break }
-    rounded = rounding.round(farm, model, setting.blends, cutoff, quick_splits) else continue
-    (best, cutoff) = (rounded.plan, just_below(rounded.cost))
+  for pass in effort.passes {
+    var chosen = List<List<Percent>>()
+    if best is some(plan) { chosen.push(plan.draft.blends) }
+    for setting in settings {
+      if chosen.size < pass.settings and setting.cost < cutoff {
+        chosen.push_unique(setting.blends)
+      }
+    }
+
+    splits = pass.splits_per_ingredient * farm.ingredients.size
+    for wave in chosen.chunks(wave_size) {
+      for found in parallel.map(
+        wave,
+        blends => rounding.round(farm, model, blends, cutoff, splits),
+      ) {
+        if found is some(rounded) and rounded.cost < cutoff {
+          (best, cutoff) = (rounded.plan, just_below(rounded.cost))
+        }
+      }
+    }
   }
 
-  blends = best?.draft.blends else (try settings.first()).blends
-  rounding.round(farm, model, blends, cutoff, effort.splits)?.plan else best
+  best
 }
 
 // Starts from each mix's nearest setting, and keeps trying the neighbors of the cheapest one that
