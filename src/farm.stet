@@ -50,3 +50,8 @@ pub fn Equipment.steps_per_batch(self) -> Int {
 
   @batch.units / @step.units
 }
+
+pub fn Farm.with_price(take self, ingredient: Size, price: Price) -> Farm {
+  @ingredients[ingredient].price = price
+  self
+}

@@ -144,6 +144,16 @@ pub fn Plan.level(self, stage: Size, measure: Size, places: Int) -> Level {
   Level.units(Int(count) * unit)
 }
 
+// The grams of an ingredient that one piglet eats, times the steps in 100 batches.
+pub fn Plan.eaten(self, ingredient: Size) -> i128 {
+  var total: i128 = 0
+  for at, stage in @farm.stages {
+    total += i128(stage.feed.units) * @draft.recipes.blended_steps(ingredient, @draft.blends[at])
+  }
+
+  total
+}
+
 // What to weigh out of each ingredient for one batch.
 pub fn Plan.weights(self, silo: Silo) -> List<Kg> {
   claim result.size == @farm.ingredients.size

@@ -1,0 +1,26 @@
+import ./fixtures { small_farm }
+import ./plan { Draft, Recipes, Steps, accept }
+
+const peas = 3
+const with_fish: List<Steps> = [15, 0, 5, 0]  // This costs 3.50 kr/kg.
+const only_peas: List<Steps> = [0, 0, 0, 20]
+
+fn starting_on(a: List<Steps>, farm: Farm) -> Plan {
+  draft = Draft { recipes: Recipes { a, b: [16, 4, 0, 0] }, blends: [100, 0] }
+  accept(farm, draft) else panic("the draft keeps the rules")
+}
+
+test "a rival has to be strictly cheaper" {
+  plan = starting_on(with_fish, small_farm())
+  expect undercuts(starting_on(only_peas, small_farm().with_price(peas, 3.4999)), plan, peas)
+  expect not undercuts(starting_on(only_peas, small_farm().with_price(peas, 3.5)), plan, peas)
+}
+
+test "a rival can't owe its saving to something else" {
+  plan = starting_on(with_fish, small_farm())
+  cheaper_peas = small_farm().with_price(peas, 3.9)
+  expect not undercuts(starting_on(only_peas, cheaper_peas.with_price(0, 0)), plan, peas)
+
+  wasteful = starting_on([10, 0, 10, 0], small_farm())
+  expect not undercuts(starting_on(with_fish, cheaper_peas), wasteful, peas)
+}
