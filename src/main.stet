@@ -3,6 +3,7 @@ import cli
 import io
 import ./farm { BlendStep, Equipment, Farm, Weight }
 import ./input
+import ./pricing
 import ./report
 import ./search
 import ./sheet { Mistake }
@@ -54,7 +55,7 @@ fn run(options: Options) {
   farm = read_farm(options)
   plan = search.cheapest_plan(farm)
     else fail Failure { exit: :no_plan, message: "no plan was found" }
-  io.write_stdout(report.describe(plan)) catch e {
+  io.write_stdout(report.describe(pricing.advise(plan))) catch e {
     fail Failure { exit: :lost_output, message: "the output is incomplete: {e.text()}" }
   }
 }

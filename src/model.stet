@@ -14,8 +14,11 @@ pub data Requirement { contents: List<F64>, least: F64 }
 // A stage, whose `portion` is its part of all that a piglet eats.
 pub data Diet { portion: F64, requirements: List<Requirement>, barred: List<Size> }
 
-// Prices are multiples of the typical one.
-pub data Model { prices: List<F64>, diets: List<Diet> }
+pub data Model {
+  prices: List<F64>,  // multiples of the typical price
+  diets: List<Diet>,
+  cost_unit: F64,  // the kroner per piglet that a cost of 1 stands for
+}
 
 // A plan before rounding. The recipes are fractions of a batch, and each stage's share is the
 // fraction that it draws from silo A. The cost is per kilogram, and includes the penalties.
@@ -24,14 +27,15 @@ pub data Mix { a: List<F64>, b: List<F64>, shares: List<F64>, cost: F64 }
 pub fn Model.new(farm: Farm) -> Model {
   paid = farm.ingredients.map(ingredient => ingredient.price).filter(price => price > 0).sorted()
   typical_price = if paid.is_empty() { 1.0 } else { F64(paid[(paid.size - 1) / 2]) }
-  total_feed = F64(farm.stages.sum(stage => stage.feed.units))
+  total_feed = math.sum(farm.stages.map(stage => F64(stage.feed)))
   Model {
     prices: farm.ingredients.map(ingredient => F64(ingredient.price) / typical_price),
     diets: farm.stages.map(stage => Diet {
-      portion: F64(stage.feed.units) / total_feed,
+      portion: F64(stage.feed) / total_feed,
       requirements: stage.limits.map(limit => requirement(farm, limit)),
       barred: stage.barred,
     }),
+    cost_unit: typical_price * total_feed,
   }
 }
 

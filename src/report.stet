@@ -1,11 +1,19 @@
 // Lays a plan out for the farmer.
 import unicode { Align }
+import ./advice { Advice }
 import ./cost
 import ./farm { Farm, Kg }
 import ./plan { Plan, Silo }
 
-pub fn describe(plan: Plan) -> Text {
-  [mixing_sheet(plan, :a), mixing_sheet(plan, :b), feeding(plan), levels(plan)].join("\n")
+pub fn describe(advice: Advice) -> Text {
+  plan = advice.plan
+  [
+    mixing_sheet(plan, :a),
+    mixing_sheet(plan, :b),
+    feeding(plan),
+    levels(plan),
+    left_out(advice),
+  ].join("\n")
 }
 
 fn mixing_sheet(plan: Plan, silo: Silo) -> Text {
@@ -69,6 +77,29 @@ fn level_places(farm: Farm, measure: Size) -> Int {
   }
 
   places
+}
+
+fn left_out(advice: Advice) -> Text {
+  if advice.quotes.is_empty() { return "Every ingredient is used.\n" }
+
+  ingredients = advice.plan.farm.ingredients
+  var places = 2
+  for ingredient in ingredients { places = max(places, places_in(ingredient.price)) }
+
+  var rows: List<List<Text>> = [["Ingredient", "Price", "Must fall by", "Worth buying at"]]
+  for quote in advice.quotes {
+    ingredient = ingredients[quote.ingredient]
+    var row: List<Text> = [ingredient.name, fixed(ingredient.price, places)]
+    if quote.price() is some(price) {
+      row.append([fixed(ingredient.price - price, places), fixed(price, places)])
+    } else {
+      row.append(["-", "not even free"])
+    }
+
+    rows.push(row)
+  }
+
+  section("Ingredients left out, in kr/kg", rows)
 }
 
 // A table with names in its first column, and numbers in the rest.

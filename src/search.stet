@@ -2,7 +2,8 @@
 // results, and rounds recipes for the most promising of those.
 import parallel
 import ./alternation
-import ./farm { Farm }
+import ./cost
+import ./farm { Farm, Price }
 import ./model { Mix, Model }
 import ./plan { Percent, Plan }
 import ./rounding { Rounded, just_below, to_shares }
@@ -11,21 +12,31 @@ import ./starts
 // How hard to look. It's counted in work and not in time, so that every machine gives the same
 // plan.
 data Effort {
-  visits: Int,  // how many settings have their neighbors tried
+  starts: Size,  // how many starts are drawn at random
+  visits: Int,   // how many settings have their neighbors tried
   passes: List<Pass>,
 }
 
 // One pass of rounding over the most promising settings.
 data Pass { settings: Size, splits_per_ingredient: Int }
 
-const start_count = 120
-
 const full_effort = Effort {
+  starts: 120,
   visits: 60,
   passes: [
     Pass { settings: 200, splits_per_ingredient: 10 },
     Pass { settings: 16, splits_per_ingredient: 100 },
     Pass { settings: 4, splits_per_ingredient: 400 },
+  ],
+}
+
+// A rival is looked for several times for each unused ingredient.
+const rival_effort = Effort {
+  starts: 8,
+  visits: 20,
+  passes: [
+    Pass { settings: 32, splits_per_ingredient: 10 },
+    Pass { settings: 2, splits_per_ingredient: 100 },
   ],
 }
 
@@ -38,7 +49,7 @@ data Setting { blends: List<Percent>, cost: F64 }
 // Returns none if no plan was found, which doesn't show that there's none.
 pub fn cheapest_plan(farm: Farm) -> Plan? {
   model = Model(farm)
-  var mixes = settle_all(model, starts.varied(farm, start_count))
+  var mixes = settle_all(model, starts.varied(farm, full_effort.starts))
   best = try mixes.min_by(mix => mix.cost)
 
   var roomier = List<List<F64>>()
@@ -50,6 +61,21 @@ pub fn cheapest_plan(farm: Farm) -> Plan? {
 
   mixes.append(settle_all(model, roomier))
   round_cheapest(farm, model, mixes, F64.infinity(), full_effort)
+}
+
+// The best plan that's found with one ingredient at another price, if it costs less than this plan.
+pub fn rival_plan(plan: Plan, ingredient: Size, price: Price) -> Plan? {
+  farm = plan.farm.with_price(ingredient, price)
+  model = Model(farm)
+  shares = to_shares(plan.draft.blends)
+  var nearby = starts.making_room_for(farm, ingredient, shares)
+  nearby.push_unique(shares)
+  mixes = settle_all(model, nearby + starts.varied(farm, rival_effort.starts))
+
+  to_beat = cost.per_piglet(plan)
+  cutoff = F64(to_beat) / F64(cost.parts_per_krone(farm)) / model.cost_unit
+  rival = try round_cheapest(farm, model, mixes, just_below(cutoff), rival_effort)
+  if cost.per_piglet(rival) < to_beat { rival } else { none }
 }
 
 fn settle_all(model: Model, all_starts: [List<F64>]) -> List<Mix> {

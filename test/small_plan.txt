@@ -19,3 +19,7 @@ Levels in the blended feed
             early    late
   protein  200.00  160.00
   % fish    25.00    0.00
+
+Ingredients left out, in kr/kg
+  Ingredient  Price  Must fall by  Worth buying at
+  peas         4.00          0.51             3.49

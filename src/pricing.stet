@@ -1,0 +1,61 @@
+// Finds how far each unused ingredient's price must fall before it's worth buying.
+//
+// A linear program's reduced costs would be quicker, but they know nothing of weighing steps, or of
+// the other blends that would let a barred ingredient in. So this plans again at lower prices.
+import parallel
+import ./advice { Advice, Quote }
+import ./cost
+import ./farm { KronerPerKg, Price }
+import ./plan { Plan, accept }
+import ./search
+
+const price_step: KronerPerKg = 0.01
+
+// Planning again can also turn up a plan that's cheaper at today's prices.
+type Finding = quote(Quote) | better(Plan)
+
+// The advice may be about a cheaper plan than the one that's given.
+pub fn advise(take plan: Plan) -> Advice {
+  loop {
+    unused =
+      List.filled_by(plan.farm.ingredients.size, at => Size(at)).filter(at => plan.eaten(at) == 0)
+    var quotes = List<Quote>(), better = List<Plan>()
+    for finding in parallel.map(unused, ingredient => appraise(plan, ingredient)) {
+      match finding {
+        :quote(quote) => quotes.push(quote)
+        :better(found) => better.push(found)
+      }
+    }
+
+    plan = better.min_by(found => cost.per_piglet(found)) else return Advice(plan, quotes)
+  }
+}
+
+// Starts with the ingredient free. Each rival stays cheaper up to some price, and the next search
+// is just above that. This is Newton's method, so it takes few rounds.
+fn appraise(plan: Plan, ingredient: Size) -> Finding {
+  var quote = Quote { ingredient, rival: none }, trial = KronerPerKg(0)
+  while trial < plan.farm.ingredients[ingredient].price {
+    rival = search.rival_plan(plan, ingredient, trial) else break
+    today = repriced(rival, ingredient, plan.farm.ingredients[ingredient].price)
+    if cost.per_piglet(today) < cost.per_piglet(plan) { return :better(today) }
+
+    price = last_cheaper_price(rival, plan, ingredient)
+    quote.rival = repriced(rival, ingredient, price)
+    trial = price + price_step
+  }
+
+  :quote(quote)
+}
+
+// The highest price, in whole price steps, at which the rival still costs less than the plan.
+fn last_cheaper_price(rival: Plan, plan: Plan, ingredient: Size) -> Price {
+  saving = cost.per_piglet(plan) - cost.per_piglet(rival)
+  steps = (saving - 1) / (rival.eaten(ingredient) * price_step.units)
+  rival.farm.ingredients[ingredient].price + price_step * Int(steps)
+}
+
+fn repriced(plan: Plan, ingredient: Size, price: Price) -> Plan {
+  accept(plan.farm.with_price(ingredient, price), plan.draft)
+    else panic("no rule depends on a price")
+}
