@@ -81,7 +81,7 @@ fn is_one_batch(farm: Farm, recipe: [Steps]) -> Bool {
 }
 
 // Whether this blend of the two recipes may be fed to the stage at this position.
-pub fn can_feed(farm: Farm, recipes: Recipes, stage: Size, blend: Percent) -> Bool {
+fn can_feed(farm: Farm, recipes: Recipes, stage: Size, blend: Percent) -> Bool {
   require stage < farm.stages.size
   require recipes.a.size == farm.ingredients.size, recipes.b.size == farm.ingredients.size
   claim result == suits(farm, recipes, farm.stages[stage], blend)

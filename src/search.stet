@@ -40,6 +40,8 @@ const rival_effort = Effort {
   ],
 }
 
+const adjusting_splits_per_ingredient = 30
+
 // This many settings are rounded at once, and then the cutoff is lowered.
 const wave_size = 8
 
@@ -82,38 +84,58 @@ fn settle_all(model: Model, all_starts: [List<F64>]) -> List<Mix> {
   parallel.map(all_starts, start => alternation.settle(model, start)).filter_map(mix => mix)
 }
 
-fn round_cheapest(
-  farm: Farm,
-  model: Model,
-  mixes: [Mix],
-  take cutoff: F64,
-  effort: Effort,
-) -> Plan? {
+fn round_cheapest(farm: Farm, model: Model, mixes: [Mix], cutoff: F64, effort: Effort) -> Plan? {
   settings = settings_near(model, mixes, farm.equipment.blend_step, effort.visits)
-  var best: Plan? = none
+  var best = Best { plan: none, cutoff }
   for pass in effort.passes {
     var chosen = List<List<Percent>>()
-    if best is some(plan) { chosen.push(plan.draft.blends) }
+    if best.plan is some(plan) { chosen.push(plan.draft.blends) }
     for setting in settings {
-      if chosen.size < pass.settings and setting.cost < cutoff {
+      if chosen.size < pass.settings and setting.cost < best.cutoff {
         chosen.push_unique(setting.blends)
       }
     }
 
-    splits = pass.splits_per_ingredient * farm.ingredients.size
-    for wave in chosen.chunks(wave_size) {
-      for found in parallel.map(
-        wave,
-        blends => rounding.round(farm, model, blends, cutoff, splits),
-      ) {
-        if found is some(rounded) and rounded.cost < cutoff {
-          (best, cutoff) = (rounded.plan, just_below(rounded.cost))
-        }
+    best.try_rounding(farm, model, chosen, pass.splits_per_ingredient)
+    best.adjust_blends(farm, model)
+  }
+
+  best.plan
+}
+
+// The cheapest plan so far, and the cost that another has to be under.
+data Best { plan: Plan?, cutoff: F64 }
+
+fn Best.try_rounding(
+  edit self,
+  farm: Farm,
+  model: Model,
+  candidates: [List<Percent>],
+  splits_per_ingredient: Int,
+) {
+  splits = splits_per_ingredient * farm.ingredients.size
+  for wave in candidates.chunks(wave_size) {
+    for found in parallel.map(
+      wave,
+      blends => rounding.round(farm, model, blends, @cutoff, splits),
+    ) {
+      if found is some(rounded) and rounded.cost < @cutoff {
+        @plan = rounded.plan
+        @cutoff = just_below(rounded.cost)
       }
     }
   }
+}
 
-  best
+// Coarse steps leave some nutrients to spare, which other blends may make use of. So this moves one
+// blend at a time, and rounds again, for as long as that pays.
+fn Best.adjust_blends(edit self, farm: Farm, model: Model) {
+  while @plan is some(plan) {
+    before = @cutoff
+    nearby = neighbors(plan.draft.blends, farm.equipment.blend_step).map(silo_a_first)
+    @try_rounding(farm, model, nearby, adjusting_splits_per_ingredient)
+    if @cutoff == before { return }
+  }
 }
 
 // Starts from each mix's nearest setting, and keeps trying the neighbors of the cheapest one that

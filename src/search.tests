@@ -23,3 +23,11 @@ test "matches trying every recipe and every blend" (seed: u32) {
   every_blend: List<Int> = [0, 25, 50, 75, 100]
   expect costs(cheapest_plan(farm), least_cost(farm, List.filled(3, every_blend)))
 }
+
+test "the blends keep moving after rounding, for as long as that pays" {
+  farm = small_farm()
+  var best = Best { plan: none, cutoff: F64.infinity() }
+  best.try_rounding(farm, Model(farm), [[100, 40]], 100)
+  best.adjust_blends(farm, Model(farm))
+  expect costs(best.plan, 23.0)
+}
