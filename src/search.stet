@@ -40,6 +40,8 @@ const rival_effort = Effort {
   ],
 }
 
+// In blend steps. It can take a long move to save a whole step of a costly ingredient.
+const adjusting_strides = [1, 4, 12]
 const adjusting_splits_per_ingredient = 30
 
 // This many settings are rounded at once, and then the cutoff is lowered.
@@ -132,7 +134,9 @@ fn Best.try_rounding(
 fn Best.adjust_blends(edit self, farm: Farm, model: Model) {
   while @plan is some(plan) {
     before = @cutoff
-    nearby = neighbors(plan.draft.blends, farm.equipment.blend_step).map(silo_a_first)
+    nearby = adjusting_strides
+      .flat_map(steps => neighbors(plan.draft.blends, steps * farm.equipment.blend_step))
+      .map(silo_a_first)
     @try_rounding(farm, model, nearby, adjusting_splits_per_ingredient)
     if @cutoff == before { return }
   }
