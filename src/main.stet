@@ -1,6 +1,7 @@
 // Reads the farmer's sheets, and prints a plan. No other module uses a port.
 import cli
 import io
+import ./diagnosis
 import ./farm { BlendStep, Equipment, Farm, Weight }
 import ./input
 import ./pricing
@@ -54,7 +55,7 @@ fn read_farm(options: Options) -> Farm {
 fn run(options: Options) {
   farm = read_farm(options)
   plan = search.cheapest_plan(farm)
-    else fail Failure { exit: :no_plan, message: "no plan was found" }
+    else fail Failure { exit: :no_plan, message: diagnosis.explain(farm) }
   io.write_stdout(report.describe(pricing.advise(plan))) catch e {
     fail Failure { exit: :lost_output, message: "the output is incomplete: {e.text()}" }
   }

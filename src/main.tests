@@ -44,7 +44,8 @@ test "a level is shown to as many places as its limit" with scenarios {
 test "nothing is printed if there's no plan" with scenarios {
   with_tool(() => {
     write_file("stages.csv", "stage,a\nfeed,1\nmin protein,501")
-    expect run_command(usual) == refusal(1, "no plan was found")
+    expect run_command(usual)
+      == refusal(1, "no mix of the ingredients can meet these limits:\n  a: min protein 501")
   })
 }
 

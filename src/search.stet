@@ -53,8 +53,13 @@ data Setting { blends: List<Percent>, cost: F64 }
 // Returns none if no plan was found, which doesn't show that there's none.
 pub fn cheapest_plan(farm: Farm) -> Plan? {
   model = Model(farm)
-  var mixes = settle_all(model, starts.varied(farm, full_effort.starts))
-  best = try mixes.min_by(mix => mix.cost)
+  round_cheapest(farm, model, unrounded_mixes(farm, model), F64.infinity(), full_effort)
+}
+
+// Where the alternation ends up from each of many starts.
+pub fn unrounded_mixes(farm: Farm, model: Model) -> List<Mix> {
+  mixes = settle_all(model, starts.varied(farm, full_effort.starts))
+  best = mixes.min_by(mix => mix.cost) else return []
 
   var roomier = List<List<F64>>()
   for ingredient in 0..farm.ingredients.size {
@@ -63,8 +68,7 @@ pub fn cheapest_plan(farm: Farm) -> Plan? {
     }
   }
 
-  mixes.append(settle_all(model, roomier))
-  round_cheapest(farm, model, mixes, F64.infinity(), full_effort)
+  mixes + settle_all(model, roomier)
 }
 
 // The best plan that's found with one ingredient at another price, if it costs less than this plan.
