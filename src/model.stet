@@ -66,11 +66,26 @@ pub fn Model.best_recipes(self, shares: [F64]) -> Mix? {
 }
 
 // The program for the recipes, with no limit allowed to be missed. Its first variables are silo A's
-// fractions, and then silo B's.
-pub fn Model.strict_solver(self, shares: [F64]) -> Solver {
-  var program = @recipe_program(shares)
-  for edit miss in program.variables[2 * @prices.size..] { miss.high = 0.0 }
+// fractions, and then silo B's. It stays as much of `margin` inside the limits as it can.
+pub fn Model.strict_solver(self, shares: [F64], margin: F64 = 0.0) -> Solver {
+  var program = @recipe_program(shares), row = 0
+  for stage, diet in @diets {
+    miss = 2 * @prices.size + stage
+    program.variables[miss].high = margin
+    for needed in diet.requirements {
+      edit constraint = program.constraints[row]
+      if needed.wants_margin() { constraint.low += margin } else { constraint.weights[miss] = 0.0 }
+      row += 1
+    }
+  }
+
   program.solver()
+}
+
+// A limit of 0, or a fixed dose of one ingredient, may leave no room for a margin, and would then
+// use up the whole stage's.
+fn Requirement.wants_margin(self) -> Bool {
+  @least != 0.0 and @contents.count(content => content != 0.0) > 1
 }
 
 // The cheapest shares within `reach` of the mix's.

@@ -17,3 +17,11 @@ test "a share moves toward the cheaper silo, unless that holds what the stage ba
   shares = model.best_shares(mix, 0.2) else panic("there are shares")
   expect is_near(shares, [1.0, 0.3])
 }
+
+test "a margin is kept as far as there's room for it" {
+  // The late stage needs 160 to 180 of protein, and each 1% of soy adds 3 to barley's 100.
+  (margin, protein) = each((0.0, 160.0), (0.01, 161.6), (0.5, 2.0 * 160.0 * 180.0 / 340.0))
+  var solver = Model(small_farm()).strict_solver([1.0, 0.0], margin)
+  expect solver.solve() == :optimal
+  expect is_near([100.0 + 300.0 * solver.value(5)], [protein])
+}

@@ -23,22 +23,29 @@ type Tree {
 }
 
 // The cheapest plan below `cutoff` that's found within `max_splits`.
+//
+// Among many narrow limits, always rounding the cheap way can leave no room for the last few
+// ingredients. A margin, in weighing steps, keeps some room for them, but may miss the cheapest
+// plan.
 pub fn round(
   farm: Farm,
   model: Model,
   blends: [Percent],
   cutoff: F64,
   max_splits: Int,
+  margin: Int = 0,
 ) -> Rounded? {
-  var root = model.strict_solver(to_shares(blends)), best: Rounded? = none
+  steps_per_batch = F64(farm.equipment.steps_per_batch())
+  var root = model.strict_solver(to_shares(blends), F64(margin) / steps_per_batch)
+  var best: Rounded? = none
   var tree = Tree {
-    steps_per_batch: F64(farm.equipment.steps_per_batch()),
+    steps_per_batch,
     order: most_potent_first(model),
     cutoff,
     splits_left: max_splits,
   }
 
-  tree.put_off([], solved_cost(edit root))
+  tree.put_off([], tree.solved_cost(edit root))
 
   while tree.splits_left > 0 {
     branch = tree.waiting.pop(is_cheaper) else break
@@ -49,8 +56,9 @@ pub fn round(
     for split in branch.splits { tree.apply(edit solver, split) }
     if not tree.dive(edit solver, branch.splits) { continue }
     plan = accept(farm, Draft { recipes: tree.recipes(solver), blends: copy blends }) else continue
-    best = Rounded { plan, cost: solver.cost() }
-    tree.cutoff = just_below(solver.cost())
+    cost = tree.feed_cost(solver)
+    best = Rounded { plan, cost }
+    tree.cutoff = just_below(cost)
   }
 
   best
@@ -63,8 +71,18 @@ pub fn just_below(cost: F64) -> F64 { cost * (1.0 - 1e-6) }
 
 fn is_cheaper(a: Branch, b: Branch) -> Bool { a.cost < b.cost }
 
-fn solved_cost(edit solver: Solver) -> F64 {
-  if solver.solve() is :optimal { solver.cost() } else { F64.infinity() }
+fn Tree.solved_cost(self, edit solver: Solver) -> F64 {
+  if solver.solve() is :optimal { @feed_cost(solver) } else { F64.infinity() }
+}
+
+// The solver's own cost also has a penalty for using up the margin.
+fn Tree.feed_cost(self, solver: Solver) -> F64 {
+  var total = 0.0
+  for variable in @order {
+    total += solver.variable(variable).cost * solver.value(variable)
+  }
+
+  total
 }
 
 // A step of an amino acid moves a level far more than a step of barley does. Those are rounded
@@ -83,7 +101,7 @@ fn most_potent_first(model: Model) -> List<Size> {
 // Rounds one variable after another in the cheaper direction, and puts off the other. Returns
 // whether that ends with whole steps below the cutoff.
 fn Tree.dive(edit self, edit solver: Solver, take splits: List<Split>) -> Bool {
-  var cost = solved_cost(edit solver)
+  var cost = @solved_cost(edit solver)
   while cost < @cutoff {
     variable = @order.first_where(each => not @is_whole(solver, each)) else return true
     if @splits_left == 0 { return false }
@@ -93,12 +111,16 @@ fn Tree.dive(edit self, edit solver: Solver, take splits: List<Split>) -> Bool {
     var raised = copy solver
     @apply(edit solver, down)
     @apply(edit raised, up)
-    (down_cost, up_cost) = (solved_cost(edit solver), solved_cost(edit raised))
-    (chosen, other) = if up_cost < down_cost { (up, down) } else { (down, up) }
-    if chosen == up { solver = raised }
-    @put_off(splits + [other], max(down_cost, up_cost))
-    splits.push(chosen)
-    cost = min(down_cost, up_cost)
+    (down_cost, up_cost) = (@solved_cost(edit solver), @solved_cost(edit raised))
+    if up_cost < @cutoff and (down_cost >= @cutoff or raised.cost() < solver.cost()) {
+      @put_off(splits + [down], down_cost)
+      splits.push(up)
+      (solver, cost) = (raised, up_cost)
+    } else {
+      @put_off(splits + [up], up_cost)
+      splits.push(down)
+      cost = down_cost
+    }
   }
 
   false

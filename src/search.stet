@@ -18,12 +18,15 @@ data Effort {
 }
 
 // One pass of rounding over the most promising settings.
-data Pass { settings: Size, splits_per_ingredient: Int }
+data Pass { settings: Size, splits_per_ingredient: Int, margin: Int = 0 }
 
 const full_effort = Effort {
   starts: 120,
   visits: 60,
   passes: [
+    Pass { settings: 8, splits_per_ingredient: 30, margin: 32 },
+    Pass { settings: 8, splits_per_ingredient: 30, margin: 8 },
+    Pass { settings: 8, splits_per_ingredient: 30, margin: 2 },
     Pass { settings: 200, splits_per_ingredient: 10 },
     Pass { settings: 16, splits_per_ingredient: 100 },
     Pass { settings: 4, splits_per_ingredient: 400 },
@@ -35,6 +38,8 @@ const rival_effort = Effort {
   starts: 8,
   visits: 20,
   passes: [
+    Pass { settings: 2, splits_per_ingredient: 10, margin: 8 },
+    Pass { settings: 2, splits_per_ingredient: 10, margin: 2 },
     Pass { settings: 32, splits_per_ingredient: 10 },
     Pass { settings: 2, splits_per_ingredient: 100 },
   ],
@@ -102,8 +107,8 @@ fn round_cheapest(farm: Farm, model: Model, mixes: [Mix], cutoff: F64, effort: E
       }
     }
 
-    best.try_rounding(farm, model, chosen, pass.splits_per_ingredient)
-    best.adjust_blends(farm, model)
+    best.try_rounding(farm, model, chosen, pass.splits_per_ingredient, pass.margin)
+    if pass.margin == 0 { best.adjust_blends(farm, model) }
   }
 
   best.plan
@@ -118,12 +123,13 @@ fn Best.try_rounding(
   model: Model,
   candidates: [List<Percent>],
   splits_per_ingredient: Int,
+  margin: Int = 0,
 ) {
   splits = splits_per_ingredient * farm.ingredients.size
   for wave in candidates.chunks(wave_size) {
     for found in parallel.map(
       wave,
-      blends => rounding.round(farm, model, blends, @cutoff, splits),
+      blends => rounding.round(farm, model, blends, @cutoff, splits, margin),
     ) {
       if found is some(rounded) and rounded.cost < @cutoff {
         @plan = rounded.plan
