@@ -1,5 +1,6 @@
+import random
 import ./exhaustive { least_cost, tiny_farm }
-import ./farm { Farm }
+import ./farm { Content, Equipment, Farm, Weight }
 import ./fixtures { costs, farm_of, small_farm }
 import ./plan { Draft, Recipes }
 
@@ -47,4 +48,26 @@ test "trying every plan finds a saving at the quoted price, and none a step abov
 
     expect true_least_cost(farm.with_price(quote.ingredient, too_dear)) > today - 1e-9
   }
+}
+
+// The floats are at their weakest here. A plan may be missed, but nothing may panic or hang.
+test "survives the ends of every range" (seed: u32) {
+  var rng = random.new(seed), farm = tiny_farm(seed)
+  prices: [Price; 4] = [0, 0.0001, 1.005, 1_000_000]
+  contents: [Content; 5] = [-1_000_000_000, 0, 0.000001, 1, 1_000_000_000]
+  weights: [Weight; 2] = [0.001, 100_000]
+  for _ in 0..rng.below(6) {
+    farm.ingredients[rng.below(4)].price = prices[rng.below(4)]
+    farm.measures[rng.below(2)].contents[rng.below(4)] = contents[rng.below(5)]
+    farm.stages[rng.below(3)].feed = weights[rng.below(2)]
+  }
+
+  farm.equipment = Equipment {
+    batch: 100_000,
+    step: weights[rng.below(2)],
+    blend_step: [1, 100][rng.below(2)],
+  }
+
+  plan = search.cheapest_plan(farm) else return
+  expect cost.per_piglet(advise(plan).plan) <= cost.per_piglet(plan)
 }
