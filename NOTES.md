@@ -11,3 +11,16 @@
 3. An ingredient that's barred from a stage is in no silo that the stage draws on.
 4. The cost per piglet is what the printed recipes and blends really cost.
 5. If I'm told that an ingredient is worth buying at some price, then at that price there's a cheaper plan that uses it and keeps rules 1 to 3.
+
+## Other rules
+- A "worth buying" price is the highest, in whole øre, at which a strictly cheaper plan was found, with the other prices unchanged. At that price the saving may be tiny. Savings under a millionth of the cost aren't searched for.
+- "Not even free" means that no cheaper plan was found at a price of 0.
+- The same sheets and options always give the same report.
+- Silo A is the one that the first stage draws at least half from. If no stage draws on silo B, it gets no mixing sheet.
+- Each cost is rounded by itself, half up, so the stages' costs may not add up to the total's last digit.
+- A blank nutrient content is refused, and not taken as 0. So is a row that's repeated or not understood.
+- A sheet with semicolons may have no point in a number, since 1.000 could mean a thousand.
+- Names and keywords are matched without regard to case.
+- `max%` of 0 is a bar.
+- Numbers are never rounded as they're read. Weights run from 0.001 to 100,000 kg, with 3 decimals. Prices run from 0 to 1,000,000 kr/kg, with 4. Contents and limits are within a billion of 0, with 6, and may be negative, as an electrolyte balance can be.
+- The batch must be a whole number of weighing steps, and the blend step must divide 100.
