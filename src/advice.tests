@@ -24,3 +24,11 @@ test "a rival can't owe its saving to something else" {
   wasteful = starting_on([10, 0, 10, 0], small_farm())
   expect not undercuts(starting_on(with_fish, cheaper_peas), wasteful, peas)
 }
+
+test "an ingredient is left out if it's only in a silo that no stage draws on" {
+  var farm = small_farm()
+  farm.stages[1].limits = []
+  recipes = Recipes { a: with_fish, b: only_peas }
+  expect accept(farm, Draft { recipes, blends: [100, 100] }).map(left_out) == [1, peas]
+  expect accept(farm, Draft { recipes, blends: [100, 90] }).map(left_out) == [1]
+}

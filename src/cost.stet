@@ -1,7 +1,7 @@
 // What a plan costs. Totals are exact, so that plans can be compared, and are rounded only to be
 // shown.
 import ./farm { Farm, Ingredient, KronerPerKg }
-import ./plan { Percent, Plan, Steps }
+import ./plan { Percent, Plan, Steps, uses_ingredient }
 
 pub type Kroner = Decimal(2)
 
@@ -72,4 +72,28 @@ fn total_price(recipe: [Steps], ingredients: [Ingredient]) -> i128 {
   var total: i128 = 0
   for at, steps in recipe { total += i128(steps) * ingredients[at].price.units }
   total
+}
+
+// The price of an ingredient that no piglet eats makes no difference to the cost.
+pub proof fn unused_price_is_ignored(plan: Plan, other: Plan, ingredient: Size) {
+  require other.draft == plan.draft, other.farm.stages == plan.farm.stages
+  require other.farm.ingredients.size == plan.farm.ingredients.size
+  require every at, listed in plan.farm.ingredients {
+    at == ingredient or other.farm.ingredients[at] == listed
+  }
+
+  require not uses_ingredient(plan.draft, ingredient)
+  claim spent(other) == spent(plan)
+
+  a = plan.draft.recipes.a
+  b = plan.draft.recipes.b
+  prove if (a.get(ingredient) else 0) == 0 {
+    priced(a, other.farm.ingredients) == priced(a, plan.farm.ingredients)
+  }
+
+  prove if (b.get(ingredient) else 0) == 0 {
+    priced(b, other.farm.ingredients) == priced(b, plan.farm.ingredients)
+  }
+
+  prove every stage in 0..plan.farm.stages.size { spent_in(other, stage) == spent_in(plan, stage) }
 }

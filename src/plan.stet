@@ -121,6 +121,8 @@ fn total_content(recipe: [Steps], contents: [Content]) -> i128 {
 }
 
 pub fn Plan.recipe(self, silo: Silo) -> [Steps] {
+  claim result == if silo is :a { @draft.recipes.a } else { @draft.recipes.b }
+
   match silo {
     :a => @draft.recipes.a
     :b => @draft.recipes.b
@@ -129,6 +131,8 @@ pub fn Plan.recipe(self, silo: Silo) -> [Steps] {
 
 // How much of a stage's feed comes from this silo.
 pub fn Plan.drawn(self, stage: Size, silo: Silo) -> Percent {
+  claim result == if silo is :a { @draft.blends[stage] } else { 100 - @draft.blends[stage] }
+
   match silo {
     :a => @draft.blends[stage]
     :b => 100 - @draft.blends[stage]
@@ -144,8 +148,28 @@ pub fn Plan.level(self, stage: Size, measure: Size, places: Int) -> Level {
   Level.units(Int(count) * unit)
 }
 
+// Whether some stage draws on a silo that holds the ingredient.
+pub spec fn uses_ingredient(draft: Draft, ingredient: Size) -> Bool {
+  any blend in draft.blends {
+    (blend > 0 and (draft.recipes.a.get(ingredient) else 0) > 0)
+      or (blend < 100 and (draft.recipes.b.get(ingredient) else 0) > 0)
+  }
+}
+
+spec fn eaten_in(plan: Plan, at: Int, ingredient: Size) -> Int {
+  stage = plan.farm.stages.get(at) else return 0
+  blend = plan.draft.blends.get(at) else return 0
+  from_a = blend * (plan.draft.recipes.a.get(ingredient) else 0)
+  from_b = (100 - blend) * (plan.draft.recipes.b.get(ingredient) else 0)
+  stage.feed.units * (from_a + from_b)
+}
+
 // The grams of an ingredient that one piglet eats, times the steps in 100 batches.
 pub fn Plan.eaten(self, ingredient: Size) -> i128 {
+  require ingredient < @farm.ingredients.size
+  claim result == range_list(0, @farm.stages.size).sum(stage => eaten_in(self, stage, ingredient))
+  claim result >= 0 and (result > 0) == uses_ingredient(@draft, ingredient)
+
   var total: i128 = 0
   for at, stage in @farm.stages {
     total += i128(stage.feed.units) * @draft.recipes.blended_steps(ingredient, @draft.blends[at])

@@ -17,8 +17,7 @@ type Finding = quote(Quote) | better(Plan)
 // The advice may be about a cheaper plan than the one that's given.
 pub fn advise(take plan: Plan) -> Advice {
   loop {
-    unused =
-      List.filled_by(plan.farm.ingredients.size, at => Size(at)).filter(at => plan.eaten(at) == 0)
+    unused = advice.left_out(plan)
     var quotes = List<Quote>(), better = List<Plan>()
     for finding in parallel.map(unused, ingredient => appraise(plan, ingredient)) {
       match finding {
