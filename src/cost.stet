@@ -45,11 +45,29 @@ pub fn of_stage(plan: Plan, stage: Size) -> i128 {
   blended_price(plan, plan.draft.blends[stage]) * plan.farm.stages[stage].feed.units
 }
 
+// Whether `shown` is the whole number nearest to the fraction, with a half rounded up.
+spec fn is_rounded(shown: Int, dividend: Int, divisor: Int) -> Bool {
+  (2 * shown - 1) * divisor <= 2 * dividend and 2 * dividend < (2 * shown + 1) * divisor
+}
+
 pub fn in_kroner(farm: Farm, exact: i128) -> Kroner {
+  require exact >= 0
+
+  // An øre is 100 of a price's units, a kilogram is 1000 grams, and a whole blend is 100 percent.
+  claim is_rounded(result.units, exact, 100 * 1000 * 100 * farm.equipment.steps_per_batch())
+
   Kroner.units(nearest(exact, parts_per_krone(farm) / 100))
 }
 
+// What a kilogram costs if this percentage of it comes from silo A.
 pub fn per_kg(plan: Plan, blend: Percent) -> KronerPerKg {
+  claim is_rounded(
+    result.units,
+    blend * priced(plan.draft.recipes.a, plan.farm.ingredients)
+      + (100 - blend) * priced(plan.draft.recipes.b, plan.farm.ingredients),
+    100 * plan.farm.equipment.steps_per_batch(),
+  )
+
   KronerPerKg.units(
     nearest(blended_price(plan, blend), 100 * plan.farm.equipment.steps_per_batch())
   )

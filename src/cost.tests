@@ -1,5 +1,5 @@
 import ./farm { Equipment, Stage }
-import ./fixtures { small_farm }
+import ./fixtures { farm_of, small_farm }
 import ./plan { Draft, Recipes, accept }
 
 test "a piglet costs what it eats from both silos" {
@@ -24,4 +24,12 @@ test "the largest numbers don't overflow" {
   plan = accept(farm, Draft { recipes, blends: List.filled(100, Percent(37)) })
     else panic("the draft keeps the rules")
   expect in_kroner(farm, per_piglet(plan)) == 10_000_000_000_000
+}
+
+test "half an øre is rounded up, and anything less is rounded down" {
+  (price, kroner) = each(("1.0049", "1.00"), ("1.005", "1.01"))
+  farm = farm_of("name,price\noats,{price}", "stage,a\nfeed,1")
+  plan = accept(farm, Draft { recipes: Recipes { a: [20], b: [20] }, blends: [100] })
+    else panic("the draft keeps the rules")
+  expect in_kroner(farm, per_piglet(plan)).text() == kroner
 }

@@ -139,13 +139,55 @@ pub fn Plan.drawn(self, stage: Size, silo: Silo) -> Percent {
   }
 }
 
+// The mean content of a stage's feed, times the steps in 100 batches.
+spec fn fed_in(plan: Plan, stage: Size, measure: Size) -> Int {
+  contents = plan.farm.measures.get(measure)?.contents else return 0
+  blend = plan.draft.blends.get(stage) else return 0
+  blend * held(plan.draft.recipes.a, contents)
+    + (100 - blend) * held(plan.draft.recipes.b, contents)
+}
+
 // How much of a measure there is in a stage's feed, rounded to be shown.
 pub fn Plan.level(self, stage: Size, measure: Size, places: Int) -> Level {
+  require 0 <= places <= Level.places
+  spec last_digit = Int(10).power(Level.places - places)
+  spec steps = 100 * @farm.equipment.steps_per_batch()
+  claim result.units % last_digit == 0
+  claim 2 * (result.units * steps - fed_in(self, stage, measure)).abs() <= last_digit * steps
+
+  // A level is never shown past a limit, so long as it's shown to as many places as that has.
+  claim every limit in @farm.stages[stage].limits {
+    if limit.measure == measure and limit.bound.units % last_digit == 0 {
+      if limit.side is :min { result >= limit.bound } else { result <= limit.bound }
+    }
+  }
+
   fed = @draft.recipes.blended_content(@farm.measures[measure].contents, @draft.blends[stage])
   unit = Int(10).pow(Level.places - places)
   count = fed.div_round(100 * @farm.equipment.steps_per_batch() * unit, :half_up)
     else panic("a batch has at least one step")
+  prove every limit in @farm.stages[stage].limits {
+    if limit.measure == measure and limit.bound.units % unit == 0 {
+      if limit.side is :min {
+        count * unit >= limit.bound.units
+      } else {
+        count * unit <= limit.bound.units
+      }
+    }
+  } by {
+    rounding_passes_no_bound(fed, steps, unit, count, limit.bound.units)
+  }
+
   Level.units(Int(count) * unit)
+}
+
+proof fn rounding_passes_no_bound(fed: Int, steps: Int, unit: Int, count: Int, bound: Int) {
+  require steps > 0, unit > 0, bound % unit == 0
+  require 2 * (count * unit * steps - fed).abs() <= unit * steps
+  claim if fed >= bound * steps { count * unit >= bound }
+  claim if fed <= bound * steps { count * unit <= bound }
+
+  prove bound * steps == (bound / unit) * (unit * steps)
 }
 
 // Whether some stage draws on a silo that holds the ingredient.

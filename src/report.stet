@@ -118,6 +118,7 @@ fn places_in<D: Decimal>(number: D) -> Int {
 // Leaves off the zeros past this many places.
 fn fixed<D: Decimal>(number: D, places: Int) -> Text {
   require places_in(number) <= places <= D.places
+  tested claim D.read(result) == number
 
   digits = number.text()
   digits.first_bytes(digits.size - (D.places - places)).trim_suffix(".")
