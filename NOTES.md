@@ -18,7 +18,7 @@
 - The same sheets and options always give the same report.
 - Silo A is the one that the first stage draws at least half from. If no stage draws on silo B, it gets no mixing sheet.
 - Each cost is rounded by itself, half up, so the stages' costs may not add up to the total's last digit.
-- A blank nutrient content is refused, and not taken as 0. So is a row that's repeated or not understood.
+- A blank nutrient content is refused, and not taken as 0. So is a row that's repeated or not understood, and a stages' sheet whose first row is a limit or a bar, and not the stages' names.
 - A sheet with semicolons may have no point in a number, since 1.000 could mean a thousand.
 - Names and keywords are matched without regard to case.
 - `max%` of 0 is a bar.

@@ -54,6 +54,9 @@ type Subject =
 pub fn read_stages(text: Str, catalog: Catalog, equipment: Equipment) -> Farm {
   listed = sheet.parse(text)
   if listed.header.cells.is_empty() { fail listed.header.mistake("no stages are listed") }
+  if catalog.sets_a_limit(listed.header) {
+    fail listed.header.mistake("the first row must name the stages")
+  }
 
   var subjects = List<Subject>()
   for row in listed.rows {
@@ -108,6 +111,12 @@ fn Catalog.subject(self, row: Row) -> Subject {
     else =>
       fail row.mistake("\"{row.label}\" should be feed, or begin with min, max, min%, max% or bar")
   }
+}
+
+// If the headings were left out, such a row would be taken for them, and its limits lost.
+fn Catalog.sets_a_limit(self, row: Row) -> Bool {
+  subject = @subject(row) catch _ { return false }
+  subject is not :feed
 }
 
 fn Catalog.nutrient(self, name: Str, row: Row) -> Size {

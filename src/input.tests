@@ -1,3 +1,4 @@
+import random
 import ./fixtures { example_farm, small_farm }
 import ./sheet { Mistake }
 
@@ -44,6 +45,22 @@ test "a row that isn't understood is never skipped" {
   expect false
 }
 
+test "a limit isn't taken for the headings of a sheet that has none" {
+  first_row = each("min protein,200,160", "Max% fish,30,20", "bar soy,yes,no")
+  text = "{first_row}\nfeed,2,10"
+  expect read_stages(text, read_ingredients(ingredients), small_farm().equipment) fails Mistake {
+    line: 1,
+    message: "the first row must name the stages",
+  }
+}
+
+test "anything else may stand above the rows' labels" {
+  corner = each("", "feed", "max weight")
+  farm =
+    read_stages("{corner},7,15\nfeed,2,10", read_ingredients(ingredients), small_farm().equipment)
+  expect farm.stages.map(stage => stage.name) == ["7", "15"]
+}
+
 test "every stage eats something" {
   text = each("stage\nfeed", "stage,a\nmin protein,1", "stage,a\nfeed,0", "stage,a,b\nfeed,1,")
   expect read_stages(text, read_ingredients(ingredients), small_farm().equipment) fails Mistake {
@@ -67,4 +84,142 @@ test "the example is read" {
   expect farm.ingredients.size == 22 and farm.stages.size == 7
   expect farm.stages[0].barred.map(at => farm.ingredients[at].name)
     == ["rapeseed meal", "fava beans"]
+}
+
+// How one spreadsheet or another would save the same table.
+table Notation | separator: Str | mark: Str | line_end: Str | start: Str {
+  english      | ","            | "."       | "\n"          | ""
+  danish       | ";"            | ","       | "\r\n"        | "\u{feff}"
+}
+
+fn Notation.number<D: Decimal>(self, number: D) -> Text {
+  number.text().without_trailing_zeros().replace(".", @mark)
+}
+
+fn Notation.sheet(self, rows: [List<Text>]) -> Text {
+  lines = rows.map(
+    row => row
+      .map(cell => if cell.contains(@separator) { "\"{cell}\"" } else { cell })
+      .join(@separator)
+  )
+  "{@start}{lines.join(@line_end)}"
+}
+
+// These are easily mistaken for each other, for a keyword or for two cells.
+const awkward_names: List<Text> = ["soy", "soy meal", "max", "feed", "rå, hel", "a;b", "bar soy"]
+
+fn random_level(edit rng: random.Rng, low: Int, high: Int) -> Content {
+  whole = rng.between(low, high - 1) * 1_000_000
+  Level.units(whole + [0, 1, 500_000, rng.below(1_000_000)][rng.below(4)])
+}
+
+fn random_ingredients(edit rng: random.Rng) -> (List<Ingredient>, List<Measure>) {
+  var names = copy awkward_names
+  rng.shuffle(edit names)
+  listed = names[..rng.between(1, 5)].map(name => Ingredient {
+    name,
+    price: KronerPerKg.units(rng.below(100_000)),
+  })
+
+  rng.shuffle(edit names)
+  nutrients = names[..rng.below(4)].map(name => Measure {
+    name,
+    contents: listed.map(_ => random_level(edit rng, -9, 900)),
+  })
+
+  (listed, nutrients)
+}
+
+test "the ingredients read back as they were written" (seed: u32, notation: Notation) {
+  var rng = random.new(seed)
+  (listed, nutrients) = random_ingredients(edit rng)
+  catalog = read_ingredients(notation.sheet(ingredient_rows(listed, nutrients, notation)))
+  expect catalog.ingredients == listed and catalog.nutrients == nutrients
+}
+
+fn ingredient_rows(
+  listed: [Ingredient],
+  nutrients: [Measure],
+  notation: Notation,
+) -> List<List<Text>> {
+  var rows: List<List<Text>> = [["ingredient", "Price"]]
+  for ingredient in listed {
+    rows.push([ingredient.name, notation.number<KronerPerKg>(ingredient.price)])
+  }
+
+  for nutrient in nutrients {
+    rows[0].push(nutrient.name)
+    for at, content in nutrient.contents { rows[at + 1].push(notation.number<Level>(content)) }
+  }
+
+  rows
+}
+
+// A stage as the farmer means it. Each limit has the contents that it's about.
+data Needs {
+  feed: Kg,
+  limits: Set<(List<Content>, Side, Content)> = Set(),
+  barred: Set<Size> = Set(),
+}
+
+fn needs_of(farm: Farm, stage: Stage) -> Needs {
+  limits =
+    stage.limits.map(limit => (farm.measures[limit.measure].contents, limit.side, limit.bound))
+  Needs { feed: stage.feed, limits: Set.of(limits), barred: Set.of(stage.barred) }
+}
+
+test "no limit or bar is lost, moved or made up" (seed: u32, notation: Notation) {
+  var rng = random.new(seed)
+  (listed, nutrients) = random_ingredients(edit rng)
+  var needs = List.filled_by(rng.between(1, 4), _ => Needs { feed: Kg.units(rng.between(1, 9999)) })
+  var rows: List<List<Text>> = [["Feed"]]
+  for stage in needs { rows[0].push(notation.number(stage.feed)) }
+  for side in Side.all {
+    for nutrient in nutrients {
+      var row: List<Text> = ["{side.name} {nutrient.name}"]
+      for edit stage in needs {
+        bound = random_level(edit rng, -1, 2)
+        is_set = rng.chance(0.5)
+        row.push(if is_set { notation.number<Level>(bound) } else { "" })
+        if is_set { stage.limits.add((nutrient.contents, side, bound)) }
+      }
+
+      rows.push(row)
+    }
+
+    for at, ingredient in listed {
+      var row: List<Text> = ["{side.name}% {ingredient.name}"]
+      contents = List.filled_by(listed.size, other => Content(if other == at { 100 } else { 0 }))
+      for edit stage in needs {
+        bound = random_level(edit rng, 0, 2)
+        is_set = rng.chance(0.5)
+        row.push(if is_set { notation.number<Level>(bound) } else { "" })
+        if is_set and side is :max and bound == 0 {
+          stage.barred.add(at)
+        } else if is_set {
+          stage.limits.add((contents, side, bound))
+        }
+      }
+
+      rows.push(row)
+    }
+  }
+
+  for at, ingredient in listed {
+    var row: List<Text> = ["BAR {ingredient.name.upper_ascii()}"]
+    for edit stage in needs {
+      cell = ["", "no", "Yes"][rng.below(3)]
+      row.push(cell)
+      if cell == "Yes" { stage.barred.add(at) }
+    }
+
+    rows.push(row)
+  }
+
+  rng.shuffle(edit rows)
+  rows.insert(0, List.filled_by(needs.size + 1, at => "week {at}"))
+  catalog = read_ingredients(notation.sheet(ingredient_rows(listed, nutrients, notation)))
+  farm = read_stages(notation.sheet(rows), catalog, small_farm().equipment)
+  expect farm.ingredients == listed
+  expect farm.stages.map(stage => needs_of(farm, stage)) == needs
 }
