@@ -1,31 +1,29 @@
 #!/usr/bin/env python3
-"""Checks what the built program prints against the farmer's sheets, in exact fractions.
+"""Checks every figure that the built program prints against the farm, in exact fractions.
 
 With arguments, as in `audit.py SEEDS INGREDIENTS NUTRIENTS STAGES`, it tries farms of that size.
 """
-import csv
 import os
 import random
 import re
 import subprocess
 import sys
 from fractions import Fraction
-from math import ceil, floor
-from pathlib import Path
+from itertools import accumulate
+from math import floor
 
-
-def read_sheet(path):
-    header, *rows = csv.reader(Path(path).read_text().splitlines())
-    return {row[0]: dict(zip(header[1:], row[1:])) for row in rows}
-
-
-def write_sheet(path, rows):
-    Path(path).write_text("".join(",".join(map(str, row)) + "\n" for row in rows))
+import farms
 
 
 def printed_table(section):
     rows = [re.split(r" {2,}", line.strip()) for line in section.splitlines()[2:]]
-    return {row[0]: row[1:] for row in rows}
+    table = {row[0]: row[1:] for row in rows}
+    assert len(table) == len(rows), section
+    return table
+
+
+def half_up(exact, places):
+    return Fraction(floor(exact * 10**places + Fraction(1, 2)), 10**places)
 
 
 def rounds_to(exact, printed):
@@ -33,90 +31,118 @@ def rounds_to(exact, printed):
     return abs(exact - Fraction(printed)) <= Fraction(1, 2 * 10**places)
 
 
-def audit(ingredients_path, stages_path, batch, step):
-    command = [os.environ["PROGRAM"], ingredients_path, stages_path, "--batch", batch, "--step", step]
+def audit_mixing_sheet(farm, silo, section):
+    """Returns each ingredient's fraction of the batch, or nothing if the silo isn't needed."""
+    if section == f"Silo {silo} isn't needed.":
+        return {}
+
+    table = printed_table(section)
+    weights = [Fraction(weight) for weight, _ in table.values()]
+    assert all(weight > 0 and weight % Fraction(farm.step) == 0 for weight in weights), section
+    assert sum(weights) == Fraction(farm.batch), section
+    assert [Fraction(reads) for _, reads in table.values()] == list(accumulate(weights)), section
+
+    recipe = {name: weight / Fraction(farm.batch) for name, weight in zip(table, weights)}
+    batch, price = re.match(rf"Silo {silo}: mixing sheet for (\S+) kg at (\S+) kr/kg\n", section).groups()
+    assert Fraction(batch) == Fraction(farm.batch), section
+    assert Fraction(price) == half_up(farm.mean(recipe, "price"), 4), section
+    return recipe
+
+
+def audit_blend(farm, stage, recipes, cells):
+    """Returns each ingredient's fraction of the stage's feed."""
+    from_a, from_b, eaten, price, cost = (Fraction(cell.rstrip("%")) for cell in cells)
+    assert from_a + from_b == 100 and from_a % farm.blend_step == 0, stage
+    feed = farm.blend(*recipes, from_a)
+    assert sum(feed.values()) == 1, stage
+    assert farm.suits(feed, stage), stage
+    assert eaten == Fraction(farm.stages["feed"][stage]), stage
+    assert price == half_up(farm.mean(feed, "price"), 4), stage
+    assert cost == half_up(farm.stage_cost(feed, stage), 2), stage
+    return feed
+
+
+def audit_levels(farm, feeds, section):
+    table = printed_table(section)
+    assert re.split(r" {2,}", section.splitlines()[1].strip()) == list(feeds), section
+    assert table.keys() >= set(farm.nutrients()), section
+    for column, (stage, feed) in enumerate(feeds.items()):
+        for row, cells in table.items():
+            assert rounds_to(farm.level(feed, row), cells[column]), (stage, row)
+        for row, side, bound in farm.limits(stage):
+            assert farms.is_within(Fraction(table[row][column]), side, bound), (stage, row)
+
+
+def audit_left_out(farm, feeds, section):
+    """Returns the price at which each unused ingredient is worth buying, or None for never."""
+    unused = [name for name in farm.ingredients if all(feed[name] == 0 for feed in feeds.values())]
+    assert (section == "Every ingredient is used.\n") == (not unused), section
+    table = printed_table(section)
+    assert list(table) == unused, section
+
+    quotes = {}
+    for name, (price, fall, quote) in table.items():
+        assert Fraction(price) == Fraction(farm.ingredients[name]["price"]), section
+        if (fall, quote) == ("-", "not even free"):
+            quotes[name] = None
+        else:
+            quotes[name] = Fraction(quote)
+            assert 0 < Fraction(fall) == Fraction(price) - quotes[name], section
+            assert quotes[name] >= 0 and quotes[name] * 100 % 1 == 0, section
+    return quotes
+
+
+def audit(farm):
+    """Returns the exact cost of the printed plan, and its quotes."""
+    command = [os.environ["PROGRAM"], *farm.save()]
     output = subprocess.run(command, stdout=subprocess.PIPE, text=True, check=True).stdout
-    silo_a, silo_b, blends, total, levels, _ = output.split("\n\n")
-    ingredients, stages = read_sheet(ingredients_path), read_sheet(stages_path)
+    silo_a, silo_b, blends, total, levels, left_out = output.split("\n\n")
+    recipes = audit_mixing_sheet(farm, "A", silo_a), audit_mixing_sheet(farm, "B", silo_b)
 
-    recipes = []
-    for section in silo_a, silo_b:
-        recipe = {name: Fraction(cells[0]) for name, cells in printed_table(section).items()}
-        assert all(weight % Fraction(step) == 0 for weight in recipe.values()), section
-        assert sum(recipe.values()) == Fraction(batch) or "isn't needed" in section, section
-        recipes.append(recipe)
+    table = printed_table(blends)
+    assert list(table) == list(farm.stages["feed"]), blends
+    feeds = {stage: audit_blend(farm, stage, recipes, cells) for stage, cells in table.items()}
+    from_a = [int(cells[0].rstrip("%")) for cells in table.values()]
+    assert from_a[0] >= 50 and bool(recipes[1]) == (min(from_a) < 100), blends
 
-    cost = 0
-    for column, (stage, eaten) in enumerate(stages["feed"].items()):
-        feed = dict.fromkeys(ingredients, 0)
-        for recipe, percent in zip(recipes, printed_table(blends)[stage]):
-            for name, weight in recipe.items():
-                feed[name] += weight / Fraction(batch) * Fraction(percent.rstrip("%")) / 100
-        assert sum(feed.values()) == 1, stage
-
-        def mean(heading):
-            return sum(part * Fraction(ingredients[name][heading]) for name, part in feed.items())
-
-        cost += Fraction(eaten) * mean("price")
-        for label, cells in stages.items():
-            keyword, _, name = label.partition(" ")
-            if keyword == "feed" or not cells[stage]:
-                continue
-            if keyword == "bar":
-                assert feed[name] == 0, (stage, label)
-                continue
-            level, row = (100 * feed[name], f"% {name}") if "%" in keyword else (mean(name), name)
-            bound = Fraction(cells[stage])
-            assert level >= bound if keyword.startswith("min") else level <= bound, (stage, label)
-            assert rounds_to(level, printed_table(levels)[row][column]), (stage, label)
-
-    assert rounds_to(cost, total.split()[-2]), total
-
-
-def plant_farm(rng, ingredient_count, nutrient_count, stage_count):
-    """Writes sheets whose limits are drawn around a hidden plan, in thousandths of a batch."""
-    units = [10 ** rng.randint(-2, 5) for _ in range(nutrient_count)]
-    contents = [
-        [f"{rng.random() ** 4 * unit:.6f}" for unit in units] for _ in range(ingredient_count)
-    ]
-    rows = [["name", "price"] + [f"n{at}" for at in range(nutrient_count)]]
-    rows += [[f"i{at}", f"{rng.uniform(1, 20):.2f}"] + row for at, row in enumerate(contents)]
-    write_sheet("ingredients.csv", rows)
-
-    def recipe():
-        chosen = rng.sample(range(ingredient_count), ingredient_count // 2)
-        steps = rng.choices(chosen, [rng.random() for _ in chosen], k=1000)
-        return [steps.count(at) for at in range(ingredient_count)]
-
-    a, b = recipe(), recipe()
-    blends = [100, 0] + [rng.randint(0, 100) for _ in range(stage_count - 2)]
-    rng.shuffle(blends)
-    feeds = [[Fraction(x * p + y * (100 - p), 100_000) for x, y in zip(a, b)] for p in blends]
-
-    rows = [["stage"] + [f"s{at}" for at in range(stage_count)]]
-    rows.append(["feed"] + [rng.randint(1, 12) for _ in feeds])
-    for at in range(nutrient_count):
-        levels = [sum(p * Fraction(row[at]) for p, row in zip(feed, contents)) for feed in feeds]
-        rows.append([f"min n{at}"] + [f"{floor(level * 970_000)}e-6" for level in levels])
-        if rng.random() < 0.5:
-            rows.append([f"max n{at}"] + [f"{ceil(level * 1_030_000)}e-6" for level in levels])
-    for at in range(ingredient_count):
-        bars = ["yes" if feed[at] == 0 and rng.random() < 0.3 else "" for feed in feeds]
-        rows.append([f"bar i{at}"] + bars)
-    write_sheet("stages.csv", rows)
+    cost = sum(farm.stage_cost(feed, stage) for stage, feed in feeds.items())
+    assert Fraction(re.fullmatch(r"Cost per piglet: (\S+) kr", total)[1]) == half_up(cost, 2), total
+    audit_levels(farm, feeds, levels)
+    return cost, audit_left_out(farm, feeds, left_out)
 
 
 def audit_planted(seeds, *size):
     for seed in range(seeds):
         print("planted farm", seed, flush=True)
-        plant_farm(random.Random(seed), *size)
-        audit("ingredients.csv", "stages.csv", "500", "0.5")
+        audit(farms.planted(random.Random(seed), *size))
 
 
-if len(sys.argv) > 1:
-    audit_planted(*map(int, sys.argv[1:]))
-else:
-    example = Path(__file__).parent.parent / "example"
-    for batch, step in ("2000", "0.5"), ("100000", "0.001"):
-        audit(example / "ingredients.csv", example / "stages.csv", batch, step)
-    audit_planted(12, 12, 6, 5)
+def audit_varied(seeds):
+    for seed in range(seeds):
+        print("varied farm", seed, flush=True)
+        audit(farms.varied(random.Random(seed), 8, 3, 4, steps=400))
+
+
+def audit_quotes(seeds):
+    """These farms are so small that a cheaper plan can be looked for by trying them all."""
+    quote_count = 0
+    for seed in range(seeds):
+        print("tiny farm", seed, flush=True)
+        farm = farms.varied(random.Random(seed), 4, 1, 2, steps=4)
+        cost, quotes = audit(farm)
+        for name, price in quotes.items():
+            if price is not None:
+                assert farm.with_price(name, price).has_plan_using(name, under=cost), name
+                quote_count += 1
+    assert quote_count >= seeds / 2
+
+
+if __name__ == "__main__":
+    if len(sys.argv) > 1:
+        audit_planted(*map(int, sys.argv[1:]))
+    else:
+        for batch, step in ("2000", "0.5"), ("100000", "0.001"):
+            audit(farms.example(batch, step))
+        audit_planted(12, 12, 6, 5)
+        audit_varied(24)
+        audit_quotes(24)

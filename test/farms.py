@@ -1,0 +1,158 @@
+"""Farms for the scripts to try, and what the spec says of their feeds, in exact fractions."""
+import csv
+from dataclasses import dataclass, replace
+from fractions import Fraction
+from itertools import combinations_with_replacement
+from math import ceil, floor
+from pathlib import Path
+
+
+def is_within(level, side, bound):
+    return level >= bound if side == "min" else level <= bound
+
+
+@dataclass
+class Farm:
+    """Each sheet is its cells' texts, by row and then column. A feed is each ingredient's fraction."""
+
+    ingredients: dict
+    stages: dict
+    batch: str
+    step: str
+    blend_step: int = 1
+    is_danish: bool = False
+
+    def save(self):
+        """Writes the sheets, and returns the program's arguments."""
+        separator, mark = ";," if self.is_danish else ",."
+        for path, sheet in ("ingredients.csv", self.ingredients), ("stages.csv", self.stages):
+            rows = [["name", *next(iter(sheet.values()))]]
+            rows += [[label, *cells.values()] for label, cells in sheet.items()]
+            lines = [separator.join(cell.replace(".", mark) for cell in row) for row in rows]
+            Path(path).write_text("\n".join(lines) + "\n")
+        blending = [] if self.blend_step == 1 else ["--blend-step", str(self.blend_step)]
+        return ["ingredients.csv", "stages.csv", "--batch", self.batch, "--step", self.step, *blending]
+
+    def with_price(self, name, price):
+        row = {**self.ingredients[name], "price": f"{float(price):.4f}"}
+        return replace(self, ingredients={**self.ingredients, name: row})
+
+    def nutrients(self):
+        return list(next(iter(self.ingredients.values())))[1:]
+
+    def blend(self, a, b, from_a):
+        share = Fraction(from_a) / 100
+        return {name: a.get(name, 0) * share + b.get(name, 0) * (1 - share) for name in self.ingredients}
+
+    def mean(self, feed, heading):
+        return sum(part * Fraction(self.ingredients[name][heading]) for name, part in feed.items())
+
+    def stage_cost(self, feed, stage):
+        return Fraction(self.stages["feed"][stage]) * self.mean(feed, "price")
+
+    def level(self, feed, row):
+        """The row is a nutrient, or an ingredient's percentage, as in "% barley"."""
+        return 100 * feed[row[2:]] if row.startswith("% ") else self.mean(feed, row)
+
+    def demands(self, stage):
+        for label, cells in self.stages.items():
+            keyword, _, name = label.partition(" ")
+            if keyword != "feed" and cells[stage] not in ("", "no"):
+                is_bar = keyword == "bar" or (keyword == "max%" and Fraction(cells[stage]) == 0)
+                yield "bar" if is_bar else keyword, name, cells[stage]
+
+    def limits(self, stage):
+        for keyword, name, cell in self.demands(stage):
+            if keyword != "bar":
+                yield f"% {name}" if "%" in keyword else name, keyword[:3], Fraction(cell)
+
+    def suits(self, feed, stage):
+        if any(feed[name] != 0 for keyword, name, _ in self.demands(stage) if keyword == "bar"):
+            return False
+        return all(is_within(self.level(feed, row), *limit) for row, *limit in self.limits(stage))
+
+    def has_plan_using(self, ingredient, under):
+        """Tries every pair of recipes, with each stage's cheapest blend of them."""
+        steps = int(Fraction(self.batch) / Fraction(self.step))
+        recipes = [
+            {name: Fraction(chosen.count(name), steps) for name in chosen}
+            for chosen in combinations_with_replacement(self.ingredients, steps)
+        ]
+        for a, b in combinations_with_replacement(recipes, 2):
+            if ingredient not in a and ingredient not in b:
+                continue
+            feeds = [self.blend(a, b, from_a) for from_a in range(0, 101, self.blend_step)]
+            feeds.sort(key=lambda feed: self.mean(feed, "price"))
+            fed = {
+                stage: next((feed for feed in feeds if self.suits(feed, stage)), None)
+                for stage in self.stages["feed"]
+            }
+            if all(fed.values()) and any(feed[ingredient] for feed in fed.values()):
+                if sum(self.stage_cost(feed, stage) for stage, feed in fed.items()) < under:
+                    return True
+        return False
+
+
+def example(batch, step):
+    def read(name):
+        path = Path(__file__).parent.parent / "example" / name
+        header, *rows = csv.reader(path.read_text().splitlines())
+        return {row[0]: dict(zip(header[1:], row[1:])) for row in rows}
+
+    return Farm(read("ingredients.csv"), read("stages.csv"), batch, step)
+
+
+def plant(rng, ingredient_count, nutrient_count, stage_count, steps, blend_step):
+    """Returns a farm whose limits are drawn around a hidden plan, and that plan's feeds."""
+    units = {f"n{at}": 10 ** rng.randint(-2, 5) for at in range(nutrient_count)}
+    contents = [
+        {name: f"{rng.random() ** 4 * unit:.6f}" for name, unit in units.items()}
+        for _ in range(ingredient_count)
+    ]
+    names = [f"i{at}" for at in range(ingredient_count)]
+    ingredients = {name: {"price": f"{rng.uniform(1, 20):.2f}", **row} for name, row in zip(names, contents)}
+    farm = Farm(ingredients, {}, str(steps / 2), "0.5", blend_step)
+
+    def recipe():
+        chosen = rng.sample(names, ingredient_count // 2)
+        drawn = rng.choices(chosen, [rng.random() for _ in chosen], k=steps)
+        return {name: Fraction(drawn.count(name), steps) for name in names}
+
+    a, b = recipe(), recipe()
+    blends = [100, 0] + [blend_step * rng.randint(0, 100 // blend_step) for _ in range(stage_count - 2)]
+    rng.shuffle(blends)
+    feeds = {f"s{at}": farm.blend(a, b, from_a) for at, from_a in enumerate(blends)}
+
+    farm.stages["feed"] = {stage: str(rng.randint(1, 12)) for stage in feeds}
+    for name in units:
+        levels = {stage: farm.mean(feed, name) for stage, feed in feeds.items()}
+        farm.stages[f"min {name}"] = {at: f"{floor(level * 970_000)}e-6" for at, level in levels.items()}
+        if rng.random() < 0.5:
+            farm.stages[f"max {name}"] = {at: f"{ceil(level * 1_030_000)}e-6" for at, level in levels.items()}
+    for name in names:
+        farm.stages[f"bar {name}"] = {
+            stage: "yes" if feed[name] == 0 and rng.random() < 0.3 else "" for stage, feed in feeds.items()
+        }
+    return farm, feeds
+
+
+def planted(rng, *size):
+    return plant(rng, *size, steps=1000, blend_step=1)[0]
+
+
+def varied(rng, *size, steps):
+    """A planted farm that also has every other kind of row and option, in either notation."""
+    farm, feeds = plant(rng, *size, steps, blend_step=rng.choice([5, 10, 20, 25, 50, 100]))
+    farm.is_danish = rng.random() < 0.5
+
+    def row(cell):
+        return {stage: cell(feed) if rng.random() < 0.3 else "" for stage, feed in feeds.items()}
+
+    farm.stages["feed"] = {stage: f"{rng.uniform(0.5, 12):.3f}" for stage in feeds}
+    for name, cells in farm.ingredients.items():
+        cells["price"] += rng.choice(["", "5", "01"])
+        farm.stages[f"min% {name}"] = row(lambda feed: f"{floor(feed[name] * 900) / 10}")
+        farm.stages[f"max% {name}"] = row(lambda feed: f"{min(ceil(feed[name] * 1100) / 10, 100)}")
+        bars = farm.stages[f"bar {name}"]
+        bars.update({stage: cell or rng.choice(["", "no"]) for stage, cell in bars.items()})
+    return farm
