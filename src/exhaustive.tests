@@ -1,7 +1,9 @@
 // A slow and obvious planner for tiny farms, written from SPEC.md. It calls none of the program's
 // functions.
 import random
-import ./farm { Content, Equipment, Farm, Ingredient, Limit, Measure, Price, Stage, Weight }
+import ./farm {
+  Content, Equipment, Farm, Ingredient, KronerPerKg, Limit, Measure, Price, Stage, Weight,
+}
 
 // Three stages, four ingredients and two nutrients, in batches of six steps.
 pub fn tiny_farm(seed: Int) -> Farm {
@@ -34,10 +36,68 @@ pub fn tiny_farm(seed: Int) -> Farm {
   Farm { ingredients, measures, stages, equipment: Equipment { batch: 6, step: 1, blend_step: 25 } }
 }
 
-// The cheapest plan's cost per piglet, in kroner, if each stage takes one of its `choices` of
-// blend.
-pub fn least_cost(farm: Farm, choices: [List<Int>]) -> F64? {
-  recipes = all_recipes()
+// Up to four ingredients, four stages and six steps in a batch, with every kind of limit, and blend
+// steps from 10 to 100.
+pub fn tiny_farm_of_any_shape(seed: Int) -> Farm {
+  var rng = random.new(seed)
+  ingredients = List.filled_by([1, 2, 3, 3, 4, 4, 4][rng.below(7)], at => Ingredient {
+    name: "i{at}",
+    price: KronerPerKg.units(100 * rng.between(0, 900)),
+  })
+
+  nutrients = rng.between(1, 2)
+  var measures = List.filled_by(nutrients, at => Measure {
+    name: "n{at}",
+    contents: ingredients.map(_ => Content(rng.between(-5, 100))),
+  })
+
+  for at, ingredient in ingredients {
+    contents = List.filled_by(ingredients.size, other => Content(if other == at { 100 } else { 0 }))
+    measures.push(Measure { name: "% {ingredient.name}", contents })
+  }
+
+  stages = List.filled_by(rng.between(1, 4), at => {
+    var stage = Stage { name: "s{at}", feed: Weight(rng.between(1, 9)) }
+    for measure in 0..measures.size {
+      (chance, least) = if measure < nutrients {
+        (0.4, rng.below(60))
+      } else {
+        (0.12, rng.below(40))
+      }
+
+      if rng.chance(chance) {
+        stage.limits.push(Limit { measure, side: :min, bound: Content(least) })
+      }
+
+      if rng.chance(chance) {
+        stage.limits.push(Limit { measure, side: :max, bound: Content(least + rng.between(5, 60)) })
+      }
+    }
+
+    if rng.chance(0.25) { stage.barred.push(rng.below(ingredients.size)) }
+    stage
+  })
+
+  equipment = Equipment {
+    batch: Weight(10 * rng.between(1, 6)),
+    step: 10,
+    blend_step: [10, 20, 25, 50, 100][rng.below(5)],
+  }
+
+  Farm { ingredients, measures, stages, equipment }
+}
+
+// The cheapest plan's cost per piglet, in kroner.
+pub fn least_cost(farm: Farm) -> F64? {
+  step = farm.equipment.blend_step
+  every_blend = List.filled_by(100 / step + 1, at => at * step)
+  least_cost_with(farm, List.filled(farm.stages.size, every_blend))
+}
+
+// The same, if each stage takes one of its `choices` of blend.
+pub fn least_cost_with(farm: Farm, choices: [List<Int>]) -> F64? {
+  steps = farm.equipment.batch.units / farm.equipment.step.units
+  recipes = all_recipes(steps, farm.ingredients.size)
   var least = F64.infinity()
   for a in recipes {
     for b in recipes {
@@ -59,15 +119,16 @@ pub fn least_cost(farm: Farm, choices: [List<Int>]) -> F64? {
   if least == F64.infinity() { none } else { least }
 }
 
-fn all_recipes() -> List<[Int; 4]> {
+// Every way to share these steps among the first few of four ingredients.
+fn all_recipes(steps: Int, ingredients: Size) -> List<[Int; 4]> {
   var recipes = List<[Int; 4]>()
-  for i in 0..=6 {
-    for j in 0..=6 - i {
-      for k in 0..=6 - i - j { recipes.push([i, j, k, 6 - i - j - k]) }
+  for i in 0..=steps {
+    for j in 0..=steps - i {
+      for k in 0..=steps - i - j { recipes.push([i, j, k, steps - i - j - k]) }
     }
   }
 
-  recipes
+  recipes.filter(recipe => recipe[..ingredients].sum() == steps)
 }
 
 // This is infinite if the stage can't be fed that way.
@@ -76,16 +137,16 @@ fn stage_cost(farm: Farm, stage: Stage, a: [Int; 4], b: [Int; 4], blend: Int) ->
     if (blend > 0 and a[barred] > 0) or (blend < 100 and b[barred] > 0) { return F64.infinity() }
   }
 
-  var kg_in_600 = [0; 4], kroner = 0.0
-  for at in 0..4 {
-    kg_in_600[at] = a[at] * blend + b[at] * (100 - blend)
-    kroner += F64(kg_in_600[at]) * F64(farm.ingredients[at].price)
+  var parts = [0; 4], kroner = 0.0
+  for at, ingredient in farm.ingredients {
+    parts[at] = a[at] * blend + b[at] * (100 - blend)
+    kroner += F64(parts[at]) * F64(ingredient.price)
   }
 
   for limit in stage.limits {
     var excess = 0
     for at, content in farm.measures[limit.measure].contents {
-      excess += kg_in_600[at] * (content.units - limit.bound.units)
+      excess += parts[at] * (content.units - limit.bound.units)
     }
 
     if (limit.side is :min and excess < 0) or (limit.side is :max and excess > 0) {
@@ -93,5 +154,5 @@ fn stage_cost(farm: Farm, stage: Stage, a: [Int; 4], b: [Int; 4], blend: Int) ->
     }
   }
 
-  kroner / 600.0 * F64(stage.feed)
+  kroner / F64(parts.sum()) * F64(stage.feed)
 }

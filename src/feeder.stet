@@ -31,6 +31,23 @@ pub fn settings_near(model: Model, mixes: [Mix], blend_step: Int, visits: Int) -
   )
 }
 
+// Every setting of the feeder, but for those that only swap the silos. Returns none if, with those,
+// there are more than `most`.
+pub fn every_setting(stages: Size, blend_step: Int, most: Int) -> List<List<Percent>>? {
+  var settings: List<List<Percent>> = [[]]
+  for _ in 0..stages {
+    if settings.size * (100 / blend_step + 1) > most { return none }
+    var longer = List<List<Percent>>()
+    for blends in settings {
+      for blend in 0..=100 by blend_step { longer.push(blends + [Percent(blend)]) }
+    }
+
+    settings = longer
+  }
+
+  settings.filter(blends => blends == silo_a_first(blends))
+}
+
 // The shares, drawn toward one silo or the other. With a stronger recipe in the far silo these
 // often give the same feeds, but they round differently.
 fn squeezed(shares: [F64]) -> List<List<F64>> {

@@ -1,5 +1,5 @@
 import random
-import ./exhaustive { least_cost, tiny_farm }
+import ./exhaustive { least_cost, tiny_farm, tiny_farm_of_any_shape }
 import ./farm { Content, Equipment, Farm, Weight }
 import ./fixtures { costs, farm_of, small_farm }
 import ./plan { Draft, Recipes }
@@ -30,10 +30,7 @@ test "a plan that's cheaper at today's prices is taken instead" {
   expect costs(advise(wasteful).plan, 23.0)
 }
 
-fn true_least_cost(farm: Farm) -> F64 {
-  every_blend: List<Int> = [0, 25, 50, 75, 100]
-  least_cost(farm, List.filled(3, every_blend)) else panic("there's a plan")
-}
+fn true_least_cost(farm: Farm) -> F64 { least_cost(farm) else panic("there's a plan") }
 
 test "trying every plan finds a saving at the quoted price, and none a step above it" (seed: u32) {
   farm = tiny_farm(seed)
@@ -48,6 +45,34 @@ test "trying every plan finds a saving at the quoted price, and none a step abov
 
     expect true_least_cost(farm.with_price(quote.ingredient, too_dear)) > today - 1e-9
   }
+}
+
+test "quotes are the highest that they can be, on tiny farms of any shape" (seed: u32) {
+  farm = tiny_farm_of_any_shape(seed)
+  plan = search.cheapest_plan(farm) else return
+  today = true_least_cost(farm)
+  for quote in advise(plan).quotes {
+    var too_dear = Price(0)
+    if quote.price() is some(price) {
+      expect true_least_cost(farm.with_price(quote.ingredient, price)) < today - 1e-9
+      too_dear = price + 0.01
+    }
+
+    // NOTES.md says that savings under a millionth of the cost aren't searched for.
+    expect true_least_cost(farm.with_price(quote.ingredient, too_dear)) >= today * (1.0 - 1e-6)
+  }
+}
+
+test "an ingredient may only pay at blends that look poor before rounding" {
+  farm = farm_of(
+    "i,price,n0\ni0,3.34,29\ni1,1.97,58\ni2,7.03,56\ni3,1.23,38",
+    "s,s0,s1,s2,s3\nfeed,6,3,1,6\nmin n0,,,,30\nmin% i2,29,,,\nmax% i2,,,30,",
+  )
+  found = advice_for(Farm { ..farm, equipment: Equipment { batch: 10, step: 10, blend_step: 20 } })
+  expect costs(found.plan, 33.6)
+
+  // If it's free, a plan that feeds 12.4 kg of it costs 25.308 kr.
+  expect found.quotes[0].ingredient == 0 and found.quotes[0].price() == 0.66
 }
 
 // The floats are at their weakest here. A plan may be missed, but nothing may panic or hang.

@@ -1,4 +1,4 @@
-import ./exhaustive { least_cost, tiny_farm }
+import ./exhaustive { least_cost_with, tiny_farm }
 import ./fixtures { costs, farm_of }
 
 fn rounded(farm: Farm, blends: List<Percent>) -> Plan? {
@@ -27,5 +27,5 @@ test "matches trying every pair of recipes" (seed: u32, quarters: [Quarters; 3])
   blends = quarters.map(count => Percent(25 * count))
   var choices = List<List<Int>>()
   for blend in blends { choices.push([blend]) }
-  expect costs(rounded(farm, blends), least_cost(farm, choices))
+  expect costs(rounded(farm, blends), least_cost_with(farm, choices))
 }

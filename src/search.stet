@@ -16,6 +16,7 @@ data Effort {
   starts: Size,  // how many starts are drawn at random
   visits: Int,   // how many settings have their neighbors tried
   passes: List<Pass>,
+  sweep: Int = 1_000_000,  // the most work that's spent on rounding every setting
 }
 
 // One pass of rounding over the most promising settings.
@@ -49,6 +50,8 @@ const rival_effort = Effort {
 // In blend steps. It can take a long move to save a whole step of a costly ingredient.
 const adjusting_strides = [1, 4, 12]
 const adjusting_splits_per_ingredient = 30
+
+const sweeping_splits_per_ingredient = 100
 
 // This many settings are rounded at once, and then the cutoff is lowered.
 const wave_size = 8
@@ -107,6 +110,13 @@ fn round_cheapest(farm: Farm, model: Model, mixes: [Mix], cutoff: F64, effort: E
 
     best.try_rounding(farm, model, chosen, pass.splits_per_ingredient, pass.margin)
     if pass.margin == 0 { best.adjust_blends(farm, model) }
+  }
+
+  // A setting's unrounded cost says little if a batch has few steps, so where it's cheap to, this
+  // tries them all. The work for each grows about as the cube of the number of ingredients.
+  most = effort.sweep / max(farm.ingredients.size, 4).pow(3)
+  if feeder.every_setting(farm.stages.size, farm.equipment.blend_step, most) is some(all) {
+    best.try_rounding(farm, model, all, sweeping_splits_per_ingredient)
   }
 
   best.plan

@@ -1,4 +1,4 @@
-import ./exhaustive { least_cost, tiny_farm }
+import ./exhaustive { least_cost, tiny_farm, tiny_farm_of_any_shape }
 import ./fixtures { costs, farm_of, small_farm }
 
 test "finds the plan that was worked out by hand" {
@@ -17,11 +17,24 @@ test "needs may rise and fall" {
   expect costs(plan, 5.0 + 2.0 * 1.7)  // No stage gets more soy than it needs.
 }
 
-// The search promises no optimum, but on farms this small it should try everything that matters.
-test "matches trying every recipe and every blend" (seed: u32) {
+// Real farms have too many settings to try them all, so the rest of the search is tested by itself.
+// It promises no optimum, but on these farms it should try everything that matters.
+test "matches trying every recipe and every blend, without a sweep" (seed: u32) {
   farm = tiny_farm(seed)
-  every_blend: List<Int> = [0, 25, 50, 75, 100]
-  expect costs(cheapest_plan(farm), least_cost(farm, List.filled(3, every_blend)))
+  model = Model(farm)
+  effort = Effort { ..full_effort, sweep: 0 }
+  found = round_cheapest(farm, model, unrounded_mixes(farm, model), F64.infinity(), effort)
+  expect costs(found, least_cost(farm))
+}
+
+test "matches trying every recipe and every blend, on tiny farms of any shape" (seed: u32) {
+  farm = tiny_farm_of_any_shape(seed)
+  expect costs(cheapest_plan(farm), least_cost(farm))
+}
+
+test "the only plans, or the cheapest, may be far from the best unrounded blends" {
+  farm = tiny_farm_of_any_shape(each(1610, 4967, 8200, 9683, 24, 6896, 7676, 8295))
+  expect least_cost(farm) is some(least) and costs(cheapest_plan(farm), least)
 }
 
 test "the blends keep moving after rounding, for as long as that pays" {
