@@ -1,22 +1,36 @@
 // Alternates the linear programs for the recipes and for the shares, until the cost stops falling.
 import ./model { Mix, Model }
 
-const first_reach = 0.25
 const last_reach = 0.002  // This is well below the finest blend step.
-const max_rounds = 60
+
+// A move that saves less than `least_saving` is divided by `retreat` and tried again.
+data Pace { first_reach: F64, retreat: F64, least_saving: F64, max_rounds: Int }
+
+const patient = Pace { first_reach: 0.25, retreat: 2.0, least_saving: 1e-9, max_rounds: 60 }
+const brisk = Pace { first_reach: 0.1, retreat: 3.0, least_saving: 1e-5, max_rounds: 12 }
 
 // Returns a mix that no small change improves. Another start may lead to a cheaper one.
 pub fn settle(model: Model, start: [F64]) -> Mix? {
-  var mix = try model.best_recipes(stretched(start)), reach = first_reach
-  for _ in 0..max_rounds {
+  alternate(model, start, patient, shares => model.best_recipes(stretched(shares)))
+}
+
+// Lets settled shares follow a change to the model's holds. They aren't stretched, since the silos
+// may no longer be free to hold any feed.
+pub fn resettle(model: Model, start: [F64]) -> Mix? {
+  alternate(model, start, brisk, shares => model.best_recipes(shares))
+}
+
+fn alternate(model: Model, start: [F64], pace: Pace, mix_for: fn([F64]) -> Mix?) -> Mix? {
+  var mix = try mix_for(start), reach = pace.first_reach
+  for _ in 0..pace.max_rounds {
     shares = model.best_shares(mix, reach) else break
     moved = distance(shares, mix.shares)
     if moved < last_reach { break }
 
-    if model.best_recipes(stretched(shares)) is some(next) and next.cost < mix.cost - 1e-9 {
+    if mix_for(shares) is some(next) and next.cost < mix.cost - pace.least_saving {
       mix = next
     } else {
-      reach = moved / 2.0
+      reach = moved / pace.retreat
     }
   }
 

@@ -81,7 +81,7 @@ pub fn silo_a_first(blends: List<Percent>) -> List<Percent> {
   if blends < swapped { swapped } else { blends }
 }
 
-fn nearest_blends(shares: [F64], blend_step: Int) -> List<Percent> {
+pub fn nearest_blends(shares: [F64], blend_step: Int) -> List<Percent> {
   shares.map(share => {
     steps = (share * F64(100 / blend_step)).round().to_int() else panic("a share is from 0 to 1")
     Percent(steps * blend_step)

@@ -14,10 +14,14 @@ pub data Requirement { contents: List<F64>, least: F64 }
 // A stage, whose `portion` is its part of all that a piglet eats.
 pub data Diet { portion: F64, requirements: List<Requirement>, barred: List<Size> }
 
+// Keeps one of the recipes' fractions within a range. Silo A's are numbered first, and then B's.
+pub data Hold { variable: Size, low: F64, high: F64 }
+
 pub data Model {
   prices: List<F64>,  // multiples of the typical price
   diets: List<Diet>,
   cost_unit: F64,  // the kroner per piglet that a cost of 1 stands for
+  holds: List<Hold> = [],
 }
 
 // A plan before rounding. The recipes are fractions of a batch, and each stage's share is the
@@ -51,6 +55,25 @@ fn requirement(farm: Farm, limit: Limit) -> Requirement {
     contents: contents.map(content => content / scale),
     least: F64(limit.bound) / scale,
   }
+}
+
+// How many times its limit a level would be, at most, if this fraction were the whole feed.
+pub fn Model.potency(self, variable: Size) -> F64 {
+  var most = 0.0
+  for diet in @diets {
+    for needed in diet.requirements {
+      most = max(most, needed.contents[variable % @prices.size].abs())
+    }
+  }
+
+  most
+}
+
+// A step of an amino acid moves a level far more than a step of barley does. Those are rounded
+// first, while the grain is still free to make up for them.
+pub fn Model.most_potent_first(self) -> List<Size> {
+  potency = List.filled_by(2 * @prices.size, at => @potency(at))
+  List.filled_by(potency.size, at => Size(at)).sorted_by(at => -potency[at])
 }
 
 // The cheapest recipes for these shares. There are none if the bars leave a silo empty.
@@ -121,7 +144,7 @@ pub fn Model.best_shares(self, mix: Mix, reach: F64) -> List<F64>? {
   List.filled_by(@diets.size, stage => without_traces(solver.value(first_share + stage)))
 }
 
-fn Diet.allows(self, recipe: [F64]) -> Bool {
+pub fn Diet.allows(self, recipe: [F64]) -> Bool {
   @barred.all(ingredient => recipe[ingredient] <= simplex.tolerance)
 }
 
@@ -140,6 +163,12 @@ fn Model.recipe_program(self, shares: [F64]) -> Program {
   var program = Program {}
   program.variables.append(@fractions(shares))
   program.variables.append(@fractions(shares.map(share => 1.0 - share)))
+  for hold in @holds {
+    edit variable = program.variables[hold.variable]
+    variable.low = max(variable.low, hold.low)
+    variable.high = min(variable.high, hold.high)
+  }
+
   first_miss = program.variables.size
   program.variables.grow_by(@diets.size, Variable {
     cost: miss_penalty,

@@ -40,7 +40,7 @@ pub fn round(
   var best: Rounded? = none
   var tree = Tree {
     steps_per_batch,
-    order: most_potent_first(model),
+    order: model.most_potent_first(),
     cutoff,
     splits_left: max_splits,
   }
@@ -83,19 +83,6 @@ fn Tree.feed_cost(self, solver: Solver) -> F64 {
   }
 
   total
-}
-
-// A step of an amino acid moves a level far more than a step of barley does. Those are rounded
-// first, while the grain is still free to make up for them.
-fn most_potent_first(model: Model) -> List<Size> {
-  var potency = List.filled(model.prices.size, 0.0)
-  for diet in model.diets {
-    for needed in diet.requirements {
-      for at, content in needed.contents { potency[at] = max(potency[at], content.abs()) }
-    }
-  }
-
-  List.filled_by(2 * potency.size, at => Size(at)).sorted_by(at => -potency[at % potency.size])
 }
 
 // Rounds one variable after another in the cheaper direction, and puts off the other. Returns

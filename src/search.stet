@@ -1,8 +1,9 @@
 // Looks for the cheapest plan: it settles each start, lists the feeder's settings near the best
-// results, and rounds recipes for the most promising of those.
+// results and those that suit whole doses, and rounds recipes for the most promising of those.
 import parallel
 import ./alternation
 import ./cost
+import ./dosing { Beam }
 import ./farm { Farm, Price }
 import ./feeder
 import ./model { Mix, Model }
@@ -15,6 +16,8 @@ import ./starts
 data Effort {
   starts: Size,  // how many starts are drawn at random
   visits: Int,   // how many settings have their neighbors tried
+  beam: Beam,
+  tries_without_barred: Bool,
   passes: List<Pass>,
   sweep: Int = 1_000_000,  // the most work that's spent on rounding every setting
 }
@@ -25,6 +28,8 @@ data Pass { settings: Size, splits_per_ingredient: Int, margin: Int = 0 }
 const full_effort = Effort {
   starts: 120,
   visits: 60,
+  beam: Beam { width: 16, depth: 24 },
+  tries_without_barred: true,
   passes: [
     Pass { settings: 8, splits_per_ingredient: 30, margin: 32 },
     Pass { settings: 8, splits_per_ingredient: 30, margin: 8 },
@@ -39,6 +44,8 @@ const full_effort = Effort {
 const rival_effort = Effort {
   starts: 8,
   visits: 20,
+  beam: Beam { width: 4, depth: 16 },
+  tries_without_barred: false,
   passes: [
     Pass { settings: 2, splits_per_ingredient: 10, margin: 8 },
     Pass { settings: 2, splits_per_ingredient: 10, margin: 2 },
@@ -51,6 +58,7 @@ const rival_effort = Effort {
 const adjusting_strides = [1, 4, 12]
 const adjusting_splits_per_ingredient = 30
 
+const first_splits_per_ingredient = 30
 const sweeping_splits_per_ingredient = 100
 
 // This many settings are rounded at once, and then the cutoff is lowered.
@@ -99,6 +107,11 @@ fn settle_all(model: Model, all_starts: [List<F64>]) -> List<Mix> {
 fn round_cheapest(farm: Farm, model: Model, mixes: [Mix], cutoff: F64, effort: Effort) -> Plan? {
   settings = feeder.settings_near(model, mixes, farm.equipment.blend_step, effort.visits)
   var best = Best { plan: none, cutoff }
+
+  // The best setting goes first, so that it wins a tie. It's often simpler.
+  var first = settings.first_items(1).map(setting => setting.blends)
+  for blends in dosed_blends(farm, model, mixes, cutoff, effort) { first.push_unique(blends) }
+  best.try_rounding(farm, model, first, first_splits_per_ingredient)
   for pass in effort.passes {
     var chosen = List<List<Percent>>()
     if best.plan is some(plan) { chosen.push(plan.draft.blends) }
@@ -120,6 +133,26 @@ fn round_cheapest(farm: Farm, model: Model, mixes: [Mix], cutoff: F64, effort: E
   }
 
   best.plan
+}
+
+// Blends that suit whole steps of the potent ingredients, starting from the cheapest mix.
+fn dosed_blends(
+  farm: Farm,
+  model: Model,
+  mixes: [Mix],
+  cutoff: F64,
+  effort: Effort,
+) -> List<List<Percent>> {
+  cheapest = mixes.min_by(mix => mix.cost) else return []
+  steps = F64(farm.equipment.steps_per_batch())
+  var dosed = dosing.round(model, cheapest, steps, effort.beam, cutoff)
+  if effort.tries_without_barred {
+    dosed.append(dosing.round_without_barred(model, cheapest, steps, effort.beam))
+  }
+
+  dosed.map(
+    mix => feeder.silo_a_first(feeder.nearest_blends(mix.shares, farm.equipment.blend_step))
+  )
 }
 
 // The cheapest plan so far, and the cost that another has to be under.

@@ -9,7 +9,8 @@ printf '\357\273\277fase;uge 1;uge 2\r\nfeed;2;10\r\nmin protein;250;160\r\n' > 
 grep -F 'sojaskrå    500         1000' out
 grep -F 'Cost per piglet: 22.50 kr' out
 
-# With steps this coarse, a search that only nudges the blends stops at 112 kr.
+# With steps this coarse, a search that only nudges the blends stops at 112 kr, and one whose
+# blends ignore the doses stops at 104.23 kr.
 example="$(dirname "$0")/../example"
 "$PROGRAM" "$example/ingredients.csv" "$example/stages.csv" --batch 500 --step 2 > out
-awk '/^Cost per piglet/ { is_cheap = $4 <= 104.23 } END { exit !is_cheap }' out
+awk '/^Cost per piglet/ { is_cheap = $4 <= 101.77 } END { exit !is_cheap }' out

@@ -1,0 +1,41 @@
+import ./fixtures { farm_of, is_near }
+
+const beam = Beam { width: 4, depth: 8 }
+
+// The stages need 2% and 1% of lysine, and one step of it is 5% of a batch.
+fn lysine_model(more_rows: Text) -> Model {
+  Model(
+    farm_of(
+      "name,price,lysine\nbarley,1,0\nrye,0.99,0\nlysine,50,100",
+      "stage,a,b\nfeed,1,1\nmin lysine,2,1\n{more_rows}",
+    )
+  )
+}
+
+fn settled(model: Model) -> Mix {
+  alternation.settle(model, [1.0, 0.0]) else panic("there are recipes")
+}
+
+fn drawn_from_dosed_silo(mix: Mix) -> List<F64> {
+  mix.shares.map(share => if mix.a[2] > mix.b[2] { share } else { 1.0 - share })
+}
+
+test "a dose that's less than a step goes in one silo, and the shares dilute it" {
+  model = lysine_model("")
+  mix = round(model, settled(model), 20.0, beam, F64.infinity())[0]
+  expect is_near([min(mix.a[2], mix.b[2]), max(mix.a[2], mix.b[2])], [0.0, 0.05])
+  expect is_near(drawn_from_dosed_silo(mix), [0.4, 0.2])
+}
+
+test "nothing is kept that costs as much as the cutoff" {
+  model = lysine_model("")
+  expect round(model, settled(model), 20.0, beam, 1.0).is_empty()
+}
+
+test "a stage may draw on both silos once what it bars is left out" {
+  model = lysine_model("bar rye,yes,")
+  expect round(model, settled(model), 20.0, beam, F64.infinity())[0].shares[0] == 1.0
+
+  mix = round_without_barred(model, settled(model), 20.0, beam)[0]
+  expect is_near(drawn_from_dosed_silo(mix), [0.4, 0.2])
+}
