@@ -34,8 +34,15 @@ test "nothing is kept that costs as much as the cutoff" {
 
 test "a stage may draw on both silos once what it bars is left out" {
   model = lysine_model("bar rye,yes,")
-  expect round(model, settled(model), 20.0, beam, F64.infinity())[0].shares[0] == 1.0
+  mixes = round(model, settled(model), 20.0, beam, F64.infinity())
+  expect mixes.any(mix => mix.b[1] > 0.0 and mix.shares[0] == 1.0)
 
-  mix = round_without_barred(model, settled(model), 20.0, beam)[0]
+  mix = mixes.min_by(mix => mix.cost) else panic("there are mixes")
   expect is_near(drawn_from_dosed_silo(mix), [0.4, 0.2])
+}
+
+test "a barred ingredient can be kept, whatever that costs" {
+  model = lysine_model("bar rye,yes,")
+  mixes = round(model, settled(model), 20.0, Beam { ..beam, keeping: 1 }, F64.infinity())
+  expect not mixes.is_empty() and mixes.all(mix => mix.b[1] >= 0.05 - 1e-9)
 }

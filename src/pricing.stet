@@ -16,10 +16,13 @@ type Finding = quote(Quote) | better(Plan)
 
 // The advice may be about a cheaper plan than the one that's given.
 pub fn advise(take plan: Plan) -> Advice {
+  var earlier = List<Quote>()
   loop {
-    unused = advice.left_out(plan)
     var quotes = List<Quote>(), better = List<Plan>()
-    for finding in parallel.map(unused, ingredient => appraise(plan, ingredient)) {
+    for finding in parallel.map(
+      advice.left_out(plan),
+      ingredient => appraise(plan, ingredient, earlier),
+    ) {
       match finding {
         :quote(quote) => quotes.push(quote)
         :better(found) => better.push(found)
@@ -27,15 +30,21 @@ pub fn advise(take plan: Plan) -> Advice {
     }
 
     plan = better.min_by(found => cost.per_piglet(found)) else return Advice(plan, quotes)
+    earlier = quotes
   }
 }
 
 // Starts with the ingredient free. Each rival stays cheaper up to some price, and the next search
-// is just above that. This is Newton's method, so it takes few rounds.
-fn appraise(plan: Plan, ingredient: Size) -> Finding {
+// is just above that. This is Newton's method, so it takes few rounds. It takes fewer if one of the
+// `earlier` quotes, which were against a dearer plan, has a rival that can beat this one too.
+fn appraise(plan: Plan, ingredient: Size, earlier: [Quote]) -> Finding {
   var quote = Quote { ingredient, rival: none }, trial = KronerPerKg(0)
+  var reused = earlier
+    .first_where(each => each.ingredient == ingredient)?.rival
+    .map(rival => repriced(rival, ingredient, 0))
+  if reused is some(rival) and cost.per_piglet(rival) >= cost.per_piglet(plan) { reused = none }
   while trial < plan.farm.ingredients[ingredient].price {
-    rival = search.rival_plan(plan, ingredient, trial) else break
+    rival = (reused.take() else search.rival_plan(plan, ingredient, trial, quote.rival)) else break
     today = repriced(rival, ingredient, plan.farm.ingredients[ingredient].price)
     if cost.per_piglet(today) < cost.per_piglet(plan) { return :better(today) }
 

@@ -2,7 +2,7 @@ import random
 import ./exhaustive { least_cost, tiny_farm, tiny_farm_of_any_shape }
 import ./farm { Content, Equipment, Farm, Weight }
 import ./fixtures { costs, farm_of, small_farm }
-import ./plan { Draft, Recipes }
+import ./plan { Draft, Recipes, Steps }
 
 fn advice_for(farm: Farm) -> Advice {
   advise(search.cheapest_plan(farm) else panic("there's a plan"))
@@ -95,4 +95,14 @@ test "survives the ends of every range" (seed: u32) {
 
   plan = search.cheapest_plan(farm) else return
   expect cost.per_piglet(advise(plan).plan) <= cost.per_piglet(plan)
+}
+
+test "an earlier rival only saves work, whether or not it can beat this plan" {
+  plan = search.cheapest_plan(small_farm()) else panic("there's a plan")
+  with_peas: [List<Steps>; 2] = [[0, 0, 0, 20], [0, 0, 19, 1]]
+  recipes = Recipes { a: with_peas[each(0, 1)], b: [16, 4, 0, 0] }
+  rival = accept(small_farm(), Draft { recipes, blends: [100, 0] })
+  expect rival is not none
+  expect appraise(plan, 3, [Quote { ingredient: 3, rival }]) is :quote(quote)
+    and quote.price() == 3.49
 }

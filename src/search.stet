@@ -17,7 +17,6 @@ data Effort {
   starts: Size,  // how many starts are drawn at random
   visits: Int,   // how many settings have their neighbors tried
   beam: Beam,
-  tries_without_barred: Bool,
   passes: List<Pass>,
   sweep: Int = 1_000_000,  // the most work that's spent on rounding every setting
 }
@@ -29,7 +28,6 @@ const full_effort = Effort {
   starts: 120,
   visits: 60,
   beam: Beam { width: 16, depth: 24 },
-  tries_without_barred: true,
   passes: [
     Pass { settings: 8, splits_per_ingredient: 30, margin: 32 },
     Pass { settings: 8, splits_per_ingredient: 30, margin: 8 },
@@ -45,13 +43,24 @@ const rival_effort = Effort {
   starts: 8,
   visits: 20,
   beam: Beam { width: 4, depth: 16 },
-  tries_without_barred: false,
   passes: [
     Pass { settings: 2, splits_per_ingredient: 10, margin: 8 },
     Pass { settings: 2, splits_per_ingredient: 10, margin: 2 },
-    Pass { settings: 32, splits_per_ingredient: 10 },
+    Pass { settings: 16, splits_per_ingredient: 10 },
     Pass { settings: 2, splits_per_ingredient: 100 },
   ],
+}
+
+// An ingredient that some stage bars needs quite other blends than the plan's, so it gets a second
+// look before the search gives up.
+fn second_look(ingredient: Size) -> Effort {
+  Effort {
+    starts: 0,
+    visits: 0,
+    beam: Beam { ..full_effort.beam, keeping: ingredient },
+    passes: [Pass { settings: 1, splits_per_ingredient: 100 }],
+    sweep: 0,
+  }
 }
 
 // In blend steps. It can take a long move to save a whole step of a costly ingredient.
@@ -86,7 +95,8 @@ pub fn unrounded_mixes(farm: Farm, model: Model) -> List<Mix> {
 }
 
 // The best plan that's found with one ingredient at another price, if it costs less than this plan.
-pub fn rival_plan(plan: Plan, ingredient: Size, price: Price) -> Plan? {
+// `last` is the rival that was found at a lower price, if any.
+pub fn rival_plan(plan: Plan, ingredient: Size, price: Price, last: Plan?) -> Plan? {
   farm = plan.farm.with_price(ingredient, price)
   model = Model(farm)
   shares = to_shares(plan.draft.blends)
@@ -96,7 +106,16 @@ pub fn rival_plan(plan: Plan, ingredient: Size, price: Price) -> Plan? {
 
   to_beat = cost.per_piglet(plan)
   cutoff = F64(to_beat) / F64(cost.parts_per_krone(farm)) / model.cost_unit
-  rival = try round_cheapest(farm, model, mixes, just_below(cutoff), rival_effort)
+
+  // A longer search found these blends, and this one may not find them again.
+  var known: List<List<Percent>> = [plan.draft.blends]
+  if last is some(earlier) { known.push_unique(earlier.draft.blends) }
+  var found = round_cheapest(farm, model, mixes, just_below(cutoff), rival_effort, known)
+  if found is none and farm.stages.any(stage => stage.barred.has(ingredient)) {
+    found = round_cheapest(farm, model, mixes, just_below(cutoff), second_look(ingredient))
+  }
+
+  rival = try found
   if cost.per_piglet(rival) < to_beat { rival } else { none }
 }
 
@@ -104,13 +123,23 @@ fn settle_all(model: Model, all_starts: [List<F64>]) -> List<Mix> {
   parallel.map(all_starts, start => alternation.settle(model, start)).filter_map(mix => mix)
 }
 
-fn round_cheapest(farm: Farm, model: Model, mixes: [Mix], cutoff: F64, effort: Effort) -> Plan? {
+fn round_cheapest(
+  farm: Farm,
+  model: Model,
+  mixes: [Mix],
+  cutoff: F64,
+  effort: Effort,
+  known: List<List<Percent>> = [],
+) -> Plan? {
   settings = feeder.settings_near(model, mixes, farm.equipment.blend_step, effort.visits)
   var best = Best { plan: none, cutoff }
 
   // The best setting goes first, so that it wins a tie. It's often simpler.
   var first = settings.first_items(1).map(setting => setting.blends)
-  for blends in dosed_blends(farm, model, mixes, cutoff, effort) { first.push_unique(blends) }
+  for blends in known + dosed_blends(farm, model, mixes, cutoff, effort) {
+    first.push_unique(blends)
+  }
+
   best.try_rounding(farm, model, first, first_splits_per_ingredient)
   for pass in effort.passes {
     var chosen = List<List<Percent>>()
@@ -145,18 +174,18 @@ fn dosed_blends(
 ) -> List<List<Percent>> {
   cheapest = mixes.min_by(mix => mix.cost) else return []
   steps = F64(farm.equipment.steps_per_batch())
-  var dosed = dosing.round(model, cheapest, steps, effort.beam, cutoff)
-  if effort.tries_without_barred {
-    dosed.append(dosing.round_without_barred(model, cheapest, steps, effort.beam))
-  }
-
+  dosed = dosing.round(model, cheapest, steps, effort.beam, cutoff)
   dosed.map(
     mix => feeder.silo_a_first(feeder.nearest_blends(mix.shares, farm.equipment.blend_step))
   )
 }
 
 // The cheapest plan so far, and the cost that another has to be under.
-data Best { plan: Plan?, cutoff: F64 }
+data Best {
+  plan: Plan?,
+  cutoff: F64,
+  is_adjusted: Bool = false,  // whether the blends near this plan's have been tried
+}
 
 fn Best.try_rounding(
   edit self,
@@ -175,6 +204,7 @@ fn Best.try_rounding(
       if found is some(rounded) and rounded.cost < @cutoff {
         @plan = rounded.plan
         @cutoff = just_below(rounded.cost)
+        @is_adjusted = false
       }
     }
   }
@@ -183,12 +213,11 @@ fn Best.try_rounding(
 // Coarse steps leave some nutrients to spare, which other blends may make use of. So this moves one
 // blend at a time, and rounds again, for as long as that pays.
 fn Best.adjust_blends(edit self, farm: Farm, model: Model) {
-  while @plan is some(plan) {
-    before = @cutoff
+  while not @is_adjusted and @plan is some(plan) {
+    @is_adjusted = true
     nearby = adjusting_strides
       .flat_map(steps => feeder.neighbors(plan.draft.blends, steps * farm.equipment.blend_step))
       .map(feeder.silo_a_first)
     @try_rounding(farm, model, nearby, adjusting_splits_per_ingredient)
-    if @cutoff == before { return }
   }
 }

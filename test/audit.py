@@ -8,11 +8,24 @@ import random
 import re
 import subprocess
 import sys
+from dataclasses import dataclass
 from fractions import Fraction
 from itertools import accumulate
 from math import floor
 
 import farms
+
+
+@dataclass
+class Run:
+    """What the program printed for a farm. The cost is exact."""
+
+    farm: farms.Farm
+    recipes: tuple
+    blends: list
+    feeds: dict
+    cost: Fraction
+    quotes: dict
 
 
 def printed_table(section):
@@ -93,7 +106,6 @@ def audit_left_out(farm, feeds, section):
 
 
 def audit(farm):
-    """Returns the exact cost of the printed plan, and its quotes."""
     command = [os.environ["PROGRAM"], *farm.save()]
     output = subprocess.run(command, stdout=subprocess.PIPE, text=True, check=True).stdout
     silo_a, silo_b, blends, total, levels, left_out = output.split("\n\n")
@@ -105,10 +117,10 @@ def audit(farm):
     from_a = [int(cells[0].rstrip("%")) for cells in table.values()]
     assert from_a[0] >= 50 and bool(recipes[1]) == (min(from_a) < 100), blends
 
-    cost = sum(farm.stage_cost(feed, stage) for stage, feed in feeds.items())
+    cost = farm.cost(feeds)
     assert Fraction(re.fullmatch(r"Cost per piglet: (\S+) kr", total)[1]) == half_up(cost, 2), total
     audit_levels(farm, feeds, levels)
-    return cost, audit_left_out(farm, feeds, left_out)
+    return Run(farm, recipes, from_a, feeds, cost, audit_left_out(farm, feeds, left_out))
 
 
 def audit_planted(seeds, *size):
@@ -129,10 +141,10 @@ def audit_quotes(seeds):
     for seed in range(seeds):
         print("tiny farm", seed, flush=True)
         farm = farms.varied(random.Random(seed), 4, 1, 2, steps=4)
-        cost, quotes = audit(farm)
-        for name, price in quotes.items():
+        run = audit(farm)
+        for name, price in run.quotes.items():
             if price is not None:
-                assert farm.with_price(name, price).has_plan_using(name, under=cost), name
+                assert farm.with_price(name, price).has_plan_using(name, under=run.cost), name
                 quote_count += 1
     assert quote_count >= seeds / 2
 

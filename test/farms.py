@@ -50,6 +50,9 @@ class Farm:
     def stage_cost(self, feed, stage):
         return Fraction(self.stages["feed"][stage]) * self.mean(feed, "price")
 
+    def cost(self, feeds):
+        return sum(self.stage_cost(feed, stage) for stage, feed in feeds.items())
+
     def level(self, feed, row):
         """The row is a nutrient, or an ingredient's percentage, as in "% barley"."""
         return 100 * feed[row[2:]] if row.startswith("% ") else self.mean(feed, row)
@@ -88,7 +91,7 @@ class Farm:
                 for stage in self.stages["feed"]
             }
             if all(fed.values()) and any(feed[ingredient] for feed in fed.values()):
-                if sum(self.stage_cost(feed, stage) for stage, feed in fed.items()) < under:
+                if self.cost(fed) < under:
                     return True
         return False
 

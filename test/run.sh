@@ -14,3 +14,8 @@ grep -F 'Cost per piglet: 22.50 kr' out
 example="$(dirname "$0")/../example"
 "$PROGRAM" "$example/ingredients.csv" "$example/stages.csv" --batch 500 --step 2 > out
 awk '/^Cost per piglet/ { is_cheap = $4 <= 101.77 } END { exit !is_cheap }' out
+
+# Other runs have printed plans that pay at these prices. Two of the ingredients are barred early on.
+awk '$1 == "oats" && $NF + 0 >= 1.35 || $1 == "rapeseed" && $NF + 0 >= 1.25 || $1 == "fava" && $NF + 0 >= 1.06 {
+  quotes++
+} END { exit quotes != 3 }' out
