@@ -53,6 +53,15 @@ fn read_farm(options: Options) -> Farm {
 }
 
 fn run(options: Options) {
+  // What's printed is the report of a plan for the very farm that was read.
+  claim before report.describe(advice) {
+    any read_farm(_) returned farm { advice.plan.farm == farm }
+  }
+
+  claim before io.write_stdout(bytes) {
+    any report.describe(_) returned text { bytes == text.bytes }
+  }
+
   farm = read_farm(options)
   plan = search.cheapest_plan(farm)
     else fail Failure { exit: :no_plan, message: diagnosis.explain(farm) }

@@ -5,7 +5,7 @@
 import parallel
 import ./advice { Advice, Quote }
 import ./cost
-import ./farm { KronerPerKg, Price }
+import ./farm { Farm, KronerPerKg, Price }
 import ./plan { Plan, accept }
 import ./search
 
@@ -16,6 +16,9 @@ type Finding = quote(Quote) | better(Plan)
 
 // The advice may be about a cheaper plan than the one that's given.
 pub fn advise(take plan: Plan) -> Advice {
+  claim result.plan.farm == (old plan).farm
+  claim cost.spent(result.plan) <= cost.spent(old plan)
+
   var earlier = List<Quote>()
   loop {
     var quotes = List<Quote>(), better = List<Plan>()
@@ -38,6 +41,10 @@ pub fn advise(take plan: Plan) -> Advice {
 // is just above that. This is Newton's method, so it takes few rounds. It takes fewer if one of the
 // `earlier` quotes, which were against a dearer plan, has a rival that can beat this one too.
 fn appraise(plan: Plan, ingredient: Size, earlier: [Quote]) -> Finding {
+  claim if result is :better(found) {
+    found.farm == plan.farm and cost.spent(found) < cost.spent(plan)
+  }
+
   var quote = Quote { ingredient, rival: none }, trial = KronerPerKg(0)
   var reused = earlier
     .first_where(each => each.ingredient == ingredient)?.rival
@@ -45,7 +52,7 @@ fn appraise(plan: Plan, ingredient: Size, earlier: [Quote]) -> Finding {
   if reused is some(rival) and cost.per_piglet(rival) >= cost.per_piglet(plan) { reused = none }
   while trial < plan.farm.ingredients[ingredient].price {
     rival = (reused.take() else search.rival_plan(plan, ingredient, trial, quote.rival)) else break
-    today = repriced(rival, ingredient, plan.farm.ingredients[ingredient].price)
+    today = moved_to(plan.farm, rival)
     if cost.per_piglet(today) < cost.per_piglet(plan) { return :better(today) }
 
     price = last_cheaper_price(rival, plan, ingredient)
@@ -64,6 +71,10 @@ fn last_cheaper_price(rival: Plan, plan: Plan, ingredient: Size) -> Price {
 }
 
 fn repriced(plan: Plan, ingredient: Size, price: Price) -> Plan {
-  accept(plan.farm.with_price(ingredient, price), plan.draft)
-    else panic("no rule depends on a price")
+  moved_to(plan.farm.with_price(ingredient, price), plan)
+}
+
+// The plan's recipes and blends, on a farm that only has other prices.
+fn moved_to(farm: Farm, plan: Plan) -> Plan {
+  accept(farm, plan.draft) else panic("no rule depends on a price")
 }

@@ -35,6 +35,8 @@ pub fn round(
   max_splits: Int,
   margin: Int = 0,
 ) -> Rounded? {
+  claim if result is some(rounded) { rounded.plan.farm == farm }
+
   steps_per_batch = F64(farm.equipment.steps_per_batch())
   var root = model.strict_solver(to_shares(blends), F64(margin) / steps_per_batch)
   var best: Rounded? = none

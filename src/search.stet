@@ -75,8 +75,15 @@ const wave_size = 8
 
 // Returns none if no plan was found, which doesn't show that there's none.
 pub fn cheapest_plan(farm: Farm) -> Plan? {
+  // A Plan only keeps the rules of its own farm, so that has to be this one.
+  claim is_for(result, farm)
+
   model = Model(farm)
   round_cheapest(farm, model, unrounded_mixes(farm, model), F64.infinity(), full_effort)
+}
+
+spec fn is_for(found: Plan?, farm: Farm) -> Bool {
+  if found is some(plan) { plan.farm == farm } else { true }
 }
 
 // Where the alternation ends up from each of many starts.
@@ -131,6 +138,8 @@ fn round_cheapest(
   effort: Effort,
   known: List<List<Percent>> = [],
 ) -> Plan? {
+  claim is_for(result, farm)
+
   settings = feeder.settings_near(model, mixes, farm.equipment.blend_step, effort.visits)
   var best = Best { plan: none, cutoff }
 
@@ -195,6 +204,8 @@ fn Best.try_rounding(
   splits_per_ingredient: Int,
   margin: Int = 0,
 ) {
+  claim if is_for(old @plan, farm) { is_for(@plan, farm) }
+
   splits = splits_per_ingredient * farm.ingredients.size
   for wave in candidates.chunks(wave_size) {
     for found in parallel.map(
@@ -213,6 +224,8 @@ fn Best.try_rounding(
 // Coarse steps leave some nutrients to spare, which other blends may make use of. So this moves one
 // blend at a time, and rounds again, for as long as that pays.
 fn Best.adjust_blends(edit self, farm: Farm, model: Model) {
+  claim if is_for(old @plan, farm) { is_for(@plan, farm) }
+
   while not @is_adjusted and @plan is some(plan) {
     @is_adjusted = true
     nearby = adjusting_strides
