@@ -52,14 +52,56 @@ type Subject =
   | bar(ingredient: Size)
 
 pub fn read_stages(text: Str, catalog: Catalog, equipment: Equipment) -> Farm {
-  listed = sheet.parse(text)
+  farm_from(sheet.parse(text), catalog, equipment)
+}
+
+// Whether the stage is held to what the cell asks.
+spec fn obeys(
+  listed: Sheet,
+  catalog: Catalog,
+  row: Row,
+  column: Size,
+  stage: Stage,
+  measures: [Measure],
+) -> Bool {
+  if catalog.subject(row) returns subject {
+    if demand_in(listed, row, column, subject) returns demand {
+      is_imposed(demand, stage, measures)
+    } else {
+      false
+    }
+  } else {
+    false
+  }
+}
+
+fn farm_from(listed: Sheet, catalog: Catalog, equipment: Equipment) -> Farm {
+  claim if succeeds {
+    result.ingredients == catalog.ingredients
+      and result.equipment == equipment
+      and catalog.nutrients.is_prefix_of(result.measures)
+  }
+
+  // No stage is lost, and nor is any cell's limit or bar.
+  claim if succeeds { result.stages.size == listed.header.cells.size }
+  claim if succeeds {
+    every column, stage in result.stages {
+      every row in listed.rows { obeys(listed, catalog, row, column, stage, result.measures) }
+    }
+  }
+
   if listed.header.cells.is_empty() { fail listed.header.mistake("no stages are listed") }
   if catalog.sets_a_limit(listed.header) {
     fail listed.header.mistake("the first row must name the stages")
   }
 
   var subjects = List<Subject>()
-  for row in listed.rows {
+  for at, row in listed.rows {
+    invariant subjects.size == at
+    invariant every done in 0..at {
+      catalog.subject(listed.rows[done]) returns subject and subject == subjects[done]
+    }
+
     subject = catalog.subject(row)
     if subjects.has(subject) { fail row.mistake("\"{row.label}\" is listed twice") }
     subjects.push(subject)
@@ -68,34 +110,97 @@ pub fn read_stages(text: Str, catalog: Catalog, equipment: Equipment) -> Farm {
   feed_row = subjects.find(:feed) else fail listed.header.mistake("there's no \"feed\" row")
   var stages = List<Stage>(), measures = catalog.nutrients
   for column, name in listed.header.cells {
+    invariant stages.size == column
+    invariant every done, stage in stages {
+      every row in listed.rows { obeys(listed, catalog, row, done, stage, measures) }
+    }
+
+    spec earlier = measures
     var stage = Stage {
       name,
       feed: listed.number<Kg>(listed.rows[feed_row], column, 0.001, 100_000),
     }
 
     for at, row in listed.rows {
-      if row.cells[column].is_empty() { continue }
-      match subjects[at] {
-        :feed => {}
-        :level(side, measure) =>
-          stage.limits.push(Limit { measure, side, bound: content(listed, row, column) })
-        :percentage(side, ingredient) => {
-          bound = listed.number<Level>(row, column, 0, 100)
-          if side is :max and bound == 0 {
-            stage.barred.push_unique(ingredient)
-          } else {
-            measure = find_or_push(edit measures, catalog.percentage_of(ingredient))
-            stage.limits.push(Limit { measure, side, bound })
-          }
-        }
-        :bar(ingredient) => if says_yes(row, column) { stage.barred.push_unique(ingredient) }
+      invariant earlier.is_prefix_of(measures)
+      invariant every done in 0..at {
+        obeys(listed, catalog, listed.rows[done], column, stage, measures)
       }
+
+      catalog.impose(demand_in(listed, row, column, subjects[at]), edit stage, edit measures)
     }
 
     stages.push(stage)
   }
 
   Farm { ingredients: catalog.ingredients, measures, stages, equipment }
+}
+
+// What one cell of the stages' sheet asks of its stage.
+type Demand =
+  | nothing
+  | level(side: Side, nutrient: Size, bound: Content)
+  | percentage(side: Side, ingredient: Size, bound: Content)
+  | bar(ingredient: Size)
+
+fn demand_in(listed: Sheet, row: Row, column: Size, subject: Subject) -> Demand {
+  // Only a blank cell, or a bar that says no, leaves the stage free.
+  claim if succeeds and result is :nothing and subject is not :feed {
+    row.cells[column].is_empty() or (subject is :bar(_) and row.cells[column].lower_ascii() == "no")
+  }
+
+  if row.cells[column].is_empty() { return :nothing }
+  match subject {
+    :feed => :nothing
+    :level(side, nutrient) => :level(side, nutrient, content(listed, row, column))
+    :percentage(side, ingredient) => {
+      bound = listed.number<Level>(row, column, 0, 100)
+      if side is :max and bound == 0 {
+        :bar(ingredient)
+      } else {
+        :percentage(side, ingredient, bound)
+      }
+    }
+    :bar(ingredient) => if says_yes(row, column) { :bar(ingredient) } else { :nothing }
+  }
+}
+
+spec fn is_imposed(demand: Demand, stage: Stage, measures: [Measure]) -> Bool {
+  match demand {
+    :nothing => true
+    :level(side, nutrient, bound) => stage.limits.has(Limit { measure: nutrient, side, bound })
+    :percentage(side, ingredient, bound) => any limit in stage.limits {
+      limit.side == side
+        and limit.bound == bound
+        and limit.measure < measures.size
+        and is_percentage(measures[limit.measure], ingredient)
+    }
+    :bar(ingredient) => stage.barred.has(ingredient)
+  }
+}
+
+spec fn is_percentage(measure: Measure, ingredient: Size) -> Bool {
+  every at, content in measure.contents {
+    content.units == if at == ingredient { 100_000_000 } else { 0 }
+  }
+}
+
+fn Catalog.impose(self, demand: Demand, edit stage: Stage, edit measures: List<Measure>) {
+  claim is_imposed(demand, stage, measures)
+  claim (old measures).is_prefix_of(measures)
+  claim every other: Demand {
+    if is_imposed(other, old stage, old measures) { is_imposed(other, stage, measures) }
+  }
+
+  match demand {
+    :nothing => {}
+    :level(side, measure, bound) => stage.limits.push(Limit { measure, side, bound })
+    :percentage(side, ingredient, bound) => {
+      measure = find_or_push(edit measures, @percentage_of(ingredient))
+      stage.limits.push(Limit { measure, side, bound })
+    }
+    :bar(ingredient) => stage.barred.push_unique(ingredient)
+  }
 }
 
 fn Catalog.subject(self, row: Row) -> Subject {
