@@ -115,14 +115,12 @@ fn farm_from(listed: Sheet, catalog: Catalog, equipment: Equipment) -> Farm {
       every row in listed.rows { obeys(listed, catalog, row, done, stage, measures) }
     }
 
-    spec earlier = measures
     var stage = Stage {
       name,
       feed: listed.number<Kg>(listed.rows[feed_row], column, 0.001, 100_000),
     }
 
     for at, row in listed.rows {
-      invariant earlier.is_prefix_of(measures)
       invariant every done in 0..at {
         obeys(listed, catalog, listed.rows[done], column, stage, measures)
       }

@@ -186,8 +186,6 @@ proof fn rounding_passes_no_bound(fed: Int, steps: Int, unit: Int, count: Int, b
   require 2 * (count * unit * steps - fed).abs() <= unit * steps
   claim if fed >= bound * steps { count * unit >= bound }
   claim if fed <= bound * steps { count * unit <= bound }
-
-  prove bound * steps == (bound / unit) * (unit * steps)
 }
 
 // Whether some stage draws on a silo that holds the ingredient.
