@@ -81,6 +81,7 @@ test "survives the ends of every range" (seed: u32) {
   prices: [Price; 4] = [0, 0.0001, 1.005, 1_000_000]
   contents: [Content; 5] = [-1_000_000_000, 0, 0.000001, 1, 1_000_000_000]
   weights: [Weight; 2] = [0.001, 100_000]
+  steps: [Weight; 3] = [0.001, 1000, 100_000]  // With the middle one, doses are rounded too.
   for _ in 0..rng.below(6) {
     farm.ingredients[rng.below(4)].price = prices[rng.below(4)]
     farm.measures[rng.below(2)].contents[rng.below(4)] = contents[rng.below(5)]
@@ -89,7 +90,7 @@ test "survives the ends of every range" (seed: u32) {
 
   farm.equipment = Equipment {
     batch: 100_000,
-    step: weights[rng.below(2)],
+    step: steps[rng.below(3)],
     blend_step: [1, 100][rng.below(2)],
   }
 
