@@ -1,7 +1,7 @@
 # Notes
 
 ## Open questions
-- Does "least-cost" ask for the true optimum? Alternating linear programs can't promise it. The program tries many starts and prints the best plan that it finds.
+- Does "least-cost" ask for the true optimum? Alternating linear programs can't promise it. The program tries many starts and prints the best plan that it finds. We take it as a fault if a run on a similar farm shows a plan that would be more than 0.5% cheaper.
 - May the blends change when an unused ingredient is priced? We take it that they may, since the farmer would plan again at the new price.
 - How finely can the feeder blend? We assume whole percents, unless the farmer gives a coarser step.
 

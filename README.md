@@ -38,19 +38,32 @@ The stages have a column each. A blank cell sets no limit.
 Limits apply to the blends. One silo's feed alone may suit no stage.
 
 ## How it works
-From many starts, it alternates a linear program for the recipes with one for the blends. Branch and bound then turns the best results into whole weighing steps. That search only proposes: [src/plan.stet](src/plan.stet) accepts or refuses each plan in exact arithmetic. An unused ingredient is priced by planning again with its price lowered.
+From many starts, it alternates a linear program for the recipes with one for the blends. It rounds the potent ingredients, such as amino acids, one at a time while the blends follow. Branch and bound then turns the best results into whole weighing steps. If a farm has few ingredients and few possible blends, every blend is tried. That search only proposes: [src/plan.stet](src/plan.stet) accepts or refuses each plan in exact arithmetic. An unused ingredient is priced by planning again with its price lowered.
 
-The search can miss a cheaper plan, or the only one, most of all with coarse steps or very narrow limits. For the same reason, an ingredient may pay at a higher price than the one quoted. On four cores the example takes a few seconds, and 40 ingredients with narrow limits on 20 nutrients in 10 stages take about a minute.
+The search can miss a cheaper plan, or the only one, most of all with coarse steps or very narrow limits. For the same reason, an ingredient may pay at a higher price than the one quoted, even if that's "not even free". On four cores the example takes about 7 seconds, or 10 to 20 with steps of 2 kg in 500. 40 ingredients with narrow limits on 20 nutrients in 10 stages take about a minute.
 
 ## What you can rely on
-**Proved,** for every plan that's accepted:
+### Proved
+Of the plan that's reported:
+- It's for the very farm that was read, with its prices, limits and equipment.
 - Each weight is a whole number of steps, and a recipe's weights add up to exactly one batch.
 - Every stage's blend meets all of its limits after rounding, with no tolerance.
 - A barred ingredient is absent from every silo that the stage draws on.
-- The exact cost per piglet is the sum of what it eats from each silo, at the listed prices.
+- The exact cost per piglet is the sum of what it eats from each silo, at the listed prices. Kroner and kr/kg are the exact costs, rounded half up.
+- A level is the exact one, rounded to the nearest. It's never rounded past a limit, if it's given as many decimals as the limit has.
 
-It's also proved that no proposal is refused if it keeps those rules with blends that the feeder can be set to. The first three are checked on every run, and the proof is that the check is right and can't be skipped.
+Of the ingredients left out:
+- They're just those that no piglet eats.
+- At each "worth buying" price, with all else unchanged, there's a plan that keeps the rules above, feeds the ingredient, and costs less than the reported recipes and blends would.
 
-**Checked on every run:** at each "worth buying" price, an accepted plan uses the ingredient and costs less than the printed one.
+Of the stages' sheet, once it's split into cells: every column becomes a stage, and every limit or bar that a cell is understood to ask for is put on that stage. Only a blank cell or a `no` asks for nothing.
 
-**Only tested:** reading the sheets, laying out and rounding the report, explaining a failure, and that the search finds a plan, and a cheap one. On tiny farms, plans and quoted prices are compared with trying every possibility. test/audit.py rechecks the printed plan in exact fractions, and slow/large.sh does so for a large farm.
+The weights, limits, bars and quotes are **checked on every run,** and the proof is that the checks are right and can't be skipped. A proposal that fails is dropped, and it's proved that none is dropped if it keeps the rules with blends that the feeder can be set to. A quote that failed would stop the program. It isn't proved that the program ends, or never stops that way.
+
+### Only tested
+- **Reading:** splitting a sheet into cells, what each label and number means, each stage's feed, and the ingredients' sheet. Generated farms are written in both notations and read back.
+- **The report:** which figure goes where, its decimals and its text, and what the scale reads. test/audit.py rechecks every printed figure in exact fractions, with every kind of row and option, and slow/large.sh does so for a large farm. On tiny farms it also finds a cheaper plan at each quoted price by itself.
+- **That the search finds a plan, a cheap one, and the highest quotes.** On tiny farms of many shapes, they match trying every possibility. Larger farms have no known optimum, so test/compare.py and slow/compare.sh set runs with other prices, steps and row orders side by side. On those farms no run's plan beats another's by more than 0.5%, at that one's prices or just above one of its quotes.
+- **Explaining a failure.**
+
+To run a script in slow/, set PROGRAM to the built program's path.
