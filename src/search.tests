@@ -1,5 +1,11 @@
 import ./exhaustive { least_cost, tiny_farm, tiny_farm_of_any_shape }
+import ./farm { Equipment }
 import ./fixtures { costs, farm_of, small_farm }
+
+fn kroner(found: Plan?) -> cost.Kroner? {
+  plan = try found
+  cost.in_kroner(plan.farm, cost.per_piglet(plan))
+}
 
 test "finds the plan that was worked out by hand" {
   plan = cheapest_plan(small_farm()) else panic("there's a plan")
@@ -43,4 +49,13 @@ test "the blends keep moving after rounding, for as long as that pays" {
   best.try_rounding(farm, Model(farm), [[100, 40]], 100)
   best.adjust_blends(farm, Model(farm))
   expect costs(best.plan, 23.0)
+}
+
+test "soy from a second supplier doesn't stand in the way" {
+  farm = farm_of(
+    "name,price,protein\nbarley,1.5,95\nsoy,3,460\nother soy,{each("3", "3.01")},460",
+    "stage,a,b,c\nfeed,2,5,9\nmin protein,210,190,170",
+  )
+  equipment = Equipment { batch: 2000, step: 0.5, blend_step: 1 }
+  expect kroner(cheapest_plan(Farm { ..farm, equipment })) == 29.67
 }
