@@ -159,3 +159,33 @@ def varied(rng, *size, steps):
         bars = farm.stages[f"bar {name}"]
         bars.update({stage: cell or rng.choice(["", "no"]) for stage, cell in bars.items()})
     return farm
+
+
+def small(rng, bar_chance=0.3):
+    """Returns a farm of few ingredients with a fine scale, and the feeds of a plan that suits it."""
+    names = [f"i{at}" for at in range(rng.randint(2, 5))]
+    nutrients = [f"n{at}" for at in range(rng.randint(1, 2))]
+    ingredients = {
+        name: {"price": f"{rng.uniform(1, 9):.2f}", **{each: str(rng.randint(0, 100)) for each in nutrients}}
+        for name in names
+    }
+    farm = Farm(ingredients, {}, "1000", "0.5", rng.choice([1, 5, 10]))
+
+    def recipe(chosen):
+        drawn = rng.choices(chosen, k=10)
+        return {name: Fraction(drawn.count(name), 10) for name in names}
+
+    in_a = rng.randrange(1, len(names))
+    a, b = recipe(names[:in_a]), recipe(names[in_a:])
+    blends = [rng.choice([0, 100, rng.randrange(0, 101, farm.blend_step)]) for _ in range(rng.randint(3, 10))]
+    feeds = {f"s{at}": farm.blend(a, b, from_a) for at, from_a in enumerate(blends)}
+
+    farm.stages["feed"] = {stage: str(rng.randint(1, 9)) for stage in feeds}
+    for name in nutrients:
+        levels = {stage: farm.mean(feed, name) for stage, feed in feeds.items()}
+        farm.stages[f"min {name}"] = {at: str(floor(level * rng.uniform(0.8, 0.99))) for at, level in levels.items()}
+    for name in names:
+        farm.stages[f"bar {name}"] = {
+            stage: "yes" if feed[name] == 0 and rng.random() < bar_chance else "" for stage, feed in feeds.items()
+        }
+    return farm, feeds

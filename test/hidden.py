@@ -1,0 +1,41 @@
+#!/usr/bin/env python3
+"""Hides a plan in farms of several awkward kinds. The program has to find one that costs no more."""
+import random
+from dataclasses import replace
+from subprocess import CalledProcessError
+
+import farms
+from audit import audit
+from compare import SLACK
+
+
+def with_lookalikes(rng):
+    """Other suppliers offer much the same ingredients. The hidden plan is the one found without them."""
+    farm, _ = farms.small(rng, bar_chance=0)
+    offers = {}
+    for name in rng.sample(list(farm.ingredients), 2):
+        offer = {**farm.ingredients[name]}
+        offer["price"] = f"{float(offer['price']) + rng.choice([0, 0.01]):.2f}"
+        offer["n0"] += rng.choice(["", ".1"])
+        offers[f"other {name}"] = offer
+    feeds = {stage: {**feed, **dict.fromkeys(offers, 0)} for stage, feed in audit(farm).feeds.items()}
+    return replace(farm, ingredients={**farm.ingredients, **offers}), feeds
+
+
+KINDS = [
+    with_lookalikes,
+]
+
+
+def is_missed(kind, seed):
+    try:
+        farm, feeds = kind(random.Random(seed))
+        assert all(farm.suits(feed, stage) for stage, feed in feeds.items())
+        return audit(farm).cost * (1 - SLACK) > farm.cost(feeds)
+    except CalledProcessError:
+        return True
+
+
+if __name__ == "__main__":
+    misses = {kind.__name__: [seed for seed in range(60) if is_missed(kind, seed)] for kind in KINDS}
+    assert not any(misses.values()), misses
