@@ -96,6 +96,7 @@ fn Tree.dive(edit self, edit solver: Solver, take splits: List<Split>) -> Bool {
     if @splits_left == 0 { return false }
     @splits_left -= 1
 
+    is_again = splits.any(split => split.variable == variable)
     (down, up) = @halves(solver, variable)
     var raised = copy solver
     @apply(edit solver, down)
@@ -110,9 +111,29 @@ fn Tree.dive(edit self, edit solver: Solver, take splits: List<Split>) -> Bool {
       splits.push(down)
       cost = down_cost
     }
+
+    if is_again and cost < @cutoff {
+      @pin(edit solver, edit splits, if splits.last() == up { up.low } else { down.high }, cost)
+      cost = @solved_cost(edit solver)
+    }
   }
 
   false
+}
+
+// Narrows the last split to just these steps, and puts off the rest of its range.
+//
+// Two ingredients that are much alike can pass a fraction back and forth, a step at a time, for as
+// long as there are splits left. Pinning a variable at its second split makes every dive short.
+fn Tree.pin(edit self, edit solver: Solver, edit splits: List<Split>, steps: Int, cost: F64) {
+  last = splits.pop() else panic("a split was just made")
+  for rest in [Split { ..last, high: steps - 1 }, Split { ..last, low: steps + 1 }] {
+    if rest.low <= rest.high { @put_off(splits + [rest], cost) }
+  }
+
+  pinned = Split { ..last, low: steps, high: steps }
+  @apply(edit solver, pinned)
+  splits.push(pinned)
 }
 
 fn Tree.put_off(edit self, take splits: List<Split>, cost: F64) {
