@@ -59,3 +59,11 @@ test "soy from a second supplier doesn't stand in the way" {
   equipment = Equipment { batch: 2000, step: 0.5, blend_step: 1 }
   expect kroner(cheapest_plan(Farm { ..farm, equipment })) == 29.67
 }
+
+test "bars may send the stages to the two silos in any order" {
+  farm = farm_of(
+    "name,price\noats,1\nrye,1",
+    "s,a,b,c,d,e,f,g\nfeed,1,1,1,1,1,1,1\nbar oats,yes,,yes,,yes,,yes\nbar rye,,yes,,yes,,yes,",
+  )
+  expect cheapest_plan(farm)?.draft.blends == [100, 0, 100, 0, 100, 0, 100]
+}
