@@ -22,8 +22,13 @@ def with_lookalikes(rng):
     return replace(farm, ingredients={**farm.ingredients, **offers}), feeds
 
 
+def with_many_bars(rng):
+    return farms.small(rng, bar_chance=rng.choice([0.6, 1]))
+
+
 KINDS = [
     with_lookalikes,
+    with_many_bars,
 ]
 
 
