@@ -1,6 +1,6 @@
 // Shares for the alternation to start from.
 import random
-import ./farm { Farm }
+import ./farm { Farm, Stage }
 
 // Some of these move the piglets from silo A to silo B as they grow. The rest are in no order, for
 // needs that rise and fall. The seed is fixed, so that the same farm always gets the same plan.
@@ -14,7 +14,17 @@ pub fn varied(farm: Farm, count: Size) -> List<List<F64>> {
     starts.push_unique(List.filled_by(stages, _ => [0.0, 1.0, rng.float()][rng.below(3)]))
   }
 
+  // The bars may leave a silo empty in all of those. But if there's any plan, then its silo A holds
+  // some ingredient, and the stages that bar that one can share silo B.
+  for ingredient in 0..farm.ingredients.size {
+    starts.push_unique(farm.stages.map(stage => share_if_in_a(stage, ingredient)))
+  }
+
   starts
+}
+
+fn share_if_in_a(stage: Stage, ingredient: Size) -> F64 {
+  if stage.barred.has(ingredient) { 0.0 } else { 1.0 }
 }
 
 fn ramp(stages: Size, last_on_a: Int, first_on_b: Int) -> List<F64> {
