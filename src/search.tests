@@ -67,3 +67,12 @@ test "bars may send the stages to the two silos in any order" {
   )
   expect cheapest_plan(farm)?.draft.blends == [100, 0, 100, 0, 100, 0, 100]
 }
+
+test "an ingredient that's needed is bought, however cheap the others are" {
+  farm = farm_of(
+    "name,price,protein\nown barley,0.0001,100\nsoy,3,400",
+    "s,a,b,c,d,e\nfeed,1,1,1,1,1\nmin protein,220,205,190,175,160\nmax protein,230,215,200,185,170",
+  )
+  equipment = Equipment { batch: 1000, step: 1, blend_step: 1 }
+  expect kroner(cheapest_plan(Farm { ..farm, equipment })) == 4.50
+}
