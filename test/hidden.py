@@ -26,9 +26,17 @@ def with_many_bars(rng):
     return farms.small(rng, bar_chance=rng.choice([0.6, 1]))
 
 
+def with_prices_far_apart(rng):
+    farm, feeds = farms.small(rng)
+    for name in farm.ingredients:
+        farm = farm.with_price(name, rng.choice([0, 0.0001, 0.01, 2, 300, 1_000_000]))
+    return farm, feeds
+
+
 KINDS = [
     with_lookalikes,
     with_many_bars,
+    with_prices_far_apart,
 ]
 
 
