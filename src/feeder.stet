@@ -14,7 +14,9 @@ pub fn settings_near(model: Model, mixes: [Mix], blend_step: Int, visits: Int) -
   var nearest = List<List<Percent>>()
   for mix in mixes { nearest.push(nearest_blends(mix.shares, blend_step)) }
   if mixes.min_by(mix => mix.cost) is some(best) {
-    for shares in squeezed(best.shares) { nearest.push(nearest_blends(shares, blend_step)) }
+    for shares in squeezed(best.shares) + nudged(best.shares, blend_step) {
+      nearest.push(nearest_blends(shares, blend_step))
+    }
   }
 
   var waiting = evaluate(model, nearest, edit seen)
@@ -59,6 +61,13 @@ fn squeezed(shares: [F64]) -> List<List<F64>> {
   }
 
   variants
+}
+
+// The shares, moved so that they all round down, or all up. If a silo's recipe can't get any
+// stronger, the nearest blends may miss a limit.
+fn nudged(shares: [F64], blend_step: Int) -> List<List<F64>> {
+  reach = 0.499 * F64(blend_step) / 100.0
+  [shares.map(share => share - reach), shares.map(share => share + reach)]
 }
 
 // Costs those of the candidates that haven't been seen before.

@@ -4,8 +4,9 @@ import math
 import ./farm { Farm, Limit }
 import ./simplex { Constraint, Solver, Variable }
 
-// What it costs to miss a limit by its whole size, in typical prices. Limits may be missed, at this
-// cost, so that the search can start from shares that no recipes suit.
+// What it costs to miss a limit by its whole size, as a multiple of the dearest price, so that it's
+// cheaper to buy whatever is needed. Limits may be missed, at this cost, so that the search can
+// start from shares that no recipes suit.
 const miss_penalty = 1000.0
 
 // A limit, scaled so that its bound is about 1, and turned so that it's a minimum.
@@ -169,9 +170,10 @@ fn Model.recipe_program(self, shares: [F64]) -> Program {
     variable.high = min(variable.high, hold.high)
   }
 
+  dearest = @prices.max() else panic("a farm has ingredients")
   first_miss = program.variables.size
   program.variables.grow_by(@diets.size, Variable {
-    cost: miss_penalty,
+    cost: miss_penalty * max(dearest, 1.0),  // They may all be free.
     low: 0.0,
     high: F64.infinity(),
   })

@@ -76,3 +76,21 @@ test "an ingredient that's needed is bought, however cheap the others are" {
   equipment = Equipment { batch: 1000, step: 1, blend_step: 1 }
   expect kroner(cheapest_plan(Farm { ..farm, equipment })) == 4.50
 }
+
+test "blends are rounded away from the nearest if no recipe can make up for that" {
+  // A silo can't be any richer than pure soy, so 41.03% of it has to become 42%.
+  farm = farm_of(
+    "name,price,protein\nsoy,8.34,99\npeas,4.06,60\nbran,3.65,2\nfish,8.69,67",
+    """
+      s,a,b,c,d,e,f,g
+      feed,3,1,8,5,9,6,9
+      min protein,77,73,77,76,75,54,
+      max protein,,,,84,101,,
+      bar soy,,,,,,,yes
+      bar peas,,yes,,,,,
+      bar fish,,yes,yes,,,,
+      """,
+  )
+  equipment = Equipment { batch: 20_000, step: 0.001, blend_step: 1 }
+  expect kroner(cheapest_plan(Farm { ..farm, equipment })) == 215.26
+}
