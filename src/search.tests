@@ -94,3 +94,19 @@ test "blends are rounded away from the nearest if no recipe can make up for that
   equipment = Equipment { batch: 20_000, step: 0.001, blend_step: 1 }
   expect kroner(cheapest_plan(Farm { ..farm, equipment })) == 215.26
 }
+
+test "a fixed dose that falls between two steps is blended from both silos" {
+  // 12.5% is 31.25 steps. Three parts with 31 and one part with 32 would do.
+  farm = farm_of(
+    "name,price,protein\nbarley,1,100\nsoy,3,400\nwhey,8,125",
+    """
+      s,a,b,c
+      feed,1,2,3
+      min protein,220,190,160
+      min% whey,12.5,12.5,12.5
+      max% whey,12.5,12.5,12.5
+      """,
+  )
+  equipment = Equipment { batch: 250, step: 1, blend_step: 1 }
+  expect kroner(cheapest_plan(Farm { ..farm, equipment })) == 15.93
+}
