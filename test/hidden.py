@@ -33,10 +33,25 @@ def with_prices_far_apart(rng):
     return farm, feeds
 
 
+def with_a_fixed_dose(rng):
+    """One feed suits every stage, and they all need just its dose of one ingredient."""
+    farm, feeds = farms.plant(rng, 8, 3, 5, steps=200, blend_step=1)
+    feed = rng.choice(list(feeds.values()))
+    farm.stages = {"feed": farm.stages["feed"]}
+    for name in farm.nutrients():
+        level = farm.mean(feed, name)
+        farm.stages[f"min {name}"] = {at: f"{int(level * rng.randint(700_000, 990_000))}e-6" for at in feeds}
+    dosed = rng.choice([name for name in feed if feed[name] > 0])
+    for side in "min", "max":
+        farm.stages[f"{side}% {dosed}"] = dict.fromkeys(feeds, f"{float(100 * feed[dosed]):.3f}")
+    return farm, dict.fromkeys(feeds, feed)
+
+
 KINDS = [
     with_lookalikes,
     with_many_bars,
     with_prices_far_apart,
+    with_a_fixed_dose,
 ]
 
 
