@@ -50,6 +50,13 @@ pub fn every_setting(stages: Size, blend_step: Int, most: Int) -> List<List<Perc
   settings.filter(blends => blends == silo_a_first(blends))
 }
 
+// The settings that give every stage the same blend.
+pub fn uniform_settings(stages: Size, blend_step: Int) -> List<List<Percent>> {
+  var settings = List<List<Percent>>()
+  for from_b in 0..=50 by blend_step { settings.push(List.filled(stages, Percent(100 - from_b))) }
+  settings
+}
+
 // The shares, drawn toward one silo or the other. With a stronger recipe in the far silo these
 // often give the same feeds, but they round differently.
 fn squeezed(shares: [F64]) -> List<List<F64>> {

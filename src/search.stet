@@ -18,7 +18,8 @@ data Effort {
   visits: Int,   // how many settings have their neighbors tried
   beam: Beam,
   passes: List<Pass>,
-  sweep: Int = 1_000_000,  // the most work that's spent on rounding every setting
+  sweep: Int = 1_000_000,       // the most work that's spent on rounding every setting
+  tries_uniform: Bool = false,  // whether each blend is tried for all the stages at once
 }
 
 // One pass of rounding over the most promising settings.
@@ -36,6 +37,7 @@ const full_effort = Effort {
     Pass { settings: 16, splits_per_ingredient: 100 },
     Pass { settings: 4, splits_per_ingredient: 400 },
   ],
+  tries_uniform: true,
 }
 
 // A rival is looked for several times for each unused ingredient.
@@ -161,6 +163,13 @@ fn round_cheapest(
 
     best.try_rounding(farm, model, chosen, pass.splits_per_ingredient, pass.margin)
     if pass.margin == 0 { best.adjust_blends(farm, model) }
+  }
+
+  // If every stage needs the same dose, and it falls between two steps, then the silos have to hold
+  // different doses, and the stages have to blend them alike. Nothing shows that before rounding.
+  if effort.tries_uniform {
+    uniform = feeder.uniform_settings(farm.stages.size, farm.equipment.blend_step)
+    best.try_rounding(farm, model, uniform, sweeping_splits_per_ingredient)
   }
 
   // A setting's unrounded cost says little if a batch has few steps, so where it's cheap to, this
