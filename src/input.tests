@@ -61,6 +61,20 @@ test "anything else may stand above the rows' labels" {
   expect farm.stages.map(stage => stage.name) == ["7", "15"]
 }
 
+test "a Danish sheet may have commas in its stages' names" {
+  text = "fase;uge 1, 7 kg, vådt;uge 2, 9 kg, tørt\nfeed;2,5;10,5\nmin protein;200,5;160"
+  farm = read_stages(text, read_ingredients(ingredients), small_farm().equipment)
+  expect farm.stages.map(stage => stage.feed) == [2.5, 10.5]
+}
+
+test "a sheet with tabs is refused, since its 8.000 may be eight thousand" {
+  text = "fase\tuge 1\nfeed\t2\nmin protein\t8.000"
+  expect read_stages(text, read_ingredients(ingredients), small_farm().equipment) fails Mistake {
+    line: 1,
+    message: "the cells must be separated by commas or semicolons",
+  }
+}
+
 test "every stage eats something" {
   text = each("stage\nfeed", "stage,a\nmin protein,1", "stage,a\nfeed,0", "stage,a,b\nfeed,1,")
   expect read_stages(text, read_ingredients(ingredients), small_farm().equipment) fails Mistake {
