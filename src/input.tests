@@ -237,3 +237,26 @@ test "no limit or bar is lost, moved or made up" (seed: u32, notation: Notation)
   expect farm.ingredients == listed
   expect farm.stages.map(stage => needs_of(farm, stage)) == needs
 }
+
+test "the punctuation in names doesn't change how a sheet is split" (notation: Notation) {
+  tail = "{each(",", ";", "|")} x".repeat(each(0..4))
+  listed = [Ingredient { name: "soy{tail}", price: 4.5 }]
+  nutrients = [Measure { name: "protein{tail}", contents: [400.5] }]
+  catalog = read_ingredients(notation.sheet(ingredient_rows(listed, nutrients, notation)))
+  expect catalog.ingredients == listed and catalog.nutrients == nutrients
+
+  rows: List<List<Text>> = [["stage{tail}", "early{tail}"], ["feed", notation.number(Kg(2.5))]]
+  farm = read_stages(notation.sheet(rows), catalog, small_farm().equipment)
+  expect farm.stages == [Stage { name: "early{tail}", feed: 2.5 }]
+}
+
+test "only a sheet with commas may have a point in a number" {
+  between = "{Char(u8(each(0..128)))}"
+  if between == "," { return }
+  listed = "name,price,protein\nsoy,4,8.000".replace(",", between)
+  expect read_ingredients(listed) fails Mistake { .. }
+
+  catalog = read_ingredients(ingredients)
+  needs = "stage,a\nfeed,2\nmin protein,8.000".replace(",", between)
+  expect read_stages(needs, catalog, small_farm().equipment) fails Mistake { .. }
+}
