@@ -14,7 +14,7 @@ pub type Catalog {
 }
 
 pub fn read_ingredients(text: Str) -> Catalog {
-  listed = sheet.parse(text)
+  listed = sheet.parse(text, "price")
   header = listed.header
   if header.cells.is_empty() or header.cells[0].lower_ascii() != "price" {
     fail header.mistake("the second column must be headed \"price\"")
@@ -52,7 +52,7 @@ type Subject =
   | bar(ingredient: Size)
 
 pub fn read_stages(text: Str, catalog: Catalog, equipment: Equipment) -> Farm {
-  farm_from(sheet.parse(text), catalog, equipment)
+  farm_from(sheet.parse(text, "feed"), catalog, equipment)
 }
 
 // Whether the stage is held to what the cell asks.

@@ -10,8 +10,9 @@ pub data Row { line: Size, label: Text, cells: List<Text> }
 pub type Sheet { pub readonly header: Row, pub readonly rows: List<Row>, has_decimal_commas: Bool }
 
 // Cells are trimmed, and blank rows are left out. Every row has a cell under each heading.
-pub fn parse(text: Str) -> Sheet {
-  separator = csv.guess_separator(text)
+// `keyword` is a heading or a label that the sheet should have, in lower case.
+pub fn parse(text: Str, keyword: Str) -> Sheet {
+  separator = separator_of(text, keyword)
   var rows = read_rows(text, separator)
   if rows.is_empty() { fail Mistake { line: 1, message: "the file is empty" } }
 
@@ -25,6 +26,31 @@ pub fn parse(text: Str) -> Sheet {
   }
 
   Sheet { header, rows, has_decimal_commas: separator == ';' }
+}
+
+// Names and numbers may be full of the other separator, so counting them can mislead. The right one
+// is the one that gives the keyword a cell of its own.
+fn separator_of(text: Str, keyword: Str) -> csv.Separator {
+  if has_cell(text, ';', keyword) { return ';' }
+  if has_cell(text, ',', keyword) { return ',' }
+
+  // The sheet has a mistake, and a guess only decides how that's reported.
+  guess = csv.guess_separator(text)
+  if guess != ',' and guess != ';' {
+    fail Mistake { line: 1, message: "the cells must be separated by commas or semicolons" }
+  }
+
+  guess
+}
+
+// Looks only as far as the text can be split with this separator.
+fn has_cell(text: Str, separator: csv.Separator, keyword: Str) -> Bool {
+  var reader = csv.reader(text, separator)
+  while reader.next() catch _ { false } {
+    if reader.row.any(cell => unicode.trim(cell).lower_ascii() == keyword) { return true }
+  }
+
+  false
 }
 
 fn read_rows(text: Str, separator: csv.Separator) -> List<Row> {
