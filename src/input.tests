@@ -46,7 +46,7 @@ test "a row that isn't understood is never skipped" {
 }
 
 test "a limit isn't taken for the headings of a sheet that has none" {
-  first_row = each("min protein,200,160", "Max% fish,30,20", "bar soy,yes,no")
+  first_row = each("min protein,200,160", "Max% fish,30,20", "bar soy,yes,no", "bar soya,yes,no")
   text = "{first_row}\nfeed,2,10"
   expect read_stages(text, read_ingredients(ingredients), small_farm().equipment) fails Mistake {
     line: 1,
