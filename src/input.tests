@@ -54,10 +54,21 @@ test "a limit isn't taken for the headings of a sheet that has none" {
   }
 }
 
+test "a limit in the first row isn't lost, whatever it names" (name: Text) {
+  keyword = each("min", "MAX", "min%", "max%", "Bar")
+  text = "\"{keyword} {name.replace("\"", "\"\"")}\",20,10\nfeed,2,10"
+  expect read_stages(text, read_ingredients(ingredients), small_farm().equipment) fails Mistake {
+    ..,
+  }
+}
+
 test "anything else may stand above the rows' labels" {
-  corner = each("", "feed", "max weight")
-  farm =
-    read_stages("{corner},7,15\nfeed,2,10", read_ingredients(ingredients), small_farm().equipment)
+  corner = each("", "feed", "weight, max", "barn 2")
+  farm = read_stages(
+    "\"{corner}\",7,15\nfeed,2,10",
+    read_ingredients(ingredients),
+    small_farm().equipment,
+  )
   expect farm.stages.map(stage => stage.name) == ["7", "15"]
 }
 
