@@ -91,7 +91,7 @@ fn farm_from(listed: Sheet, catalog: Catalog, equipment: Equipment) -> Farm {
   }
 
   if listed.header.cells.is_empty() { fail listed.header.mistake("no stages are listed") }
-  if catalog.sets_a_limit(listed.header) {
+  if sets_a_limit(listed.header) {
     fail listed.header.mistake("the first row must name the stages")
   }
 
@@ -201,26 +201,37 @@ fn Catalog.impose(self, demand: Demand, edit stage: Stage, edit measures: List<M
   }
 }
 
+// The first word of a row's label.
+table Keyword | word: Str {
+  feed        | "feed"
+  min         | "min"
+  max         | "max"
+  min_percent | "min%"
+  max_percent | "max%"
+  bar         | "bar"
+}
+
+fn keyword_of(row: Row) -> Keyword? {
+  word = row.label.cut(' ').0.lower_ascii()
+  Keyword.all.first_where(keyword => keyword.word == word)
+}
+
 fn Catalog.subject(self, row: Row) -> Subject {
-  (keyword, rest) = row.label.cut(' ')
-  name = unicode.trim(rest else "")
-  match keyword.lower_ascii() {
-    "feed" if name.is_empty() => :feed
-    "min" => :level(:min, @nutrient(name, row))
-    "max" => :level(:max, @nutrient(name, row))
-    "min%" => :percentage(:min, @ingredient(name, row))
-    "max%" => :percentage(:max, @ingredient(name, row))
-    "bar" => :bar(@ingredient(name, row))
+  name = unicode.trim(row.label.cut(' ').1 else "")
+  match keyword_of(row) {
+    some(:feed) if name.is_empty() => :feed
+    some(:min) => :level(:min, @nutrient(name, row))
+    some(:max) => :level(:max, @nutrient(name, row))
+    some(:min_percent) => :percentage(:min, @ingredient(name, row))
+    some(:max_percent) => :percentage(:max, @ingredient(name, row))
+    some(:bar) => :bar(@ingredient(name, row))
     else =>
       fail row.mistake("\"{row.label}\" should be feed, or begin with min, max, min%, max% or bar")
   }
 }
 
 // If the headings were left out, such a row would be taken for them, and its limits lost.
-fn Catalog.sets_a_limit(self, row: Row) -> Bool {
-  subject = @subject(row) catch _ { return false }
-  subject is not :feed
-}
+fn sets_a_limit(row: Row) -> Bool { keyword_of(row) is some(keyword) and keyword is not :feed }
 
 fn Catalog.nutrient(self, name: Str, row: Row) -> Size {
   @nutrient_names.find(name) else fail row.mistake("no nutrient is named \"{name}\"")
