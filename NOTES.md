@@ -2,6 +2,10 @@
 
 ## Open questions
 - Does "least-cost" ask for the true optimum? Alternating linear programs can't promise it. The program tries many starts and prints the best plan that it finds. We take it as a fault if a run on a similar farm shows a plan that would be more than 0.5% cheaper.
+- Do batches of 50 weighing steps or fewer matter? There the search is known to fall short of that: of 600 small random farms with 10 to 100 steps, 19 got a plan that the best one beats by over 0.5% (at worst by 28%), and one got none. We take it that real scales are finer. Trying every pair of recipes would mend only farms with a handful of ingredients.
+- Should the report warn when a fixed dose isn't a whole number of steps? Every stage then has to get the same blend. The example's 0.4% of premix makes it cost about 135 kr with `--batch 600 --step 1`, and 98 kr with `--step 0.1`. We print the plan without a remark.
+- Should "worth buying" ask for a saving of some size? We take any saving, even from one weighing step of the ingredient, so a quote can move a lot with the equipment. With a least saving, quotes would be lower and steadier.
+- Should `--batch 2.000` be refused, as it is in a Danish sheet? Options have decimal points, so we read it as 2 kg, and the mixing sheet says so.
 - May the blends change when an unused ingredient is priced? We take it that they may, since the farmer would plan again at the new price.
 - How finely can the feeder blend? We assume whole percents, unless the farmer gives a coarser step.
 
@@ -18,8 +22,8 @@
 - The same sheets and options always give the same report.
 - Silo A is the one that the first stage draws at least half from. If no stage draws on silo B, it gets no mixing sheet.
 - Each cost is rounded by itself, half up, so the stages' costs may not add up to the total's last digit.
-- A blank nutrient content is refused, and not taken as 0. So is a row that's repeated or not understood, and a stages' sheet whose first row is a limit or a bar, and not the stages' names.
-- A sheet with semicolons may have no point in a number, since 1.000 could mean a thousand.
+- A blank nutrient content is refused, and not taken as 0. So is a row that's repeated or not understood, and a stages' sheet whose first cell has `min`, `max`, `min%`, `max%` or `bar` as its first word, since that row may be a limit and not the stages' names.
+- A sheet with semicolons may have no point in a number, since 1.000 could mean a thousand. A sheet with tabs or any other separator is refused.
 - Names and keywords are matched without regard to case.
 - `max%` of 0 is a bar.
 - Numbers are never rounded as they're read. Weights run from 0.001 to 100,000 kg, with 3 decimals. Prices run from 0 to 1,000,000 kr/kg, with 4. Contents and limits are within a billion of 0, with 6, and may be negative, as an electrolyte balance can be.
