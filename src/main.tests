@@ -77,3 +77,71 @@ test "lost output is reported" with scenarios {
     expect process.wait_for_exit(1m) == 3
   })
 }
+
+// Runs the tool on these sheets, in place of the usual ones.
+fn run_on(listed: Str, needs: Str, options: Str) -> CommandResult {
+  write_file("in.csv", listed)
+  write_file("stages.csv", needs)
+  run_command("in.csv stages.csv {options}")
+}
+
+const twenty_steps: Str = embed "../test/reports/twenty_steps.txt"
+
+test "a batch of few steps gets the cheapest plan" with scenarios {
+  listed = "name,price,n0,n1,n2\ni0,1.77,97,81,19\ni1,1.01,39,29,80\ni2,6.27,54,69,21\n"
+  needs = """
+    name,s0,s1,s2
+    feed,2,2,2
+    min n0,,46,51
+    max n0,,,58
+    min n1,54,52,50
+    max n1,,58,
+    min n2,39,41,38
+    max n2,45,43,
+    """
+  with_tool(() => {
+    expect run_on(listed, needs, "--batch 20 --step 1") == CommandResult { stdout: twenty_steps }
+  })
+}
+
+const eight_sacks: Str = embed "../test/reports/eight_sacks.txt"
+
+test "a farm that mixes whole sacks gets a plan if there is one" with scenarios {
+  listed = "name,price,n0,n1,n2\ni0,8.44,4,2,18\ni1,6.23,20,7,88\ni2,5.3,30,87,47\n"
+  needs = """
+    name,s0,s1,s2,s3
+    feed,4,8,7,8
+    min n0,22,22,,15
+    max n0,,,25,20
+    min n1,60,58,58,
+    max n1,61,64,60,37
+    min n2,49,49,48,47
+    max n2,,,,52
+    """
+  with_tool(() => {
+    expect run_on(listed, needs, "--batch 200 --step 25") == CommandResult { stdout: eight_sacks }
+  })
+}
+
+const sixteen_sacks: Str = embed "../test/reports/sixteen_sacks.txt"
+
+test "a farm that mixes whole sacks gets the highest quote" with scenarios {
+  listed = """
+    ingredient,price,energy,protein,lysine,calcium
+    barley,1.37,1.05,95,2.6,0.5
+    soy,3.44,0.94,460,25,3.4
+    concentrate,9.97,1.3,300,38,40
+    fish,13.80,1.15,700,49,32
+    """
+  needs = """
+    stage,6-9 kg,9-15 kg,15-30 kg
+    feed,4,10,26
+    min lysine,11.8,11.1,10.3
+    max protein,183,195,192
+    min calcium,6.5,7,6.5
+    max% soy,5,16,26
+    """
+  with_tool(() => {
+    expect run_on(listed, needs, "--batch 400 --step 25") == CommandResult { stdout: sixteen_sacks }
+  })
+}
