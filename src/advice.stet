@@ -31,6 +31,18 @@ spec fn is_bargain(rival: Plan, plan: Plan, ingredient: Size) -> Bool {
     and cost.spent(rival) < cost.spent(plan)
 }
 
+// Whether the quote is in whole øre, and no plan is cheaper at any whole øre above it. An øre is
+// 100 of a price's units.
+pub spec fn is_highest(quote: Quote, plan: Plan) -> Bool {
+  quoted = quote.rival?.farm.ingredients.get(quote.ingredient)?.price.units else -100
+  quoted % 100 == 0 and every farm: Farm {
+    if only_price_fell(plan.farm, farm, quote.ingredient) {
+      price = farm.ingredients[quote.ingredient].price.units
+      if price % 100 == 0 and price > quoted { cost.is_floor(cost.spent(plan), farm) }
+    }
+  }
+}
+
 spec fn only_price_fell(before: Farm, after: Farm, ingredient: Size) -> Bool {
   after.measures == before.measures
     and after.stages == before.stages

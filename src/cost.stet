@@ -1,7 +1,7 @@
 // What a plan costs. Totals are exact, so that plans can be compared, and are rounded only to be
 // shown.
 import ./farm { Farm, Ingredient, KronerPerKg }
-import ./plan { Percent, Plan, Steps, uses_ingredient }
+import ./plan { Draft, Percent, Plan, Steps, keeps_the_rules, uses_ingredient }
 
 pub type Kroner = Decimal(2)
 
@@ -16,16 +16,25 @@ spec fn priced(recipe: [Steps], ingredients: [Ingredient]) -> Int {
     .sum(at => recipe[at] * ingredients[at].price.units)
 }
 
-spec fn spent_in(plan: Plan, at: Int) -> Int {
-  stage = plan.farm.stages.get(at) else return 0
-  blend = plan.draft.blends.get(at) else return 0
-  from_a = blend * priced(plan.draft.recipes.a, plan.farm.ingredients)
-  from_b = (100 - blend) * priced(plan.draft.recipes.b, plan.farm.ingredients)
+spec fn spent_in(farm: Farm, draft: Draft, at: Int) -> Int {
+  stage = farm.stages.get(at) else return 0
+  blend = draft.blends.get(at) else return 0
+  from_a = blend * priced(draft.recipes.a, farm.ingredients)
+  from_b = (100 - blend) * priced(draft.recipes.b, farm.ingredients)
   stage.feed.units * (from_a + from_b)
 }
 
-pub spec fn spent(plan: Plan) -> Int {
-  range_list(0, plan.farm.stages.size).sum(stage => spent_in(plan, stage))
+pub spec fn spent_on(farm: Farm, draft: Draft) -> Int {
+  range_list(0, farm.stages.size).sum(stage => spent_in(farm, draft, stage))
+}
+
+pub spec fn spent(plan: Plan) -> Int { spent_on(plan.farm, plan.draft) }
+
+// Whether all recipes and blends that keep the farm's rules cost at least this much.
+pub spec fn is_floor(exact: Int, farm: Farm) -> Bool {
+  every draft: Draft {
+    if keeps_the_rules(farm, draft) { spent_on(farm, draft) >= exact }
+  }
 }
 
 // The exact cost of all that one piglet eats.
@@ -40,7 +49,7 @@ pub fn per_piglet(plan: Plan) -> i128 {
 // The exact cost of what one piglet eats in one stage.
 pub fn of_stage(plan: Plan, stage: Size) -> i128 {
   require stage < plan.farm.stages.size
-  claim result == spent_in(plan, stage)
+  claim result == spent_in(plan.farm, plan.draft, stage)
 
   blended_price(plan, plan.draft.blends[stage]) * plan.farm.stages[stage].feed.units
 }
@@ -113,5 +122,7 @@ pub proof fn unused_price_is_ignored(plan: Plan, other: Plan, ingredient: Size) 
     priced(b, other.farm.ingredients) == priced(b, plan.farm.ingredients)
   }
 
-  prove every stage in 0..plan.farm.stages.size { spent_in(other, stage) == spent_in(plan, stage) }
+  prove every stage in 0..plan.farm.stages.size {
+    spent_in(other.farm, other.draft, stage) == spent_in(plan.farm, plan.draft, stage)
+  }
 }

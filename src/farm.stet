@@ -51,6 +51,17 @@ pub fn Equipment.steps_per_batch(self) -> Int {
   @batch.units / @step.units
 }
 
+// Least cost is promised on these farms. None of them has as many as 2,000 recipes.
+pub fn Farm.is_small(self) -> Bool {
+  steps = @equipment.steps_per_batch()
+  match @ingredients.size {
+    0..=3 => steps <= 60
+    4 => steps <= 20
+    5 => steps <= 12
+    else => false
+  }
+}
+
 pub fn Farm.with_price(take self, ingredient: Size, price: Price) -> Farm {
   @ingredients[ingredient].price = price
   self

@@ -1,9 +1,12 @@
 // Reads the farmer's sheets, and prints a plan. No other module uses a port.
 import cli
 import io
+import ./advice { is_highest }
+import ./cost
 import ./diagnosis
 import ./farm { BlendStep, Equipment, Farm, Weight }
 import ./input
+import ./plan { Draft, keeps_the_rules }
 import ./pricing
 import ./report
 import ./search
@@ -56,6 +59,21 @@ fn run(options: Options) {
   // What's printed is the report of a plan for the very farm that was read.
   claim before report.describe(advice) {
     any read_farm(_) returned farm { advice.plan.farm == farm }
+  }
+
+  // On a small farm, no plan is cheaper than that one, and no quote could be higher.
+  claim before report.describe(advice) {
+    if advice.plan.farm.is_small() {
+      cost.is_floor(cost.spent(advice.plan), advice.plan.farm)
+        and every quote in advice.quotes { is_highest(quote, advice.plan) }
+    }
+  }
+
+  // And there, "no plan" means that there's none.
+  claim before diagnosis.explain(hopeless) {
+    if hopeless.is_small() {
+      every draft: Draft { not keeps_the_rules(hopeless, draft) }
+    }
   }
 
   claim before io.write_stdout(bytes) {
