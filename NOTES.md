@@ -1,8 +1,6 @@
 # Notes
 
 ## Open questions
-- Does "least-cost" ask for the true optimum? Alternating linear programs can't promise it. The program tries many starts and prints the best plan that it finds. We take it as a fault if a run on a similar farm shows a plan that would be more than 0.5% cheaper.
-- Do batches of 50 weighing steps or fewer matter? There the search is known to fall short of that: of 600 small random farms with 10 to 100 steps, 19 got a plan that the best one beats by over 0.5% (at worst by 28%), and one got none. We take it that real scales are finer. Trying every pair of recipes would mend only farms with a handful of ingredients.
 - Should `--batch 2.000` be refused, as it is in a Danish sheet? Options have decimal points, so we read it as 2 kg, and the mixing sheet says so.
 
 ## Rules that must always hold
@@ -11,9 +9,11 @@
 3. An ingredient that's barred from a stage is in no silo that the stage draws on.
 4. The cost per piglet is what the printed recipes and blends really cost.
 5. If I'm told that an ingredient is worth buying at some price, then at that price there's a cheaper plan that uses it and keeps rules 1 to 3.
-6. I'm warned of every dose that falls between two steps, and of no other. Making either suggested change in that stage clears that stage's warning.
+6. On a small farm, no plan that keeps the rules is cheaper than mine, and I get a plan if there is one.
+7. I'm warned of every dose that falls between two steps, and of no other. Making either suggested change in that stage clears that stage's warning.
 
 ## Other rules
+- Least cost is promised on small farms only, which README.md defines. There, each quote is the highest whole øre at which a cheaper plan exists. On other farms, the best plan that's found is good enough.
 - A "worth buying" price is the highest, in whole øre, at which a strictly cheaper plan was found, with the other prices unchanged. Any saving is enough, however tiny, though one under a millionth of the cost may be ignored.
 - The blends may change when an unused ingredient is priced, since the farmer would plan again at the new price.
 - "Not even free" means that no cheaper plan was found at a price of 0.

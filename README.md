@@ -40,7 +40,9 @@ Limits apply to the blends. One silo's feed alone may suit no stage.
 If `min%` and `max%` fix a dose, make it a whole number of weighing steps, or leave a little room between them. Otherwise every stage may have to get the same blend, which can cost a third more.
 
 ## How it works
-From many starts, it alternates a linear program for the recipes with one for the blends. It rounds the potent ingredients, such as amino acids, one at a time while the blends follow. Branch and bound then turns the best results into whole weighing steps. If a farm has few ingredients and few possible blends, every blend is tried. That search only proposes: [src/plan.stet](src/plan.stet) accepts or refuses each plan in exact arithmetic. An unused ingredient is priced by planning again with its price lowered.
+A farm is **small** if its sheet has at most 3 ingredients and a batch has at most 60 weighing steps, or at most 4 and 20, or at most 5 and 12. It may have any stages and blend step. On a small farm every pair of recipes is tried, so the plan is the cheapest there is, "no plan" means that none exists, and each quote is the highest that it can be.
+
+Any other farm gets the best plan that a search finds. From many starts, it alternates a linear program for the recipes with one for the blends. It rounds the potent ingredients, such as amino acids, one at a time while the blends follow. Branch and bound then turns the best results into whole weighing steps. If a farm has few ingredients and few possible blends, every blend is tried. That search only proposes: [src/plan.stet](src/plan.stet) accepts or refuses each plan in exact arithmetic. An unused ingredient is priced by planning again with its price lowered.
 
 The search can miss a cheaper plan, or the only one, most of all with coarse steps or very narrow limits. For the same reason, an ingredient may pay at a higher price than the one quoted, even if that's "not even free". On four cores the example takes about 7 seconds, or 10 to 20 with steps of 2 kg in 500. 40 ingredients with narrow limits on 20 nutrients in 10 stages take about a minute.
 
@@ -58,14 +60,19 @@ Of the ingredients left out:
 - They're just those that no piglet eats.
 - At each "worth buying" price, with all else unchanged, there's a plan that keeps the rules above, feeds the ingredient, and costs less than the reported recipes and blends would.
 
+On a small farm:
+- No recipes and blends that keep those rules cost less than the reported ones, and "no plan" is only said if none keep them.
+- Each quote is in whole øre, and no plan is cheaper at any whole øre between it and today's price. With "not even free", that holds from 0 up.
+
 Of the stages' sheet, once it's split into cells: every column becomes a stage, and every limit or bar that a cell under the headings is understood to ask for is put on that stage. Only a blank cell or a `no` asks for nothing.
 
-The weights, limits, bars and quotes are **checked on every run,** and the proof is that the checks are right and can't be skipped. A proposal that fails is dropped, and it's proved that none is dropped if it keeps the rules with blends that the feeder can be set to. A quote that failed would stop the program. It isn't proved that the program ends, or never stops that way.
+The weights, limits, bars and quotes are **checked on every run,** and the proof is that the checks are right and can't be skipped. A proposal that fails is dropped, and it's proved that none is dropped if it keeps the rules with blends that the feeder can be set to. A quote that failed would stop the program, and so would a small farm's plan. It isn't proved that the program ends, or never stops that way.
 
 ### Only tested
 - **Reading:** splitting a sheet into cells, noticing that its headings are missing, what each label and number means, each stage's feed, and the ingredients' sheet. Generated farms are written in both notations and read back.
 - **The report:** which figure goes where, its decimals and its text, and what the scale reads. test/audit.py rechecks every printed figure in exact fractions, with every kind of row and option, and slow/large.sh does so for a large farm. On tiny farms it also finds a cheaper plan at each quoted price by itself.
-- **That the search finds a plan, a cheap one, and the highest quotes.** On tiny farms of many shapes, with up to four stages and blend steps of 10 or more, they match trying every possibility. test/hidden.py hides plans in farms with ingredients that look alike, many bars, prices far apart or a fixed dose. Larger farms have no known optimum, so test/compare.py and slow/compare.sh set runs with other prices, steps and row orders side by side. On those farms no run's plan beats another's by more than 0.5%, at that one's prices or just above one of its quotes.
+- **Which farms count as small.** test/small.py plans farms up to the largest of each size by itself, and the program has to match it exactly.
+- **That the search finds a plan, a cheap one, and the highest quotes, on farms that aren't small.** When it's run on tiny farms of many shapes, with up to four stages and blend steps of 10 or more, it matches trying every possibility. test/hidden.py hides plans in farms with ingredients that look alike, many bars, prices far apart or a fixed dose. Larger farms have no known optimum, so test/compare.py and slow/compare.sh set runs with other prices, steps and row orders side by side. On those farms no run's plan beats another's by more than 0.5%, at that one's prices or just above one of its quotes.
 - **Explaining a failure.**
 
 To run a script in slow/, set PROGRAM to the built program's path.

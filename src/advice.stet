@@ -34,13 +34,18 @@ spec fn is_bargain(rival: Plan, plan: Plan, ingredient: Size) -> Bool {
 // Whether the quote is in whole øre, and no plan is cheaper at any whole øre above it. An øre is
 // 100 of a price's units.
 pub spec fn is_highest(quote: Quote, plan: Plan) -> Bool {
-  quoted = quote.rival?.farm.ingredients.get(quote.ingredient)?.price.units else -100
+  quoted = quoted_units(quote)
   quoted % 100 == 0 and every farm: Farm {
     if only_price_fell(plan.farm, farm, quote.ingredient) {
       price = farm.ingredients[quote.ingredient].price.units
       if price % 100 == 0 and price > quoted { cost.is_floor(cost.spent(plan), farm) }
     }
   }
+}
+
+// "Not even free" counts as one øre below 0.
+pub spec fn quoted_units(quote: Quote) -> Int {
+  quote.rival?.farm.ingredients.get(quote.ingredient)?.price.units else -100
 }
 
 spec fn only_price_fell(before: Farm, after: Farm, ingredient: Size) -> Bool {
@@ -106,4 +111,23 @@ pub proof fn buying_beats_keeping_the_plan(advice: Advice, quote: Quote, rival: 
   claim cost.spent(rival) < cost.spent(kept)
 
   cost.unused_price_is_ignored(advice.plan, kept, quote.ingredient)
+}
+
+// If nothing beats the plan one øre above the quote, then nothing does at any higher price.
+pub proof fn no_rival_just_above(quote: Quote, plan: Plan, above: Farm) {
+  require only_price_fell(plan.farm, above, quote.ingredient)
+  require above.ingredients[quote.ingredient].price.units == quoted_units(quote) + 100
+  claim if quoted_units(quote) % 100 == 0 and cost.is_floor(cost.spent(plan), above) {
+    is_highest(quote, plan)
+  }
+
+  prove every farm: Farm {
+    if only_price_fell(plan.farm, farm, quote.ingredient)
+        and farm.ingredients[quote.ingredient].price >= above.ingredients[quote.ingredient].price
+        and cost.is_floor(cost.spent(plan), above) {
+      cost.is_floor(cost.spent(plan), farm)
+    }
+  } by {
+    cost.higher_prices_keep_a_floor(cost.spent(plan), above, farm)
+  }
 }

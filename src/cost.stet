@@ -11,12 +11,12 @@ pub fn parts_per_krone(farm: Farm) -> i128 {
   i128(10_000 * 1_000 * 100) * farm.equipment.steps_per_batch()
 }
 
-spec fn priced(recipe: [Steps], ingredients: [Ingredient]) -> Int {
+pub spec fn priced(recipe: [Steps], ingredients: [Ingredient]) -> Int {
   range_list(0, min(recipe.size, ingredients.size))
     .sum(at => recipe[at] * ingredients[at].price.units)
 }
 
-spec fn spent_in(farm: Farm, draft: Draft, at: Int) -> Int {
+pub spec fn spent_in(farm: Farm, draft: Draft, at: Int) -> Int {
   stage = farm.stages.get(at) else return 0
   blend = draft.blends.get(at) else return 0
   from_a = blend * priced(draft.recipes.a, farm.ingredients)
@@ -92,7 +92,7 @@ fn blended_price(plan: Plan, blend: Percent) -> i128 {
     + total_price(plan.draft.recipes.b, plan.farm.ingredients) * (100 - blend)
 }
 
-fn total_price(recipe: [Steps], ingredients: [Ingredient]) -> i128 {
+pub fn total_price(recipe: [Steps], ingredients: [Ingredient]) -> i128 {
   require recipe.size == ingredients.size
   claim result == priced(recipe, ingredients)
 
@@ -124,5 +124,26 @@ pub proof fn unused_price_is_ignored(plan: Plan, other: Plan, ingredient: Size) 
 
   prove every stage in 0..plan.farm.stages.size {
     spent_in(other.farm, other.draft, stage) == spent_in(plan.farm, plan.draft, stage)
+  }
+}
+
+pub proof fn higher_prices_keep_a_floor(exact: Int, farm: Farm, dearer: Farm) {
+  require is_floor(exact, farm)
+  require dearer.measures == farm.measures, dearer.stages == farm.stages
+  require dearer.equipment == farm.equipment, dearer.ingredients.size == farm.ingredients.size
+  require every at, listed in farm.ingredients { dearer.ingredients[at].price >= listed.price }
+  claim is_floor(exact, dearer)
+
+  prove every draft: Draft {
+    if keeps_the_rules(dearer, draft) { spent_on(dearer, draft) >= exact }
+  } by {
+    prove keeps_the_rules(farm, draft)
+    prove priced(draft.recipes.a, dearer.ingredients) >= priced(draft.recipes.a, farm.ingredients)
+    prove priced(draft.recipes.b, dearer.ingredients) >= priced(draft.recipes.b, farm.ingredients)
+    prove every at in 0..farm.stages.size {
+      spent_in(dearer, draft, at) >= spent_in(farm, draft, at)
+    }
+
+    prove spent_on(dearer, draft) >= spent_on(farm, draft)
   }
 }

@@ -9,7 +9,7 @@ import ./input
 import ./plan { Draft, keeps_the_rules }
 import ./pricing
 import ./report
-import ./search
+import ./planner
 import ./sheet { Mistake }
 
 const program = "piglet-feed"
@@ -81,7 +81,7 @@ fn run(options: Options) {
   }
 
   farm = read_farm(options)
-  plan = search.cheapest_plan(farm)
+  plan = planner.cheapest_plan(farm)
     else fail Failure { exit: :no_plan, message: diagnosis.explain(farm) }
   io.write_stdout(report.describe(pricing.advise(plan))) catch e {
     fail Failure { exit: :lost_output, message: "the output is incomplete: {e.text()}" }

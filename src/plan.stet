@@ -17,6 +17,14 @@ pub data Recipes { a: List<Steps>, b: List<Steps> }
 // A stage's blend is the percentage of its feed that comes from silo A.
 pub data Draft { recipes: Recipes, blends: List<Percent> }
 
+// The same feeds for every stage, with each recipe in the other silo.
+pub fn Draft.swapped(self) -> Draft {
+  Draft {
+    recipes: Recipes { a: @recipes.b, b: @recipes.a },
+    blends: @blends.map(blend => Percent(100 - blend)),
+  }
+}
+
 pub type Plan { pub readonly farm: Farm, pub readonly draft: Draft }
   claim keeps_the_rules(@farm, @draft)
 
@@ -27,12 +35,12 @@ pub spec fn keeps_the_rules(farm: Farm, draft: Draft) -> Bool {
     and every at, stage in farm.stages { suits(farm, draft.recipes, stage, draft.blends[at]) }
 }
 
-spec fn fills_a_batch(farm: Farm, recipe: [Steps]) -> Bool {
+pub spec fn fills_a_batch(farm: Farm, recipe: [Steps]) -> Bool {
   recipe.size == farm.ingredients.size
     and recipe.sum() * farm.equipment.step.units == farm.equipment.batch.units
 }
 
-spec fn suits(farm: Farm, recipes: Recipes, stage: Stage, blend: Percent) -> Bool {
+pub spec fn suits(farm: Farm, recipes: Recipes, stage: Stage, blend: Percent) -> Bool {
   blend % farm.equipment.blend_step == 0
     and (every limit in stage.limits { is_within(farm, recipes, blend, limit) })
     and every barred in stage.barred {
@@ -42,7 +50,7 @@ spec fn suits(farm: Farm, recipes: Recipes, stage: Stage, blend: Percent) -> Boo
 
 // The feed's level is the mean of its ingredients' contents, by weight. Both sides of the
 // comparison are multiplied by the steps in 100 batches, so that nothing is divided.
-spec fn is_within(farm: Farm, recipes: Recipes, blend: Percent, limit: Limit) -> Bool {
+pub spec fn is_within(farm: Farm, recipes: Recipes, blend: Percent, limit: Limit) -> Bool {
   measure = farm.measures.get(limit.measure) else return false
   fed = blend * held(recipes.a, measure.contents)
     + (100 - blend) * held(recipes.b, measure.contents)
@@ -53,7 +61,7 @@ spec fn is_within(farm: Farm, recipes: Recipes, blend: Percent, limit: Limit) ->
   }
 }
 
-spec fn held(recipe: [Steps], contents: [Content]) -> Int {
+pub spec fn held(recipe: [Steps], contents: [Content]) -> Int {
   range_list(0, min(recipe.size, contents.size)).sum(at => recipe[at] * contents[at].units)
 }
 
@@ -111,7 +119,7 @@ fn Recipes.blended_content(self, contents: [Content], blend: Percent) -> i128 {
   total_content(@a, contents) * blend + total_content(@b, contents) * (100 - blend)
 }
 
-fn total_content(recipe: [Steps], contents: [Content]) -> i128 {
+pub fn total_content(recipe: [Steps], contents: [Content]) -> i128 {
   require recipe.size == contents.size
   claim result == held(recipe, contents)
 

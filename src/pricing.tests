@@ -3,9 +3,10 @@ import ./exhaustive { least_cost, tiny_farm, tiny_farm_of_any_shape }
 import ./farm { Content, Equipment, Farm, Weight }
 import ./fixtures { costs, farm_of, small_farm }
 import ./plan { Draft, Recipes, Steps }
+import ./search
 
 fn advice_for(farm: Farm) -> Advice {
-  advise(search.cheapest_plan(farm) else panic("there's a plan"))
+  advise(planner.cheapest_plan(farm) else panic("there's a plan"))
 }
 
 test "an ingredient is worth buying just below the price at which it ties" {
@@ -34,7 +35,7 @@ fn true_least_cost(farm: Farm) -> F64 { least_cost(farm) else panic("there's a p
 
 test "trying every plan finds a saving at the quoted price, and none a step above it" (seed: u32) {
   farm = tiny_farm(seed)
-  plan = search.cheapest_plan(farm) else return
+  plan = planner.cheapest_plan(farm) else return
   today = true_least_cost(farm)
   for quote in advise(plan).quotes {
     var too_dear = Price(0)
@@ -49,7 +50,7 @@ test "trying every plan finds a saving at the quoted price, and none a step abov
 
 test "quotes are the highest that they can be, on tiny farms of any shape" (seed: u32) {
   farm = tiny_farm_of_any_shape(seed)
-  plan = search.cheapest_plan(farm) else return
+  plan = planner.cheapest_plan(farm) else return
   today = true_least_cost(farm)
   for quote in advise(plan).quotes {
     var too_dear = Price(0)
@@ -63,6 +64,19 @@ test "quotes are the highest that they can be, on tiny farms of any shape" (seed
   }
 }
 
+// Tiny farms are small, so their quotes don't come from the search that larger farms rely on.
+fn search_reaches(quote: Quote, plan: Plan) -> Bool {
+  price = quote.price() else return true
+  when_free = search.rival_plan(plan, quote.ingredient, 0, none)
+  when_free is not none and search.rival_plan(plan, quote.ingredient, price, when_free) is not none
+}
+
+test "the search finds a rival at the highest quote too" (seed: u32) {
+  farm = if each(true, false) { tiny_farm(seed) } else { tiny_farm_of_any_shape(seed) }
+  plan = search.cheapest_plan(farm) else return
+  expect advise(plan).quotes.all(quote => search_reaches(quote, plan))
+}
+
 test "an ingredient may only pay at blends that look poor before rounding" {
   farm = farm_of(
     "i,price,n0\ni0,3.34,29\ni1,1.97,58\ni2,7.03,56\ni3,1.23,38",
@@ -73,6 +87,7 @@ test "an ingredient may only pay at blends that look poor before rounding" {
 
   // If it's free, a plan that feeds 12.4 kg of it costs 25.308 kr.
   expect found.quotes[0].ingredient == 0 and found.quotes[0].price() == 0.66
+  expect search_reaches(found.quotes[0], found.plan)
 }
 
 // The floats are at their weakest here. A plan may be missed, but nothing may panic or hang.
@@ -94,12 +109,16 @@ test "survives the ends of every range" (seed: u32) {
     blend_step: [1, 100][rng.below(2)],
   }
 
-  plan = search.cheapest_plan(farm) else return
+  if farm.is_small() and search.cheapest_plan(farm) is some(plan) {
+    for quote in advise(plan).quotes { _ = search_reaches(quote, plan) }
+  }
+
+  plan = planner.cheapest_plan(farm) else return
   expect cost.per_piglet(advise(plan).plan) <= cost.per_piglet(plan)
 }
 
 test "an earlier rival only saves work, whether or not it can beat this plan" {
-  plan = search.cheapest_plan(small_farm()) else panic("there's a plan")
+  plan = planner.cheapest_plan(small_farm()) else panic("there's a plan")
   with_peas: [List<Steps>; 2] = [[0, 0, 0, 20], [0, 0, 19, 1]]
   recipes = Recipes { a: with_peas[each(0, 1)], b: [16, 4, 0, 0] }
   rival = accept(small_farm(), Draft { recipes, blends: [100, 0] })

@@ -1,5 +1,6 @@
-// Looks for the cheapest plan: it settles each start, lists the feeder's settings near the best
-// results and those that suit whole doses, and rounds recipes for the most promising of those.
+// Looks for a cheap plan on a farm of any size: it settles each start, lists the feeder's settings
+// near the best results and those that suit whole doses, and rounds recipes for the most promising
+// of those.
 import parallel
 import ./alternation
 import ./cost
@@ -106,6 +107,8 @@ pub fn unrounded_mixes(farm: Farm, model: Model) -> List<Mix> {
 // The best plan that's found with one ingredient at another price, if it costs less than this plan.
 // `last` is the rival that was found at a lower price, if any.
 pub fn rival_plan(plan: Plan, ingredient: Size, price: Price, last: Plan?) -> Plan? {
+  claim is_for(result, plan.farm.with_price(ingredient, price))
+
   farm = plan.farm.with_price(ingredient, price)
   model = Model(farm)
   shares = to_shares(plan.draft.blends)
