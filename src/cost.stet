@@ -143,7 +143,5 @@ pub proof fn higher_prices_keep_a_floor(exact: Int, farm: Farm, dearer: Farm) {
     prove every at in 0..farm.stages.size {
       spent_in(dearer, draft, at) >= spent_in(farm, draft, at)
     }
-
-    prove spent_on(dearer, draft) >= spent_on(farm, draft)
   }
 }

@@ -3,6 +3,8 @@
 //
 // Once the recipes are chosen, the stages don't depend on each other, and each takes as little from
 // the dearer silo as it can. So the blends needn't be searched.
+part proofs/pairing
+
 import ./cost { priced, spent, spent_in, spent_on }
 import ./farm { Farm, Limit, Stage }
 import ./feeder
@@ -23,11 +25,7 @@ pub fn cheapest_plan(farm: Farm, cutoff: i128?) -> Plan? {
   var best = Best { plan: none, cutoff }
 
   // A single feed goes first, so that it wins a tie.
-  for feed in feeds {
-    invariant is_sound(best, farm, cutoff)
-
-    best.try_pair(farm, feed, feed)
-  }
+  for feed in feeds { best.try_pair(farm, feed, feed) }
 
   for at, cheap in feeds {
     invariant is_sound(best, farm, cutoff)
@@ -113,26 +111,13 @@ fn all_recipes(ingredients: Size, steps: Steps) -> List<List<Steps>> {
 
   var recipes = List<List<Steps>>()
   for last in 0..steps + 1 {
-    invariant every recipe in recipes { recipe.size == ingredients }
     invariant every recipe: List<Steps> {
       if recipe.size == ingredients and recipe.sum() == steps and recipe[ingredients - 1] < last {
         recipes.has(recipe)
       }
     }
 
-    rests = all_recipes(ingredients - 1, steps - last)
-    whole = rests.map(rest => rest + [Steps(last)])
-    prove every recipe: List<Steps> {
-      if recipe.size == ingredients and recipe.sum() == steps and recipe[ingredients - 1] == last {
-        whole.has(recipe)
-      }
-    } by {
-      prove recipe == recipe[..ingredients - 1] + [Steps(last)]
-      prove recipe[..ingredients - 1].sum() == steps - last
-      prove rests.has(recipe[..ingredients - 1])
-    }
-
-    recipes.append(whole)
+    recipes.append(all_recipes(ingredients - 1, steps - last).map(rest => rest + [Steps(last)]))
   }
 
   recipes
@@ -154,6 +139,7 @@ spec fn is_sound(best: Best, farm: Farm, cutoff: i128?) -> Bool {
     and if cutoff is some(limit) { exact < limit } else { true }
 }
 
+// Whether `now` is unchanged, or has a cheaper plan.
 spec fn follows(now: Best, before: Best, farm: Farm) -> Bool {
   (now.plan == before.plan and now.cutoff == before.cutoff)
     or (now.plan is not none and is_sound(now, farm, before.cutoff))
@@ -180,7 +166,6 @@ fn Best.try_pairs(edit self, farm: Farm, feeds: [Feed], cheap: Feed) {
   claim every dear in feeds { is_settled(farm, dear, cheap, @cutoff) }
 
   for at, dear in feeds {
-    invariant follows(self, old self, farm)
     invariant every done in 0..at { is_settled(farm, feeds[done], cheap, @cutoff) }
 
     if dear.price >= cheap.price { @try_pair(farm, dear, cheap) }
@@ -250,17 +235,11 @@ fn lowest_blend(farm: Farm, stage: Stage, a: Feed, b: Feed) -> Percent? {
 
   var low = 0, high = 100
   for barred in stage.barred {
-    invariant 0 <= low <= 100
-    invariant every blend: Percent {
-      if suits(farm, recipes, stage, blend) { low <= blend <= high }
-    }
-
     if a.recipe[barred] > 0 { high = 0 }
     if b.recipe[barred] > 0 { low = 100 }
   }
 
   for limit in stage.limits {
-    invariant 0 <= low <= 100
     invariant every blend: Percent {
       if suits(farm, recipes, stage, blend) { low <= blend <= high }
     }
@@ -294,82 +273,4 @@ fn most_of_poorer(poorer: i128, richer: i128) -> Percent {
   }
 
   Percent(100 * richer / (richer - poorer))
-}
-
-// The exact cost if the first stages have these blends, and the rest eat just the cheap feed.
-spec fn cost_with(farm: Farm, dear: Feed, cheap: Feed, blends: [Percent]) -> Int {
-  cheap.alone + range_list(0, blends.size).sum(at => extra(farm, dear, cheap, blends, at))
-}
-
-spec fn extra(farm: Farm, dear: Feed, cheap: Feed, blends: [Percent], at: Int) -> Int {
-  stage = farm.stages.get(at) else return 0
-  (dear.price - cheap.price) * (blends.get(at) else 0) * stage.feed.units
-}
-
-proof fn cost_with_every_blend(farm: Farm, dear: Feed, cheap: Feed, draft: Draft) {
-  require is_feed_for(dear, farm), is_feed_for(cheap, farm), draft.blends.size == farm.stages.size
-  require draft.recipes.a == dear.recipe, draft.recipes.b == cheap.recipe
-  claim spent_on(farm, draft) == cost_with(farm, dear, cheap, draft.blends)
-
-  prove every count in 0..=farm.stages.size {
-    range_list(0, count).sum(at => spent_in(farm, draft, at))
-      == 100 * cheap.price * farm.stages[..count].sum(stage => stage.feed.units)
-        + range_list(0, count).sum(at => extra(farm, dear, cheap, draft.blends, at))
-  }
-}
-
-proof fn lower_blends_cost_less(
-  farm: Farm,
-  dear: Feed,
-  cheap: Feed,
-  blends: [Percent],
-  draft: Draft,
-) {
-  require is_feed_for(dear, farm), is_feed_for(cheap, farm), dear.price >= cheap.price
-  require draft.recipes.a == dear.recipe, draft.recipes.b == cheap.recipe
-  require blends.size <= draft.blends.size, draft.blends.size == farm.stages.size
-  require every at, blend in blends { blend <= draft.blends[at] }
-  claim cost_with(farm, dear, cheap, blends) <= spent_on(farm, draft)
-
-  cost_with_every_blend(farm, dear, cheap, draft)
-  prove every at in 0..draft.blends.size {
-    0 <= extra(farm, dear, cheap, blends, at) <= extra(farm, dear, cheap, draft.blends, at)
-  }
-
-  prove range_list(0, blends.size).sum(at => extra(farm, dear, cheap, blends, at))
-    <= range_list(0, blends.size).sum(at => extra(farm, dear, cheap, draft.blends, at))
-  prove every count in blends.size..=draft.blends.size {
-    range_list(0, blends.size).sum(at => extra(farm, dear, cheap, draft.blends, at))
-      <= range_list(0, count).sum(at => extra(farm, dear, cheap, draft.blends, at))
-  }
-}
-
-proof fn swapping_changes_nothing(farm: Farm, draft: Draft, swapped: Draft) {
-  require keeps_the_rules(farm, draft)
-  require swapped.recipes.a == draft.recipes.b, swapped.recipes.b == draft.recipes.a
-  require swapped.blends.size == draft.blends.size
-  require every at, blend in draft.blends { swapped.blends[at] == 100 - blend }
-  claim keeps_the_rules(farm, swapped) and spent_on(farm, swapped) == spent_on(farm, draft)
-
-  prove every at in 0..farm.stages.size { spent_in(farm, swapped, at) == spent_in(farm, draft, at) }
-}
-
-proof fn every_draft_is_a_pair(farm: Farm, feeds: [Feed], draft: Draft, cutoff: i128?) {
-  require has_every_feed(feeds, farm)
-  require every cheap in feeds {
-    every dear in feeds { is_settled(farm, dear, cheap, cutoff) }
-  }
-
-  claim is_ruled_out(farm, draft, cutoff)
-
-  if not keeps_the_rules(farm, draft) { return }
-  swapped = draft.swapped()
-  swapping_changes_nothing(farm, draft, swapped)
-  prove any feed in feeds { feed.recipe == draft.recipes.a }
-  prove any feed in feeds { feed.recipe == draft.recipes.b }
-  if feeds.first_where(feed => feed.recipe == draft.recipes.a) is some(a)
-      and feeds.first_where(feed => feed.recipe == draft.recipes.b) is some(b) {
-    prove is_settled(farm, a, b, cutoff) and is_settled(farm, b, a, cutoff)
-    prove is_ruled_out(farm, draft, cutoff) or is_ruled_out(farm, swapped, cutoff)
-  }
 }

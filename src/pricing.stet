@@ -56,7 +56,8 @@ fn appraise(plan: Plan, ingredient: Size, earlier: [Quote]) -> Finding {
     .map(rival => repriced(rival, ingredient, 0))
   if reused is some(rival) and cost.per_piglet(rival) >= cost.per_piglet(plan) { reused = none }
   while trial < plan.farm.ingredients[ingredient].price {
-    invariant quote.ingredient == ingredient and trial.units == quoted_units(quote) + 100
+    // The trial price is always one øre above the quote, so no price in between is skipped.
+    invariant trial.units == quoted_units(quote) + 100
     invariant trial.units % 100 == 0
     invariant if reused is some(rival) { rival.farm.ingredients[ingredient].price == 0 }
 
