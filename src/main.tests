@@ -145,3 +145,18 @@ test "a farm that mixes whole sacks gets the highest quote" with scenarios {
     expect run_on(listed, needs, "--batch 400 --step 25") == CommandResult { stdout: sixteen_sacks }
   })
 }
+
+const with_premix = "ingredient,price,protein\nbarley,1.5,100\nsoy,3.1,460\npremix,18,0\n"
+
+fn needing_premix(most: Int) -> Text {
+  "stage,early,late\nfeed,4,16\nmin protein,220,165\nmin% premix,4,4\nmax% premix,{most},{most}\n"
+}
+
+test "a batch of 2.000 isn't taken for 2 kg" with scenarios {
+  // With the second step, 2 kg isn't a whole number of steps, but that's not the farmer's mistake.
+  options = each("--batch 2.000 --step 0.5", "--step 25 --batch=2.000")
+  message = "--batch: the point could be a thousands separator. 2000 or 2 would be clear"
+  with_tool(() => {
+    expect run_on(with_premix, needing_premix(5), options) == refusal(2, "{message} (see --help)")
+  })
+}
