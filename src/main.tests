@@ -1,5 +1,6 @@
 // These tests run the real main on a simulated machine.
 import server/scenarios { CommandResult, run_command, start_command, write_file }
+import ./farm { Kg }
 
 const ingredients = "ingredient,price,protein\nbarley,1,100\nsoy,4,400\nfish,11,500\npeas,4,200\n"
 const stages = "stage,early,late\nfeed,2,10\nmin protein,200,160\nmax% fish,30,\nbar soy,yes,\n"
@@ -158,5 +159,43 @@ test "a batch of 2.000 isn't taken for 2 kg" with scenarios {
   message = "--batch: the point could be a thousands separator. 2000 or 2 would be clear"
   with_tool(() => {
     expect run_on(with_premix, needing_premix(5), options) == refusal(2, "{message} (see --help)")
+  })
+}
+
+// The number with a point between its thousands, as a Dane writes it.
+fn in_danish(kg: Int) -> Text { kg.with_commas().replace(",", ".") }
+
+fn batch_on_sheet(batch: Str) -> Weight? {
+  outcome = run_on("name,price\noats,1", "stage,a\nfeed,1", "--batch {batch} --step 0.001")
+  Weight.of(try Kg.read(try outcome.stdout.words().get(5)))
+}
+
+type Thousands = Int where 1000 <= it <= 100_000
+
+test "a batch with a point between its thousands is refused, and told two clear ways" (
+  kg: Thousands,
+) with scenarios {
+  with_tool(() => {
+    outcome = run_command("in.csv stages.csv --batch {in_danish(kg)} --step 0.001")
+    expect outcome.exit_code == 2 and outcome.stdout.is_empty()
+    advice = outcome.stderr.cut_text("thousands separator. ").1 else panic("it says why")
+    [large, "or", small, ..] = advice.words().list() else panic("it suggests two ways")
+    expect batch_on_sheet(large) == Kg(kg) and batch_on_sheet(small) == Kg.units(kg)
+  })
+}
+
+test "no other way to write a batch is refused" with scenarios {
+  whole = each("", "0", "2", "02", "25", "250", "025", "1000")
+  batch = "{whole}.{each("5", "00", "60", "600", "000", "5000")}"
+  could_be_thousands = ["2", "25", "250"].has(whole) and batch.size == whole.size + 4
+  meant = Weight.of(Kg.read(batch) else panic("it's a number"))
+  with_tool(() => {
+    expect batch_on_sheet(batch) == if could_be_thousands { none } else { meant }
+  })
+}
+
+test "a step may have three decimals" with scenarios {
+  with_tool(() => {
+    expect run_command(usual.replace("2.5", "2.500")) == CommandResult { stdout: small_plan }
   })
 }
