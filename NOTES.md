@@ -1,7 +1,7 @@
 # Notes
 
 ## Open questions
-- Should `--batch 2.000` be refused, as it is in a Danish sheet? Options have decimal points, so we read it as 2 kg, and the mixing sheet says so.
+None.
 
 ## Rules that must always hold
 1. Every weight on a mixing sheet is a whole number of weighing steps, and the weights add up to exactly one batch.
@@ -29,4 +29,5 @@
 - Names and keywords are matched without regard to case.
 - `max%` of 0 is a bar.
 - Numbers are never rounded as they're read. Weights run from 0.001 to 100,000 kg, with 3 decimals. Prices run from 0 to 1,000,000 kr/kg, with 4. Contents and limits are within a billion of 0, with 6, and may be negative, as an electrolyte balance can be.
+- A `--batch` of one to three digits, the first not 0, then a point and exactly three digits is refused, before it's compared with the step. The message suggests both meanings, as in "2500 or 2.5", or "1234 or 1.2340". `--step` may be written that way.
 - The batch must be a whole number of weighing steps, and the blend step must divide 100.

@@ -5,7 +5,7 @@ Formulates two least-cost feeds, and the blend of them to give in each growth st
     stet build -o tmp/piglet-feed
     tmp/piglet-feed example/ingredients.csv example/stages.csv --batch 2000 --step 0.5
 
-`--batch` is the weight of a batch and `--step` the weighing step, both in kg. Blends are whole percents, or multiples of `--blend-step`. The example's figures are illustrations, not feeding advice. [test/small_plan.txt](test/small_plan.txt) shows a whole report.
+`--batch` is the weight of a batch and `--step` the weighing step, both in kg. A batch such as `2.000` is refused, since the point could separate thousands: write `2000` or `2`. Blends are whole percents, or multiples of `--blend-step`. The example's figures are illustrations, not feeding advice. [test/small_plan.txt](test/small_plan.txt) shows a whole report.
 
 The exit code is 0 for a plan, 1 if none was found (it says what stood in the way), 2 for a mistake in the input, and 3 if the output was lost.
 

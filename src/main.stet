@@ -2,6 +2,7 @@
 import cli
 import io
 import ./advice { is_highest }
+import ./batch { Batch }
 import ./cost
 import ./diagnosis
 import ./farm { BlendStep, Equipment, Farm, Weight }
@@ -18,10 +19,10 @@ const program = "piglet-feed"
 data Options {
   ingredients: cli.File,      // a CSV file of prices and nutrient contents
   stages: cli.File,           // a CSV file of each stage's feed and limits
-  batch: Weight,              // the weight of one batch
+  batch: Batch,               // the weight of one batch
   step: Weight,               // the smallest weight that the scale can add
   blend_step: BlendStep = 1,  // the smallest change that the feeder can make to a blend
-} where batch.units % step.units == 0, "--batch must be a whole number of --step"
+}
 
 Options is cli.Cli {
   ingredients as "INGREDIENTS",
@@ -49,16 +50,34 @@ fn read_sheet<T: Owned>(file: cli.File, parse: fn(Str) -> T fails Mistake) -> T 
   }
 }
 
-fn read_farm(options: Options) -> Farm {
-  equipment = Equipment { batch: options.batch, step: options.step, blend_step: options.blend_step }
+fn equipment_of(options: Options) -> Equipment {
+  // This comes first, since the other checks would judge a weight that may not be meant.
+  if options.batch.may_be_thousands() {
+    (large, small) = options.batch.clear_spellings()
+    fail cli.invalid(
+      program,
+      "--batch: the point could be a thousands separator. {large} or {small} would be clear",
+    )
+  }
+
+  batch = Weight.of(options.batch.weight)
+    else fail cli.invalid(program, "--batch: must be from 0.001 to 100000 kg")
+  if batch.units % options.step.units != 0 {
+    fail cli.invalid(program, "--batch must be a whole number of --step")
+  }
+
+  Equipment { batch, step: options.step, blend_step: options.blend_step }
+}
+
+fn read_farm(options: Options, equipment: Equipment) -> Farm {
   catalog = read_sheet(options.ingredients, text => input.read_ingredients(text))
   read_sheet(options.stages, text => input.read_stages(text, catalog, equipment))
 }
 
-fn run(options: Options) {
+fn run(options: Options, equipment: Equipment) {
   // What's printed is the report of a plan for the very farm that was read.
   claim before report.describe(advice) {
-    any read_farm(_) returned farm { advice.plan.farm == farm }
+    any read_farm(_, _) returned farm { advice.plan.farm == farm }
   }
 
   // On a small farm, no plan is cheaper than that one, and no quote could be higher.
@@ -80,7 +99,7 @@ fn run(options: Options) {
     any report.describe(_) returned text { bytes == text.bytes }
   }
 
-  farm = read_farm(options)
+  farm = read_farm(options, equipment)
   plan = planner.cheapest_plan(farm)
     else fail Failure { exit: :no_plan, message: diagnosis.explain(farm) }
   io.write_stdout(report.describe(pricing.advise(plan))) catch e {
@@ -90,7 +109,8 @@ fn run(options: Options) {
 
 fn main() -> u8 {
   options = cli.read<Options>(program) catch e { return cli.report(e) }
-  run(options) catch failure {
+  equipment = equipment_of(options) catch e { return cli.report(e) }
+  run(options, equipment) catch failure {
     io.print_error("{program}: {failure.message}")
     return failure.exit.code
   }

@@ -61,6 +61,8 @@ test "a mistake in a sheet is reported with its file and line" with scenarios {
 test "equipment that can't make a batch or a blend is refused" with scenarios {
   (options, message) = each(
     ("--batch 100 --step 3", "--batch must be a whole number of --step"),
+    ("--batch 0 --step 1", "--batch: must be from 0.001 to 100000 kg"),
+    ("--batch 2,5 --step 1", "--batch has to be a number with at most 3 decimal places"),
     ("--batch 100 --step 0", "must be from 0.001 to 100000 kg"),
     ("--batch 100 --step 1 --blend-step 3", "must divide 100"),
     ("--batch 100 --step 1 --blend-step 0", "must divide 100"),
