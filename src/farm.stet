@@ -18,8 +18,12 @@ pub data Measure { name: Text, contents: List<Content> }
 
 pub type Side = min | max
 
-// `measure` is a position in the farm's measures.
-pub data Limit { measure: Size, side: Side, bound: Content }
+pub data Limit {
+  measure: Size,  // a position in the farm's measures
+  side: Side,
+  bound: Content,
+  percent_of: Size? = none,  // the ingredient, if the limit is a min% or a max%
+} where percent_of is none or 0 <= bound <= 100
 
 pub data Stage {
   name: Text,

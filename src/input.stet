@@ -170,6 +170,7 @@ spec fn is_imposed(demand: Demand, stage: Stage, measures: [Measure]) -> Bool {
     :percentage(side, ingredient, bound) => any limit in stage.limits {
       limit.side == side
         and limit.bound == bound
+        and limit.percent_of == ingredient
         and limit.measure < measures.size
         and is_percentage(measures[limit.measure], ingredient)
     }
@@ -195,7 +196,7 @@ fn Catalog.impose(self, demand: Demand, edit stage: Stage, edit measures: List<M
     :level(side, measure, bound) => stage.limits.push(Limit { measure, side, bound })
     :percentage(side, ingredient, bound) => {
       measure = find_or_push(edit measures, @percentage_of(ingredient))
-      stage.limits.push(Limit { measure, side, bound })
+      stage.limits.push(Limit { measure, side, bound, percent_of: ingredient })
     }
     :bar(ingredient) => stage.barred.push_unique(ingredient)
   }

@@ -19,8 +19,8 @@ test "the sheets give the farm" {
 test "an ingredient's percentage is limited like a nutrient" {
   farm = farm_with("min% peas,5,\nmax% peas,,12.5")
   expect farm.measures[1..] == [Measure { name: "% peas", contents: [0, 0, 0, 100] }]
-  expect farm.stages[0].limits == [Limit { measure: 1, side: :min, bound: 5 }]
-  expect farm.stages[1].limits == [Limit { measure: 1, side: :max, bound: 12.5 }]
+  expect farm.stages[0].limits == [Limit { measure: 1, side: :min, bound: 5, percent_of: 3 }]
+  expect farm.stages[1].limits == [Limit { measure: 1, side: :max, bound: 12.5, percent_of: 3 }]
 }
 
 test "at most 0% is a bar" { expect farm_with("max% soy,0,") == farm_with("bar soy,yes,") }

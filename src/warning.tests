@@ -1,0 +1,53 @@
+import ./farm { Equipment, Level, Weight }
+import ./fixtures { example_farm }
+import ./input
+
+fn warnings_for(rows: Str, steps: Int = 30) -> List<Warning> {
+  catalog = input.read_ingredients("name,price,salt,% premix\nbarley,1,0,0\npremix,18,100,100")
+  equipment = Equipment { batch: Weight.units(steps), step: 0.001, blend_step: 1 }
+  all_for(input.read_stages("stage,a,b\nfeed,1,1\n{rows}", catalog, equipment))
+}
+
+test "the example's premix is between steps of 1 kg in 600, and not of 0.5 kg in 2000" {
+  equipment = Equipment { batch: 600, step: 1, blend_step: 1 }
+  expect all_for(Farm { ..example_farm(), equipment })
+    == [Warning { ingredient: 21, stage: 0, remedy: Remedy { min: 0.33, max: 0.50 } }]
+  expect all_for(example_farm()) == []
+}
+
+test "only a range of percentages with no whole step in it is warned of" {
+  rows = each(
+    "min% premix,4,\nmax% premix,,4",
+    "min% premix,5,\nmax% premix,4,",
+    "min% premix,4,\nmax% barley,4,",
+    "min% premix,9,10\nmax% premix,10,11",
+    "min% premix,0,4\nmax% premix,0,0",
+    "min% premix,100,\nmax% premix,100,",
+    "min salt,4,4\nmax salt,4,4",
+    "min % premix,4,4\nmax % premix,4,4",
+  )
+  expect warnings_for(rows) == []
+}
+
+test "a dose that only just misses a step is warned of" {
+  expect warnings_for("min% premix,,3.333334\nmax% premix,,6.666666")
+    == [Warning { ingredient: 1, stage: 1, remedy: Remedy { min: 3.33, max: 6.67 } }]
+}
+
+type Millionths = Int where 0 < it <= 100_000_000
+
+fn dosed(low: Str, high: Str, steps: Int) -> List<Warning> {
+  warnings_for("min% premix,{low},\nmax% premix,{high},", steps)
+}
+
+test "typing either suggestion into the sheet clears the warning" (millionths: Millionths) {
+  steps = each(1, 7, 600, 30_001, 99_999_999)
+  dose = "{Level.units(millionths)}"
+  [warning] = dosed(dose, dose, steps) else {
+    expect millionths * steps % 100_000_000 == 0
+    return
+  }
+
+  expect dosed("{warning.remedy.min}", dose, steps) == []
+  expect dosed(dose, "{warning.remedy.max}", steps) == []
+}
