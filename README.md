@@ -37,7 +37,7 @@ The stages have a column each. A blank cell sets no limit.
 
 Limits apply to the blends. One silo's feed alone may suit no stage.
 
-If `min%` and `max%` fix a dose, make it a whole number of weighing steps, or leave a little room between them. Otherwise every stage may have to get the same blend, which can cost a third more.
+If `min%` and `max%` fix a dose, make it a whole number of weighing steps, or leave a little room between them. Otherwise every stage may have to get the same blend, which can cost a third more. If no whole number of steps in one batch gives a percentage in the range, the report ends with a warning that says how far to lower `min%` or raise `max%`. It names only the ingredient's first such stage, so mend the later ones too. If there's no plan, the warnings follow the explanation.
 
 ## How it works
 A farm is **small** if its sheet has at most 3 ingredients and a batch has at most 60 weighing steps, or at most 4 and 20, or at most 5 and 12. It may have any stages and blend step. On a small farm every pair of recipes is tried, so the plan is the cheapest there is, "no plan" means that none exists, and each quote is the highest that it can be.
@@ -64,13 +64,17 @@ On a small farm:
 - No recipes and blends that keep those rules cost less than the reported ones, and "no plan" is only said if none keep them.
 - Each quote is in whole øre, and no plan is cheaper at any whole øre between it and today's price. With "not even free", that holds from 0 up.
 
+Of the list of warnings:
+- It has just the ingredients with a dose that falls between two steps, once each, in the sheet's order and with the first such stage.
+- With either suggested figure, whole steps give a dose in that stage's range. With a hundredth less of a change, they wouldn't.
+
 Of the stages' sheet, once it's split into cells: every column becomes a stage, and every limit or bar that a cell under the headings is understood to ask for is put on that stage. Only a blank cell or a `no` asks for nothing.
 
 The weights, limits, bars and quotes are **checked on every run,** and the proof is that the checks are right and can't be skipped. A proposal that fails is dropped, and it's proved that none is dropped if it keeps the rules with blends that the feeder can be set to. A quote that failed would stop the program, and so would a small farm's plan. It isn't proved that the program ends, or never stops that way.
 
 ### Only tested
-- **Reading:** splitting a sheet into cells, noticing that its headings are missing, what each label and number means, each stage's feed, and the ingredients' sheet. Generated farms are written in both notations and read back.
-- **The report:** which figure goes where, its decimals and its text, and what the scale reads. test/audit.py rechecks every printed figure in exact fractions, with every kind of row and option, and slow/large.sh does so for a large farm. On tiny farms it also finds a cheaper plan at each quoted price by itself.
+- **Reading:** splitting a sheet into cells, noticing that its headings are missing, what each label and number means, that a nutrient's limit isn't taken for a dose, the options, each stage's feed, and the ingredients' sheet. Generated farms are written in both notations and read back.
+- **The report:** which figure goes where, its decimals and its text, that the warnings are printed, and what the scale reads. test/audit.py rechecks every printed figure in exact fractions, with every kind of row and option, and slow/large.sh does so for a large farm. On tiny farms it also finds a cheaper plan at each quoted price by itself.
 - **Which farms count as small.** test/small.py plans farms up to the largest of each size by itself, and the program has to match it exactly.
 - **That the search finds a plan, a cheap one, and the highest quotes, on farms that aren't small.** When it's run on tiny farms of many shapes, with up to four stages and blend steps of 10 or more, it matches trying every possibility. test/hidden.py hides plans in farms with ingredients that look alike, many bars, prices far apart or a fixed dose. Larger farms have no known optimum, so test/compare.py and slow/compare.sh set runs with other prices, steps and row orders side by side. On those farms no run's plan beats another's by more than 0.5%, at that one's prices or just above one of its quotes.
 - **Explaining a failure.**

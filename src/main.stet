@@ -100,8 +100,11 @@ fn run(options: Options, equipment: Equipment) {
   }
 
   farm = read_farm(options, equipment)
-  plan = planner.cheapest_plan(farm)
-    else fail Failure { exit: :no_plan, message: diagnosis.explain(farm) }
+  plan = planner.cheapest_plan(farm) else {
+    lines = "{diagnosis.explain(farm)}\n{report.warnings(farm)}"
+    fail Failure { exit: :no_plan, message: lines.trim_suffix("\n") }
+  }
+
   io.write_stdout(report.describe(pricing.advise(plan))) catch e {
     fail Failure { exit: :lost_output, message: "the output is incomplete: {e.text()}" }
   }

@@ -201,3 +201,50 @@ test "a step may have three decimals" with scenarios {
     expect run_command(usual.replace("2.5", "2.500")) == CommandResult { stdout: small_plan }
   })
 }
+
+const fixed_dose: Str = embed "../test/reports/fixed_dose.txt"
+
+test "the report ends with a warning of a dose between two steps" with scenarios {
+  with_tool(() => {
+    expect run_on(with_premix, needing_premix(4), "--batch 300 --step 10")
+      == CommandResult { stdout: fixed_dose }
+  })
+}
+
+const dose_on_a_step: Str = embed "../test/reports/dose_on_a_step.txt"
+
+test "there's no warning if whole steps give one end of the range" with scenarios {
+  with_tool(() => {
+    expect run_on(with_premix, needing_premix(5), "--batch 0.600 --step 0.01")
+      == CommandResult { stdout: dose_on_a_step }
+  })
+}
+
+test "the warnings follow the explanation if there's no plan" with scenarios {
+  message = "two feeds can meet the limits, but none were found that still do after rounding. "
+    + "Try a smaller --step or --blend-step, a larger --batch, or wider limits\n\n"
+    + "Warning: the dose of premix in early falls between two weighing steps, which can cost a lot. "
+    + "Lower min% to 3.33 or raise max% to 6.67."
+  with_tool(() => {
+    expect run_on(with_premix, needing_premix(4), "--batch 300 --step 10 --blend-step 100")
+      == refusal(1, message)
+  })
+}
+
+const two_doses: Str = embed "../test/reports/two_doses.txt"
+
+test "each ingredient is warned of once, in the order of its sheet" with scenarios {
+  listed = "ingredient,price,protein\nbarley,1.5,100\nsoy,3.1,460\nwhey,8.2,125\npremix,18,0\n"
+  needs = """
+    stage,early,middle,late
+    feed,4,10,16
+    min protein,215,190,170
+    min% premix,,2,2
+    max% premix,8,4,4.5
+    min% whey,13,5,
+    max% whey,14,10,
+    """
+  with_tool(() => {
+    expect run_on(listed, needs, "--batch 450 --step 25") == CommandResult { stdout: two_doses }
+  })
+}

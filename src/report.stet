@@ -4,6 +4,7 @@ import ./advice { Advice }
 import ./cost
 import ./farm { Farm, Kg }
 import ./plan { Plan, Silo }
+import ./warning
 
 pub fn describe(advice: Advice) -> Text {
   plan = advice.plan
@@ -13,7 +14,21 @@ pub fn describe(advice: Advice) -> Text {
     feeding(plan),
     levels(plan),
     left_out(advice),
-  ].join("\n")
+  ].join("\n") + warnings(plan.farm)
+}
+
+// A blank line and then a line for each warning, or nothing if there are none.
+pub fn warnings(farm: Farm) -> Text {
+  var lines = ""
+  for found in warning.all_for(farm) {
+    dose = "{farm.ingredients[found.ingredient].name} in {farm.stages[found.stage].name}"
+    lines.add(
+      "Warning: the dose of {dose} falls between two weighing steps, which can cost a lot. "
+    )
+    lines.add("Lower min% to {found.remedy.min} or raise max% to {found.remedy.max}.\n")
+  }
+
+  if lines.is_empty() { "" } else { "\n{lines}" }
 }
 
 fn mixing_sheet(plan: Plan, silo: Silo) -> Text {

@@ -11,7 +11,7 @@ import sys
 from dataclasses import dataclass
 from fractions import Fraction
 from itertools import accumulate
-from math import floor
+from math import ceil, floor
 
 import farms
 
@@ -105,10 +105,36 @@ def audit_left_out(farm, feeds, section):
     return quotes
 
 
+def warning_about(farm, name):
+    step = 100 * Fraction(farm.step) / Fraction(farm.batch)
+    for stage in farm.stages["feed"]:
+        cells = [farm.stages.get(f"{side}% {name}", {}).get(stage) for side in ("min", "max")]
+        if not all(cells):
+            continue
+        low, high = map(Fraction, cells)
+        below, above = floor(high / step) * step, ceil(low / step) * step
+        if below < low <= high:
+            return (
+                f"Warning: the dose of {name} in {stage} falls between two weighing steps, which can cost a lot. "
+                f"Lower min% to {floor(100 * below) / 100:.2f} or raise max% to {ceil(100 * above) / 100:.2f}.\n"
+            )
+    return ""
+
+
+def audit_warnings(farm, output):
+    """Returns the output that comes before the warnings."""
+    lines = "".join(warning_about(farm, name) for name in farm.ingredients)
+    ending = lines and "\n" + lines
+    assert output.endswith(ending), (output, ending)
+    report = output.removesuffix(ending)
+    assert "Warning" not in report, output
+    return report
+
+
 def audit(farm):
     command = [os.environ["PROGRAM"], *farm.save()]
     output = subprocess.run(command, stdout=subprocess.PIPE, text=True, check=True).stdout
-    silo_a, silo_b, blends, total, levels, left_out = output.split("\n\n")
+    silo_a, silo_b, blends, total, levels, left_out = audit_warnings(farm, output).split("\n\n")
     recipes = audit_mixing_sheet(farm, "A", silo_a), audit_mixing_sheet(farm, "B", silo_b)
 
     table = printed_table(blends)
@@ -153,7 +179,7 @@ if __name__ == "__main__":
     if len(sys.argv) > 1:
         audit_planted(*map(int, sys.argv[1:]))
     else:
-        for batch, step in ("2000", "0.5"), ("100000", "0.001"):
+        for batch, step in ("2000", "0.5"), ("600", "1"), ("100000", "0.001"):
             audit(farms.example(batch, step))
         audit_planted(12, 12, 6, 5)
         audit_varied(24)
