@@ -20,8 +20,9 @@ None.
 - Blends are whole percents, unless a coarser step is given.
 - A dose falls between two steps if a stage has both a `min%` and a `max%` for an ingredient, the min is no greater than the max, and no whole number of steps in one batch gives a percentage in that range, ends included. A limit on a nutrient is never a dose.
 - Each ingredient with such a dose gets one warning, which names its first such stage, whether or not the plan is dearer for it. The warnings are in the order of the ingredients' sheet. They follow a blank line at the end of the report, or of the explanation if there's no plan, and change neither the plan nor the exit code.
-- A warning suggests the nearest percentages below and above the range that whole steps give, with two decimals, the lower rounded down and the upper rounded up.
+- A warning suggests the nearest percentages below and above the range that whole steps give, with two decimals, the lower rounded down and the upper rounded up. They have decimal points, like the rest of the report, so a sheet with semicolons needs them typed with commas.
 - The same sheets and options always give the same report.
+- On a small farm, one feed for every stage is preferred to two that cost the same.
 - Silo A is the one that the first stage draws at least half from. If no stage draws on silo B, it gets no mixing sheet.
 - Each cost is rounded by itself, half up, so the stages' costs may not add up to the total's last digit.
 - A blank nutrient content is refused, and not taken as 0. So is a row that's repeated or not understood, and a stages' sheet whose first cell has `min`, `max`, `min%`, `max%` or `bar` as its first word, since that row may be a limit and not the stages' names.

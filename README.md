@@ -44,7 +44,7 @@ A farm is **small** if its sheet has at most 3 ingredients and a batch has at mo
 
 Any other farm gets the best plan that a search finds. From many starts, it alternates a linear program for the recipes with one for the blends. It rounds the potent ingredients, such as amino acids, one at a time while the blends follow. Branch and bound then turns the best results into whole weighing steps. If a farm has few ingredients and few possible blends, every blend is tried. That search only proposes: [src/plan.stet](src/plan.stet) accepts or refuses each plan in exact arithmetic. An unused ingredient is priced by planning again with its price lowered.
 
-The search can miss a cheaper plan, or the only one, most of all with coarse steps or very narrow limits. For the same reason, an ingredient may pay at a higher price than the one quoted, even if that's "not even free". On four cores the example takes about 7 seconds, or 10 to 20 with steps of 2 kg in 500. 40 ingredients with narrow limits on 20 nutrients in 10 stages take about a minute.
+The search can miss a cheaper plan, or the only one, most of all with coarse steps or very narrow limits. For the same reason, an ingredient may pay at a higher price than the one quoted, even if that's "not even free". On four cores the example takes about 7 seconds, or 10 to 20 with steps of 2 kg in 500. A small farm usually takes under a second. 40 ingredients with narrow limits on 20 nutrients in 10 stages take about a minute.
 
 ## What you can rely on
 ### Proved
