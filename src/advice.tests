@@ -1,12 +1,13 @@
+import ./farm { Grams }
 import ./fixtures { small_farm }
-import ./plan { Draft, Recipes, Steps, accept }
+import ./plan { Draft, Recipes, accept }
 
 const peas = 3
-const with_fish: List<Steps> = [15, 0, 5, 0]  // This costs 3.50 kr/kg.
-const only_peas: List<Steps> = [0, 0, 0, 20]
+const with_fish: List<Grams> = [75_000, 0, 25_000, 0]  // This costs 3.50 kr/kg.
+const only_peas: List<Grams> = [0, 0, 0, 100_000]
 
-fn starting_on(a: List<Steps>, farm: Farm) -> Plan {
-  draft = Draft { recipes: Recipes { a, b: [16, 4, 0, 0] }, blends: [100, 0] }
+fn starting_on(a: List<Grams>, farm: Farm) -> Plan {
+  draft = Draft { recipes: Recipes { a, b: [80_000, 20_000, 0, 0] }, blends: [100, 0] }
   accept(farm, draft) else panic("the draft keeps the rules")
 }
 
@@ -21,7 +22,7 @@ test "a rival can't owe its saving to something else" {
   cheaper_peas = small_farm().with_price(peas, 3.9)
   expect not undercuts(starting_on(only_peas, cheaper_peas.with_price(0, 0)), plan, peas)
 
-  wasteful = starting_on([10, 0, 10, 0], small_farm())
+  wasteful = starting_on([50_000, 0, 50_000, 0], small_farm())
   expect not undercuts(starting_on(with_fish, cheaper_peas), wasteful, peas)
 }
 

@@ -1,17 +1,17 @@
 // What a plan costs. Totals are exact, so that plans can be compared, and are rounded only to be
 // shown.
-import ./farm { Farm, Ingredient, KronerPerKg }
-import ./plan { Draft, Percent, Plan, Steps, keeps_the_rules, uses_ingredient }
+import ./farm { Farm, Grams, Ingredient, KronerPerKg }
+import ./plan { Draft, Percent, Plan, keeps_the_rules, uses_ingredient }
 
 pub type Kroner = Decimal(2)
 
-// An exact cost is a price in its smallest units, times the grams eaten, times the steps in 100
+// An exact cost is a price in its smallest units, times the grams eaten, times the grams in 100
 // batches. This is how many of those make a krone.
 pub fn parts_per_krone(farm: Farm) -> i128 {
-  i128(10_000 * 1_000 * 100) * farm.equipment.steps_per_batch()
+  i128(10_000 * 1_000 * 100) * farm.equipment.batch.units
 }
 
-pub spec fn priced(recipe: [Steps], ingredients: [Ingredient]) -> Int {
+pub spec fn priced(recipe: [Grams], ingredients: [Ingredient]) -> Int {
   range_list(0, min(recipe.size, ingredients.size))
     .sum(at => recipe[at] * ingredients[at].price.units)
 }
@@ -63,7 +63,7 @@ pub fn in_kroner(farm: Farm, exact: i128) -> Kroner {
   require exact >= 0
 
   // An øre is 100 of a price's units, a kilogram is 1000 grams, and a whole blend is 100 percent.
-  claim is_rounded(result.units, exact, 100 * 1000 * 100 * farm.equipment.steps_per_batch())
+  claim is_rounded(result.units, exact, 100 * 1000 * 100 * farm.equipment.batch.units)
 
   Kroner.units(nearest(exact, parts_per_krone(farm) / 100))
 }
@@ -74,30 +74,28 @@ pub fn per_kg(plan: Plan, blend: Percent) -> KronerPerKg {
     result.units,
     blend * priced(plan.draft.recipes.a, plan.farm.ingredients)
       + (100 - blend) * priced(plan.draft.recipes.b, plan.farm.ingredients),
-    100 * plan.farm.equipment.steps_per_batch(),
+    100 * plan.farm.equipment.batch.units,
   )
 
-  KronerPerKg.units(
-    nearest(blended_price(plan, blend), 100 * plan.farm.equipment.steps_per_batch())
-  )
+  KronerPerKg.units(nearest(blended_price(plan, blend), 100 * plan.farm.equipment.batch.units))
 }
 
 fn nearest(dividend: i128, divisor: i128) -> Int {
-  Int(dividend.div_round(divisor, :half_up) else panic("a batch has at least one step"))
+  Int(dividend.div_round(divisor, :half_up) else panic("a batch weighs something"))
 }
 
-// The prices of all the steps in 100 batches of blended feed, added up.
+// The prices of all the grams in 100 batches of blended feed, added up.
 fn blended_price(plan: Plan, blend: Percent) -> i128 {
   total_price(plan.draft.recipes.a, plan.farm.ingredients) * blend
     + total_price(plan.draft.recipes.b, plan.farm.ingredients) * (100 - blend)
 }
 
-pub fn total_price(recipe: [Steps], ingredients: [Ingredient]) -> i128 {
+pub fn total_price(recipe: [Grams], ingredients: [Ingredient]) -> i128 {
   require recipe.size == ingredients.size
   claim result == priced(recipe, ingredients)
 
   var total: i128 = 0
-  for at, steps in recipe { total += i128(steps) * ingredients[at].price.units }
+  for at, grams in recipe { total += i128(grams) * ingredients[at].price.units }
   total
 }
 

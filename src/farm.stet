@@ -3,6 +3,7 @@
 // These ranges are far beyond any farm's, and let every total be worked out exactly in an i128.
 pub type Kg = Decimal(3)
 pub type Weight = Kg where 0 < it <= 100_000, "must be from 0.001 to 100000 kg"
+pub type Grams = Int where 0 <= it <= 100_000_000  // A Kg's units are grams.
 pub type KronerPerKg = Decimal(4)
 pub type Price = KronerPerKg where 0 <= it <= 1_000_000
 pub type Level = Decimal(6)

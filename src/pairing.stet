@@ -6,11 +6,10 @@
 part proofs/pairing
 
 import ./cost { priced, spent, spent_in, spent_on }
-import ./farm { Farm, Limit, Stage }
+import ./farm { Farm, Grams, Limit, Stage }
 import ./feeder
 import ./plan {
-  Draft, Percent, Plan, Recipes, Steps, accept, fills_a_batch, held, is_within, keeps_the_rules,
-  suits,
+  Draft, Percent, Plan, Recipes, accept, fills_a_batch, held, is_within, keeps_the_rules, suits,
 }
 
 // The cheapest plan that costs less than `cutoff`, or at any cost if that's none.
@@ -52,9 +51,9 @@ pub spec fn is_ruled_out(farm: Farm, draft: Draft, cutoff: i128?) -> Bool {
   not keeps_the_rules(farm, draft) or (cutoff is some(limit) and spent_on(farm, draft) >= limit)
 }
 
-// A recipe, with the totals of its steps' prices and of each measure.
+// A recipe, with the totals of its grams' prices and of each measure.
 data Feed {
-  recipe: List<Steps>,
+  recipe: List<Grams>,
   price: i128,
   contents: List<i128>,
   alone: i128,  // the exact cost per piglet, if it ate nothing else
@@ -70,7 +69,7 @@ spec fn is_feed_for(feed: Feed, farm: Farm) -> Bool {
     }
 }
 
-fn Feed.new(farm: Farm, recipe: List<Steps>) -> Feed {
+fn Feed.new(farm: Farm, recipe: List<Grams>) -> Feed {
   require recipe.size == farm.ingredients.size
   claim result.recipe == recipe and is_feed_for(result, farm)
 
@@ -84,7 +83,7 @@ fn Feed.new(farm: Farm, recipe: List<Steps>) -> Feed {
 }
 
 spec fn has_every_feed(feeds: [Feed], farm: Farm) -> Bool {
-  (every feed in feeds { is_feed_for(feed, farm) }) and every recipe: List<Steps> {
+  (every feed in feeds { is_feed_for(feed, farm) }) and every recipe: List<Grams> {
     if fills_a_batch(farm, recipe) {
       any feed in feeds { feed.recipe == recipe }
     }
@@ -94,30 +93,39 @@ spec fn has_every_feed(feeds: [Feed], farm: Farm) -> Bool {
 fn all_feeds(farm: Farm) -> List<Feed> {
   claim has_every_feed(result, farm)
 
-  all_recipes(farm.ingredients.size, farm.equipment.steps_per_batch())
+  all_recipes(farm.ingredients.size, farm.equipment.step.units, farm.equipment.batch.units)
     .map(recipe => Feed(farm, recipe))
 }
 
-// Every way to share these steps among this many ingredients.
-fn all_recipes(ingredients: Size, steps: Steps) -> List<List<Steps>> {
+// Every way to share this weight among this many ingredients, in whole steps.
+fn all_recipes(ingredients: Size, step: Grams, total: Grams) -> List<List<Grams>> {
+  require step > 0
   claim every recipe in result { recipe.size == ingredients }
-  claim every recipe: List<Steps> {
-    if recipe.size == ingredients and recipe.sum() == steps { result.has(recipe) }
+  claim every recipe: List<Grams> {
+    if recipe.size == ingredients
+        and recipe.sum() == total
+        and recipe.all(grams => grams % step == 0) {
+      result.has(recipe)
+    }
   }
 
   if ingredients == 0 {
-    return if steps == 0 { [[]] } else { [] }
+    return if total == 0 { [[]] } else { [] }
   }
 
-  var recipes = List<List<Steps>>()
-  for last in 0..steps + 1 {
-    invariant every recipe: List<Steps> {
-      if recipe.size == ingredients and recipe.sum() == steps and recipe[ingredients - 1] < last {
+  var recipes = List<List<Grams>>()
+  for steps in 0..total / step + 1 {
+    invariant every recipe: List<Grams> {
+      if recipe.size == ingredients
+          and recipe.sum() == total
+          and recipe.all(grams => grams % step == 0)
+          and recipe[ingredients - 1] < steps * step {
         recipes.has(recipe)
       }
     }
 
-    recipes.append(all_recipes(ingredients - 1, steps - last).map(rest => rest + [Steps(last)]))
+    last = Grams(steps * step)
+    recipes.append(all_recipes(ingredients - 1, step, total - last).map(rest => rest + [last]))
   }
 
   recipes
@@ -261,7 +269,7 @@ fn lowest_blend(farm: Farm, stage: Stage, a: Feed, b: Feed) -> Percent? {
 
 // How far the feed is inside the limit. It's negative if the feed is past it.
 fn Feed.margin(self, farm: Farm, limit: Limit) -> i128 {
-  excess = @contents[limit.measure] - i128(limit.bound.units) * farm.equipment.steps_per_batch()
+  excess = @contents[limit.measure] - i128(limit.bound.units) * farm.equipment.batch.units
   if limit.side is :min { excess } else { -excess }
 }
 

@@ -1,8 +1,7 @@
 // Decides, in exact arithmetic, whether recipes and blends may be fed. The search works in floats
 // and can only propose a Draft. What's printed is a Plan, which only this module can make.
-import ./farm { Content, Farm, Kg, Level, Limit, Stage }
+import ./farm { Content, Farm, Grams, Kg, Level, Limit, Stage }
 
-pub type Steps = Int where 0 <= it <= 100_000_000  // The largest batch has this many grams.
 pub type Percent = Int where 0 <= it <= 100
 
 // `unblended` is the blend that draws on that silo alone.
@@ -11,8 +10,8 @@ pub table Silo | title: Str | unblended: Percent {
   b            | "Silo B"   | 0
 }
 
-// The weighing steps of each ingredient in one batch for each silo.
-pub data Recipes { a: List<Steps>, b: List<Steps> }
+// The weight of each ingredient in one batch for each silo.
+pub data Recipes { a: List<Grams>, b: List<Grams> }
 
 // A stage's blend is the percentage of its feed that comes from silo A.
 pub data Draft { recipes: Recipes, blends: List<Percent> }
@@ -35,9 +34,10 @@ pub spec fn keeps_the_rules(farm: Farm, draft: Draft) -> Bool {
     and every at, stage in farm.stages { suits(farm, draft.recipes, stage, draft.blends[at]) }
 }
 
-pub spec fn fills_a_batch(farm: Farm, recipe: [Steps]) -> Bool {
+pub spec fn fills_a_batch(farm: Farm, recipe: [Grams]) -> Bool {
   recipe.size == farm.ingredients.size
-    and recipe.sum() * farm.equipment.step.units == farm.equipment.batch.units
+    and recipe.sum() == farm.equipment.batch.units
+    and every grams in recipe { grams % farm.equipment.step.units == 0 }
 }
 
 pub spec fn suits(farm: Farm, recipes: Recipes, stage: Stage, blend: Percent) -> Bool {
@@ -49,19 +49,19 @@ pub spec fn suits(farm: Farm, recipes: Recipes, stage: Stage, blend: Percent) ->
 }
 
 // The feed's level is the mean of its ingredients' contents, by weight. Both sides of the
-// comparison are multiplied by the steps in 100 batches, so that nothing is divided.
+// comparison are multiplied by the grams in 100 batches, so that nothing is divided.
 pub spec fn is_within(farm: Farm, recipes: Recipes, blend: Percent, limit: Limit) -> Bool {
   measure = farm.measures.get(limit.measure) else return false
   fed = blend * held(recipes.a, measure.contents)
     + (100 - blend) * held(recipes.b, measure.contents)
-  bound = limit.bound.units * 100 * farm.equipment.steps_per_batch()
+  bound = limit.bound.units * 100 * farm.equipment.batch.units
   match limit.side {
     :min => fed >= bound
     :max => fed <= bound
   }
 }
 
-pub spec fn held(recipe: [Steps], contents: [Content]) -> Int {
+pub spec fn held(recipe: [Grams], contents: [Content]) -> Int {
   range_list(0, min(recipe.size, contents.size)).sum(at => recipe[at] * contents[at].units)
 }
 
@@ -82,10 +82,12 @@ pub fn accept(farm: Farm, draft: Draft) -> Plan? {
   Plan { farm, draft }
 }
 
-fn is_one_batch(farm: Farm, recipe: [Steps]) -> Bool {
+fn is_one_batch(farm: Farm, recipe: [Grams]) -> Bool {
   claim result == fills_a_batch(farm, recipe)
 
-  recipe.size == farm.ingredients.size and recipe.sum() == farm.equipment.steps_per_batch()
+  recipe.size == farm.ingredients.size
+    and recipe.sum() == farm.equipment.batch.units
+    and recipe.all(grams => grams % farm.equipment.step.units == 0)
 }
 
 // Whether this blend of the two recipes may be fed to the stage at this position.
@@ -95,7 +97,7 @@ fn can_feed(farm: Farm, recipes: Recipes, stage: Size, blend: Percent) -> Bool {
   claim result == suits(farm, recipes, farm.stages[stage], blend)
 
   blend % farm.equipment.blend_step == 0
-    and farm.stages[stage].barred.all(barred => recipes.blended_steps(barred, blend) == 0)
+    and farm.stages[stage].barred.all(barred => recipes.blended_grams(barred, blend) == 0)
     and farm.stages[stage].limits.all(limit => meets(farm, recipes, blend, limit))
 }
 
@@ -105,30 +107,30 @@ fn meets(farm: Farm, recipes: Recipes, blend: Percent, limit: Limit) -> Bool {
   claim result == is_within(farm, recipes, blend, limit)
 
   fed = recipes.blended_content(farm.measures[limit.measure].contents, blend)
-  bound = i128(limit.bound.units) * 100 * farm.equipment.steps_per_batch()
+  bound = i128(limit.bound.units) * 100 * farm.equipment.batch.units
   if limit.side is :min { fed >= bound } else { fed <= bound }
 }
 
-// The steps of one ingredient in 100 batches of blended feed.
-pub fn Recipes.blended_steps(self, ingredient: Size, blend: Percent) -> Int {
+// The grams of one ingredient in 100 batches of blended feed.
+pub fn Recipes.blended_grams(self, ingredient: Size, blend: Percent) -> Int {
   blend * @a[ingredient] + (100 - blend) * @b[ingredient]
 }
 
-// The contents of all the steps in 100 batches of blended feed, added up.
+// The contents of all the grams in 100 batches of blended feed, added up.
 fn Recipes.blended_content(self, contents: [Content], blend: Percent) -> i128 {
   total_content(@a, contents) * blend + total_content(@b, contents) * (100 - blend)
 }
 
-pub fn total_content(recipe: [Steps], contents: [Content]) -> i128 {
+pub fn total_content(recipe: [Grams], contents: [Content]) -> i128 {
   require recipe.size == contents.size
   claim result == held(recipe, contents)
 
   var total: i128 = 0
-  for at, steps in recipe { total += i128(steps) * contents[at].units }
+  for at, grams in recipe { total += i128(grams) * contents[at].units }
   total
 }
 
-pub fn Plan.recipe(self, silo: Silo) -> [Steps] {
+pub fn Plan.recipe(self, silo: Silo) -> [Grams] {
   claim result == if silo is :a { @draft.recipes.a } else { @draft.recipes.b }
 
   match silo {
@@ -147,7 +149,7 @@ pub fn Plan.drawn(self, stage: Size, silo: Silo) -> Percent {
   }
 }
 
-// The mean content of a stage's feed, times the steps in 100 batches.
+// The mean content of a stage's feed, times the grams in 100 batches.
 spec fn fed_in(plan: Plan, stage: Size, measure: Size) -> Int {
   contents = plan.farm.measures.get(measure)?.contents else return 0
   blend = plan.draft.blends.get(stage) else return 0
@@ -159,9 +161,9 @@ spec fn fed_in(plan: Plan, stage: Size, measure: Size) -> Int {
 pub fn Plan.level(self, stage: Size, measure: Size, places: Int) -> Level {
   require 0 <= places <= Level.places
   spec last_digit = Int(10).power(Level.places - places)
-  spec steps = 100 * @farm.equipment.steps_per_batch()
+  spec grams = 100 * @farm.equipment.batch.units
   claim result.units % last_digit == 0
-  claim 2 * (result.units * steps - fed_in(self, stage, measure)).abs() <= last_digit * steps
+  claim 2 * (result.units * grams - fed_in(self, stage, measure)).abs() <= last_digit * grams
 
   // A level is never shown past a limit, so long as it's shown to as many places as that has.
   claim every limit in @farm.stages[stage].limits {
@@ -172,8 +174,8 @@ pub fn Plan.level(self, stage: Size, measure: Size, places: Int) -> Level {
 
   fed = @draft.recipes.blended_content(@farm.measures[measure].contents, @draft.blends[stage])
   unit = Int(10).pow(Level.places - places)
-  count = fed.div_round(100 * @farm.equipment.steps_per_batch() * unit, :half_up)
-    else panic("a batch has at least one step")
+  count = fed.div_round(100 * @farm.equipment.batch.units * unit, :half_up)
+    else panic("a batch weighs something")
   prove every limit in @farm.stages[stage].limits {
     if limit.measure == measure and limit.bound.units % unit == 0 {
       if limit.side is :min {
@@ -183,17 +185,17 @@ pub fn Plan.level(self, stage: Size, measure: Size, places: Int) -> Level {
       }
     }
   } by {
-    rounding_passes_no_bound(fed, steps, unit, count, limit.bound.units)
+    rounding_passes_no_bound(fed, grams, unit, count, limit.bound.units)
   }
 
   Level.units(Int(count) * unit)
 }
 
-proof fn rounding_passes_no_bound(fed: Int, steps: Int, unit: Int, count: Int, bound: Int) {
-  require steps > 0, unit > 0, bound % unit == 0
-  require 2 * (count * unit * steps - fed).abs() <= unit * steps
-  claim if fed >= bound * steps { count * unit >= bound }
-  claim if fed <= bound * steps { count * unit <= bound }
+proof fn rounding_passes_no_bound(fed: Int, grams: Int, unit: Int, count: Int, bound: Int) {
+  require grams > 0, unit > 0, bound % unit == 0
+  require 2 * (count * unit * grams - fed).abs() <= unit * grams
+  claim if fed >= bound * grams { count * unit >= bound }
+  claim if fed <= bound * grams { count * unit <= bound }
 }
 
 // Whether some stage draws on a silo that holds the ingredient.
@@ -212,7 +214,7 @@ spec fn eaten_in(plan: Plan, at: Int, ingredient: Size) -> Int {
   stage.feed.units * (from_a + from_b)
 }
 
-// The grams of an ingredient that one piglet eats, times the steps in 100 batches.
+// The grams of an ingredient that one piglet eats, times the grams in 100 batches.
 pub fn Plan.eaten(self, ingredient: Size) -> i128 {
   require ingredient < @farm.ingredients.size
   claim result == range_list(0, @farm.stages.size).sum(stage => eaten_in(self, stage, ingredient))
@@ -220,7 +222,7 @@ pub fn Plan.eaten(self, ingredient: Size) -> i128 {
 
   var total: i128 = 0
   for at, stage in @farm.stages {
-    total += i128(stage.feed.units) * @draft.recipes.blended_steps(ingredient, @draft.blends[at])
+    total += i128(stage.feed.units) * @draft.recipes.blended_grams(ingredient, @draft.blends[at])
   }
 
   total
@@ -230,20 +232,12 @@ pub fn Plan.eaten(self, ingredient: Size) -> i128 {
 pub fn Plan.weights(self, silo: Silo) -> List<Kg> {
   claim result.size == @farm.ingredients.size
   claim every at, weight in result {
-    weight.units == @recipe(silo)[at] * @farm.equipment.step.units
+    weight.units == @recipe(silo)[at] and weight.units % @farm.equipment.step.units == 0
   }
 
   claim result.sum(weight => weight.units) == @farm.equipment.batch.units
 
-  recipe = @recipe(silo)
-  var weights = List<Kg>()
-  for at, steps in recipe {
-    invariant weights.sum(weight => weight.units) == recipe[..at].sum() * @farm.equipment.step.units
-
-    weights.push(@farm.equipment.step * steps)
-  }
-
-  weights
+  @recipe(silo).map(grams => Kg.units(grams))
 }
 
 // The harm that a bar is there to prevent, in terms of what the farmer weighs and feeds.

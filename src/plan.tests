@@ -1,9 +1,9 @@
 import ./fixtures { small_farm }
 
-const with_fish: List<Steps> = [15, 0, 5, 0]  // 200 of protein
-const with_soy: List<Steps> = [16, 4, 0, 0]   // 160 of protein
+const with_fish: List<Grams> = [75_000, 0, 25_000, 0]  // 200 of protein
+const with_soy: List<Grams> = [80_000, 20_000, 0, 0]   // 160 of protein
 
-fn is_accepted(a: List<Steps>, b: List<Steps>, blends: List<Percent>) -> Bool {
+fn is_accepted(a: List<Grams>, b: List<Grams>, blends: List<Percent>) -> Bool {
   accept(small_farm(), Draft { recipes: Recipes { a, b }, blends }) is not none
 }
 
@@ -15,7 +15,7 @@ test "feed that's exactly at a limit is accepted" {
 
 test "feed that's past a limit is refused" {
   expect not is_accepted(with_fish, with_soy, [100, 60])
-  expect not is_accepted(with_fish, [17, 3, 0, 0], [100, 0])
+  expect not is_accepted(with_fish, [85_000, 15_000, 0, 0], [100, 0])
 }
 
 test "a limit has no tolerance" {
@@ -26,14 +26,14 @@ test "a limit has no tolerance" {
 }
 
 test "a recipe is exactly one batch" {
-  expect not is_accepted([16, 0, 5, 0], with_soy, [100, 0])
-  expect not is_accepted(with_fish, [14, 5, 0, 0], [100, 0])
-  expect not is_accepted(with_fish, [16, 4], [100, 0])
+  expect not is_accepted([80_000, 0, 25_000, 0], with_soy, [100, 0])
+  expect not is_accepted(with_fish, [70_000, 25_000, 0, 0], [100, 0])
+  expect not is_accepted(with_fish, [80_000, 20_000], [100, 0])
 }
 
 test "a stage can't draw on a silo that holds what it bars" {
-  rich: List<Steps> = [10, 0, 10, 0]
-  expect is_accepted(rich, [17, 0, 3, 0], [90, 0])
+  rich: List<Grams> = [50_000, 0, 50_000, 0]
+  expect is_accepted(rich, [85_000, 0, 15_000, 0], [90, 0])
   expect not is_accepted(rich, with_soy, [90, 0])
   expect not is_accepted(with_soy, rich, [10, 100])
 }
@@ -48,4 +48,8 @@ test "weights are in kilograms" {
   plan = accept(small_farm(), draft) else panic("the draft keeps the rules")
   expect plan.weights(:a) == [75, 0, 25, 0]
   expect plan.weights(:b) == [80, 20, 0, 0]
+}
+
+test "a weight is a whole number of steps" {
+  expect not is_accepted([74_999, 0, 25_001, 0], with_soy, [100, 0])
 }

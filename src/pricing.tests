@@ -1,8 +1,8 @@
 import random
 import ./exhaustive { least_cost, tiny_farm, tiny_farm_of_any_shape }
-import ./farm { Content, Equipment, Farm, Weight }
+import ./farm { Content, Equipment, Farm, Grams, Weight }
 import ./fixtures { costs, farm_of, small_farm }
-import ./plan { Draft, Recipes, Steps }
+import ./plan { Draft, Recipes }
 import ./search
 
 fn advice_for(farm: Farm) -> Advice {
@@ -26,7 +26,11 @@ test "the blends may change to let a barred ingredient in" {
 }
 
 test "a plan that's cheaper at today's prices is taken instead" {
-  draft = Draft { recipes: Recipes { a: [0, 0, 0, 20], b: [16, 4, 0, 0] }, blends: [100, 0] }
+  draft = Draft {
+    recipes: Recipes { a: [0, 0, 0, 100_000], b: [80_000, 20_000, 0, 0] },
+    blends: [100, 0],
+  }
+
   wasteful = accept(small_farm(), draft) else panic("the draft keeps the rules")
   expect costs(advise(wasteful).plan, 23.0)
 }
@@ -119,8 +123,8 @@ test "survives the ends of every range" (seed: u32) {
 
 test "an earlier rival only saves work, whether or not it can beat this plan" {
   plan = planner.cheapest_plan(small_farm()) else panic("there's a plan")
-  with_peas: [List<Steps>; 2] = [[0, 0, 0, 20], [0, 0, 19, 1]]
-  recipes = Recipes { a: with_peas[each(0, 1)], b: [16, 4, 0, 0] }
+  with_peas: [List<Grams>; 2] = [[0, 0, 0, 100_000], [0, 0, 95_000, 5_000]]
+  recipes = Recipes { a: with_peas[each(0, 1)], b: [80_000, 20_000, 0, 0] }
   rival = accept(small_farm(), Draft { recipes, blends: [100, 0] })
   expect rival is not none
   expect appraise(plan, 3, [Quote { ingredient: 3, rival }]) is :quote(quote)

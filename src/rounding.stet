@@ -1,8 +1,8 @@
 // Finds recipes in whole weighing steps for given blends, by branch and bound. Rounding each weight
 // to its nearest step wouldn't do, since least-cost recipes sit right at their limits.
-import ./farm { Farm }
+import ./farm { Farm, Grams }
 import ./model { Model }
-import ./plan { Draft, Percent, Plan, Recipes, Steps, accept }
+import ./plan { Draft, Percent, Plan, Recipes, accept }
 import ./simplex { Solver }
 
 // A plan, with its cost in the model's units.
@@ -57,7 +57,11 @@ pub fn round(
     var solver = copy root
     for split in branch.splits { tree.apply(edit solver, split) }
     if not tree.dive(edit solver, branch.splits) { continue }
-    plan = accept(farm, Draft { recipes: tree.recipes(solver), blends: copy blends }) else continue
+    plan = accept(farm, Draft {
+      recipes: tree.recipes(solver, farm.equipment.step.units),
+      blends: copy blends,
+    }) else continue
+
     cost = tree.feed_cost(solver)
     best = Rounded { plan, cost }
     tree.cutoff = just_below(cost)
@@ -168,12 +172,12 @@ fn Tree.halves(self, solver: Solver, variable: Size) -> (Split, Split) {
   )
 }
 
-fn Tree.recipes(self, solver: Solver) -> Recipes {
-  var a = List.filled_by(@order.size, variable => whole(@steps(solver, variable)))
+fn Tree.recipes(self, solver: Solver, step: Int) -> Recipes {
+  var a = List.filled_by(@order.size, variable => Grams(whole(@steps(solver, variable)) * step))
   b = a.split_off(a.size / 2)
   Recipes { a, b }
 }
 
-fn whole(steps: F64) -> Steps {
+fn whole(steps: F64) -> Int {
   steps.round().to_int() else panic("a fraction is from 0 to 1")
 }
