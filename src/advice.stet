@@ -55,6 +55,7 @@ spec fn only_price_fell(before: Farm, after: Farm, ingredient: Size) -> Bool {
     and after.ingredients.size == before.ingredients.size
     and ingredient < before.ingredients.size
     and after.ingredients[ingredient].name == before.ingredients[ingredient].name
+    and after.ingredients[ingredient].weighing == before.ingredients[ingredient].weighing
     and after.ingredients[ingredient].price < before.ingredients[ingredient].price
     and every at, other in before.ingredients { at == ingredient or after.ingredients[at] == other }
 }

@@ -129,7 +129,11 @@ pub proof fn higher_prices_keep_a_floor(exact: Int, farm: Farm, dearer: Farm) {
   require is_floor(exact, farm)
   require dearer.measures == farm.measures, dearer.stages == farm.stages
   require dearer.equipment == farm.equipment, dearer.ingredients.size == farm.ingredients.size
-  require every at, listed in farm.ingredients { dearer.ingredients[at].price >= listed.price }
+  require every at, listed in farm.ingredients {
+    dearer.ingredients[at].price >= listed.price
+      and dearer.ingredients[at].weighing == listed.weighing
+  }
+
   claim is_floor(exact, dearer)
 
   prove every draft: Draft {

@@ -2,7 +2,7 @@
 // functions.
 import random
 import ./farm {
-  Content, Equipment, Farm, Ingredient, KronerPerKg, Limit, Measure, Price, Stage, Weight,
+  Amount, Content, Equipment, Farm, Ingredient, KronerPerKg, Limit, Measure, Price, Stage, Weight,
 }
 
 // Three stages, four ingredients and two nutrients, in batches of six steps.
@@ -87,6 +87,21 @@ pub fn tiny_farm_of_any_shape(seed: Int) -> Farm {
   Farm { ingredients, measures, stages, equipment }
 }
 
+// The same, but some ingredients have a step of their own, a least or a most.
+pub fn tiny_farm_weighed_by_hand(seed: Int) -> Farm {
+  var rng = random.new(seed + 1), farm = tiny_farm_of_any_shape(seed)
+  for edit ingredient in farm.ingredients {
+    least = if rng.chance(0.3) { rng.below(35) } else { 0 }
+    ingredient.weighing.least = Amount(least)
+    if rng.chance(0.3) { ingredient.weighing.most = Amount(least + rng.below(50)) }
+    if rng.chance(0.5) {
+      ingredient.weighing.step = Weight([5, 5, 5, 10, 15, 25][rng.below(6)])
+    }
+  }
+
+  farm
+}
+
 // The cheapest plan's cost per piglet, in kroner.
 pub fn least_cost(farm: Farm) -> F64? {
   step = farm.equipment.blend_step
@@ -96,8 +111,7 @@ pub fn least_cost(farm: Farm) -> F64? {
 
 // The same, if each stage takes one of its `choices` of blend.
 pub fn least_cost_with(farm: Farm, choices: [List<Int>]) -> F64? {
-  steps = farm.equipment.batch.units / farm.equipment.step.units
-  recipes = all_recipes(steps, farm.ingredients.size)
+  recipes = all_recipes(farm)
   var least = F64.infinity()
   for a in recipes {
     for b in recipes {
@@ -119,16 +133,35 @@ pub fn least_cost_with(farm: Farm, choices: [List<Int>]) -> F64? {
   if least == F64.infinity() { none } else { least }
 }
 
-// Every way to share these steps among the first few of four ingredients.
-fn all_recipes(steps: Int, ingredients: Size) -> List<[Int; 4]> {
+// Every way to weigh out a batch of up to four ingredients, in whole kilograms.
+fn all_recipes(farm: Farm) -> List<[Int; 4]> {
   var recipes = List<[Int; 4]>()
-  for i in 0..=steps {
-    for j in 0..=steps - i {
-      for k in 0..=steps - i - j { recipes.push([i, j, k, steps - i - j - k]) }
+  for i in weights_of(farm, 0) {
+    for j in weights_of(farm, 1) {
+      for k in weights_of(farm, 2) {
+        for l in weights_of(farm, 3) {
+          if Amount(i + j + k + l) == farm.equipment.batch { recipes.push([i, j, k, l]) }
+        }
+      }
     }
   }
 
-  recipes.filter(recipe => recipe[..ingredients].sum() == steps)
+  recipes
+}
+
+fn weights_of(farm: Farm, ingredient: Size) -> List<Int> {
+  var weights: List<Int> = [0]
+  weighing = farm.ingredients.get(ingredient)?.weighing else return weights
+  for kg in 1..=farm.equipment.batch.units / 1000 {
+    if Amount(kg).units % (weighing.step else farm.equipment.step).units != 0 { continue }
+    if Amount(kg) < weighing.least or (weighing.most is some(most) and Amount(kg) > most) {
+      continue
+    }
+
+    weights.push(kg)
+  }
+
+  weights
 }
 
 // This is infinite if the stage can't be fed that way.

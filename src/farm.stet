@@ -3,6 +3,7 @@
 // These ranges are far beyond any farm's, and let every total be worked out exactly in an i128.
 pub type Kg = Decimal(3)
 pub type Weight = Kg where 0 < it <= 100_000, "must be from 0.001 to 100000 kg"
+pub type Amount = Kg where 0 <= it <= 100_000
 pub type Grams = Int where 0 <= it <= 100_000_000  // A Kg's units are grams.
 pub type KronerPerKg = Decimal(4)
 pub type Price = KronerPerKg where 0 <= it <= 1_000_000
@@ -11,7 +12,14 @@ pub type Content = Level where -1_000_000_000 <= it <= 1_000_000_000
 
 pub type BlendStep = Int where 1 <= it <= 100 and 100 % it == 0, "must divide 100"
 
-pub data Ingredient { name: Text, price: Price }
+// How much of an ingredient one batch may have.
+pub data Weighing {
+  step: Weight? = none,  // if it's weighed by hand, and not in the mixer's steps
+  least: Amount = 0,     // unless the batch has none of it
+  most: Amount? = none,
+}
+
+pub data Ingredient { name: Text, price: Price, weighing: Weighing = Weighing {} }
 
 // Something that a stage can limit, with each ingredient's content of it. It's either a nutrient,
 // or one ingredient's percentage of the feed, of which that ingredient has 100 and the others 0.
@@ -56,9 +64,19 @@ pub fn Equipment.steps_per_batch(self) -> Int {
   @batch.units / @step.units
 }
 
+// The largest weight that divides the mixer's step and every ingredient's.
+pub fn Farm.common_step(self) -> Kg {
+  var grams = @equipment.step.units
+  for ingredient in @ingredients {
+    if ingredient.weighing.step is some(step) { grams = grams.gcd(step.units) }
+  }
+
+  Kg.units(grams)
+}
+
 // Least cost is promised on these farms. None of them has as many as 2,000 recipes.
 pub fn Farm.is_small(self) -> Bool {
-  steps = @equipment.steps_per_batch()
+  steps = @equipment.batch.units / @common_step().units
   match @ingredients.size {
     0..=3 => steps <= 60
     4 => steps <= 20

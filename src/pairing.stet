@@ -8,6 +8,7 @@ part proofs/pairing
 import ./cost { priced, spent, spent_in, spent_on }
 import ./farm { Farm, Grams, Limit, Stage }
 import ./feeder
+import ./ladder { Ladder, is_rung }
 import ./plan {
   Draft, Percent, Plan, Recipes, accept, fills_a_batch, held, is_within, keeps_the_rules, suits,
 }
@@ -93,39 +94,36 @@ spec fn has_every_feed(feeds: [Feed], farm: Farm) -> Bool {
 fn all_feeds(farm: Farm) -> List<Feed> {
   claim has_every_feed(result, farm)
 
-  all_recipes(farm.ingredients.size, farm.equipment.step.units, farm.equipment.batch.units)
-    .map(recipe => Feed(farm, recipe))
+  all_recipes(ladder.all_for(farm), farm.equipment.batch.units).map(recipe => Feed(farm, recipe))
 }
 
-// Every way to share this weight among this many ingredients, in whole steps.
-fn all_recipes(ingredients: Size, step: Grams, total: Grams) -> List<List<Grams>> {
-  require step > 0
-  claim every recipe in result { recipe.size == ingredients }
+spec fn shares_out(recipe: [Grams], ladders: [Ladder], total: Int) -> Bool {
+  recipe.size == ladders.size
+    and recipe.sum() == total
+    and every at, grams in recipe { is_rung(ladders[at], grams) }
+}
+
+// Every way to make up this weight with a rung of each ladder.
+fn all_recipes(ladders: [Ladder], total: Grams) -> List<List<Grams>> {
+  claim every recipe in result { recipe.size == ladders.size }
   claim every recipe: List<Grams> {
-    if recipe.size == ingredients
-        and recipe.sum() == total
-        and recipe.all(grams => grams % step == 0) {
-      result.has(recipe)
-    }
+    if shares_out(recipe, ladders, total) { result.has(recipe) }
   }
 
-  if ingredients == 0 {
-    return if total == 0 { [[]] } else { [] }
-  }
-
+  last = ladders.last() else return if total == 0 { [[]] } else { [] }
+  others = ladders[..ladders.size - 1]
   var recipes = List<List<Grams>>()
-  for steps in 0..total / step + 1 {
+  for steps in 0..total / last.step + 1 {
     invariant every recipe: List<Grams> {
-      if recipe.size == ingredients
-          and recipe.sum() == total
-          and recipe.all(grams => grams % step == 0)
-          and recipe[ingredients - 1] < steps * step {
+      if shares_out(recipe, ladders, total) and recipe[others.size] < steps * last.step {
         recipes.has(recipe)
       }
     }
 
-    last = Grams(steps * step)
-    recipes.append(all_recipes(ingredients - 1, step, total - last).map(rest => rest + [last]))
+    grams = Grams(steps * last.step)
+    if last.has(grams) {
+      recipes.append(all_recipes(others, total - grams).map(rest => rest + [grams]))
+    }
   }
 
   recipes

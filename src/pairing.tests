@@ -1,4 +1,4 @@
-import ./exhaustive { least_cost, tiny_farm_of_any_shape }
+import ./exhaustive { least_cost, tiny_farm_of_any_shape, tiny_farm_weighed_by_hand }
 import ./farm { Equipment }
 import ./fixtures { costs, farm_of, small_farm }
 
@@ -8,6 +8,11 @@ test "matches trying every recipe and every blend, with any blend step" (seed: u
   found = cheapest_plan(farm, none)
   expect costs(found, least_cost(farm))
   expect if found is some(plan) { plan.draft.blends[0] >= 50 } else { true }
+}
+
+test "matches trying every recipe that each ingredient's step, least and most allow" (seed: u32) {
+  farm = tiny_farm_weighed_by_hand(seed)
+  expect costs(cheapest_plan(farm, none), least_cost(farm))
 }
 
 test "a plan has to cost less than the cutoff" {

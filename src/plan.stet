@@ -1,6 +1,7 @@
 // Decides, in exact arithmetic, whether recipes and blends may be fed. The search works in floats
 // and can only propose a Draft. What's printed is a Plan, which only this module can make.
 import ./farm { Content, Farm, Grams, Kg, Level, Limit, Stage }
+import ./ladder { Ladder, can_weigh }
 
 pub type Percent = Int where 0 <= it <= 100
 
@@ -37,7 +38,9 @@ pub spec fn keeps_the_rules(farm: Farm, draft: Draft) -> Bool {
 pub spec fn fills_a_batch(farm: Farm, recipe: [Grams]) -> Bool {
   recipe.size == farm.ingredients.size
     and recipe.sum() == farm.equipment.batch.units
-    and every grams in recipe { grams % farm.equipment.step.units == 0 }
+    and every at, grams in recipe {
+      can_weigh(farm.ingredients[at].weighing, farm.equipment, grams)
+    }
 }
 
 pub spec fn suits(farm: Farm, recipes: Recipes, stage: Stage, blend: Percent) -> Bool {
@@ -85,9 +88,12 @@ pub fn accept(farm: Farm, draft: Draft) -> Plan? {
 fn is_one_batch(farm: Farm, recipe: [Grams]) -> Bool {
   claim result == fills_a_batch(farm, recipe)
 
-  recipe.size == farm.ingredients.size
-    and recipe.sum() == farm.equipment.batch.units
-    and recipe.all(grams => grams % farm.equipment.step.units == 0)
+  if recipe.size != farm.ingredients.size { return false }
+  for at, ingredient in farm.ingredients {
+    if not Ladder(ingredient.weighing, farm.equipment).has(recipe[at]) { return false }
+  }
+
+  recipe.sum() == farm.equipment.batch.units
 }
 
 // Whether this blend of the two recipes may be fed to the stage at this position.
@@ -232,7 +238,8 @@ pub fn Plan.eaten(self, ingredient: Size) -> i128 {
 pub fn Plan.weights(self, silo: Silo) -> List<Kg> {
   claim result.size == @farm.ingredients.size
   claim every at, weight in result {
-    weight.units == @recipe(silo)[at] and weight.units % @farm.equipment.step.units == 0
+    weight.units == @recipe(silo)[at]
+      and can_weigh(@farm.ingredients[at].weighing, @farm.equipment, weight.units)
   }
 
   claim result.sum(weight => weight.units) == @farm.equipment.batch.units

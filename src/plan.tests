@@ -1,3 +1,4 @@
+import ./farm { Weighing }
 import ./fixtures { small_farm }
 
 const with_fish: List<Grams> = [75_000, 0, 25_000, 0]  // 200 of protein
@@ -52,4 +53,25 @@ test "weights are in kilograms" {
 
 test "a weight is a whole number of steps" {
   expect not is_accepted([74_999, 0, 25_001, 0], with_soy, [100, 0])
+}
+
+// Whether silo A may have this much fish, with barley for the rest. Silo B has none.
+fn may_have_fish(weighing: Weighing, grams: Grams) -> Bool {
+  var farm = small_farm()
+  farm.ingredients[0].weighing.step = 0.001
+  farm.ingredients[2].weighing = weighing
+  recipes = Recipes { a: [100_000 - grams, 0, grams, 0], b: with_soy }
+  accept(farm, Draft { recipes, blends: [100, 0] }) is not none
+}
+
+test "an ingredient's own step takes the place of the mixer's" {
+  expect may_have_fish(Weighing { step: 0.3 }, 25_200)
+  expect not may_have_fish(Weighing { step: 0.3 }, 30_100)
+  expect not may_have_fish(Weighing { step: 20 }, 25_000)
+}
+
+test "a recipe has none of an ingredient, or from its least to its most" {
+  weighing = Weighing { step: 0.001, least: 30, most: 40 }
+  expect may_have_fish(weighing, each(30_000, 40_000))
+  expect not may_have_fish(weighing, each(29_999, 40_001))
 }

@@ -1,0 +1,47 @@
+// The weights that a recipe may have of one ingredient.
+import ./farm { Equipment, Farm, Grams, Weighing }
+
+// Its rungs are 0, and the multiples of `step` from `least` to `most`.
+pub data Ladder { step: Int, least: Grams, most: Grams } where step > 0
+
+// The farmer's rule for one weight on a mixing sheet.
+pub spec fn can_weigh(weighing: Weighing, equipment: Equipment, grams: Int) -> Bool {
+  0 <= grams <= equipment.batch.units
+    and grams % (weighing.step else equipment.step).units == 0
+    and (grams == 0 or grams >= weighing.least.units)
+    and if weighing.most is some(most) { grams <= most.units } else { true }
+}
+
+pub fn Ladder.new(weighing: Weighing, equipment: Equipment) -> Ladder {
+  claim every grams: Int {
+    is_rung(result, grams) == can_weigh(weighing, equipment, grams)
+  }
+
+  Ladder {
+    step: (weighing.step else equipment.step).units,
+    least: weighing.least.units,
+    most: min((weighing.most else equipment.batch).units, equipment.batch.units),
+  }
+}
+
+// A ladder for each ingredient.
+pub fn all_for(farm: Farm) -> List<Ladder> {
+  claim result.size == farm.ingredients.size
+  claim every at, ingredient in farm.ingredients {
+    every grams: Int {
+      is_rung(result[at], grams) == can_weigh(ingredient.weighing, farm.equipment, grams)
+    }
+  }
+
+  farm.ingredients.map(ingredient => Ladder(ingredient.weighing, farm.equipment))
+}
+
+pub spec fn is_rung(ladder: Ladder, grams: Int) -> Bool {
+  grams == 0 or (grams % ladder.step == 0 and ladder.least <= grams <= ladder.most)
+}
+
+pub fn Ladder.has(self, grams: Grams) -> Bool {
+  claim result == is_rung(self, grams)
+
+  grams == 0 or (@least <= grams <= @most and grams % @step == 0)
+}
