@@ -2,6 +2,7 @@
 import unicode
 import ./farm {
   Content, Equipment, Farm, Ingredient, Kg, KronerPerKg, Level, Limit, Measure, Side, Stage,
+  Weighing,
 }
 import ./sheet { Names, Row, Sheet }
 
@@ -13,6 +14,17 @@ pub type Catalog {
   nutrient_names: Names = Names {},
 }
 
+// The columns that say how an ingredient is weighed. Any other after the price is a nutrient.
+table Column | heading: Str {
+  step       | "step kg"
+  least      | "least kg"
+  most       | "most kg"
+}
+
+fn column_headed(heading: Str) -> Column? {
+  Column.all.first_where(column => column.heading == heading.lower_ascii())
+}
+
 pub fn read_ingredients(text: Str) -> Catalog {
   listed = sheet.parse(text, "price")
   header = listed.header
@@ -22,22 +34,48 @@ pub fn read_ingredients(text: Str) -> Catalog {
 
   if listed.rows.is_empty() { fail header.mistake("no ingredients are listed") }
 
-  var catalog = Catalog {}
-  for name in header.cells[1..] {
+  var catalog = Catalog {}, nutrient_columns = List<Size>()
+  for at, name in header.cells {
+    if at == 0 or column_headed(name) is not none { continue }
     catalog.nutrient_names.add(name, header)
     catalog.nutrients.push(Measure { name, contents: [] })
+    nutrient_columns.push(at)
   }
 
   for row in listed.rows {
     catalog.ingredient_names.add(row.label, row)
     price = listed.number<KronerPerKg>(row, 0, 0, 1_000_000)
-    catalog.ingredients.push(Ingredient { name: row.label, price })
+    catalog.ingredients.push(Ingredient {
+      name: row.label,
+      price,
+      weighing: weighing_in(listed, row),
+    })
+
     for at, edit nutrient in catalog.nutrients {
-      nutrient.contents.push(content(listed, row, at + 1))
+      nutrient.contents.push(content(listed, row, nutrient_columns[at]))
     }
   }
 
   catalog
+}
+
+fn weighing_in(listed: Sheet, row: Row) -> Weighing {
+  var weighing = Weighing {}
+  for at, heading in listed.header.cells {
+    if row.cells[at].is_empty() { continue }
+    match column_headed(heading) {
+      some(:step) => weighing.step = listed.number<Kg>(row, at, 0.001, 100_000)
+      some(:least) => weighing.least = listed.number<Kg>(row, at, 0, 100_000)
+      some(:most) => weighing.most = listed.number<Kg>(row, at, 0, 100_000)
+      none => {}
+    }
+  }
+
+  if weighing.most is some(most) and weighing.least > most {
+    fail row.mistake("{row.label}: its least kg is above its most kg")
+  }
+
+  weighing
 }
 
 fn content(listed: Sheet, row: Row, column: Size) -> Content {

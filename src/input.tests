@@ -104,6 +104,40 @@ test "every ingredient has its own name, a price and all of its contents" {
   expect read_ingredients(text) fails Mistake { .. }
 }
 
+test "an ingredient's step, least and most may be anywhere after the price" {
+  catalog = read_ingredients(
+    each(
+      "name,price,step kg,least kg,most kg,fat\noats,1,,,,7\nwhey,8,0.5,30,30,9\nrye,2,,0,0,5",
+      "name;price;Most KG;fat;STEP kg;least kg\noats;1;;7;;\nwhey;8;30;9;0,5;30\nrye;2;0;5;;0",
+    )
+  )
+  expect catalog.nutrients == [Measure { name: "fat", contents: [7, 9, 5] }]
+  expect catalog.ingredients.map(ingredient => ingredient.weighing)
+    == [Weighing {}, Weighing { step: 0.5, least: 30, most: 30 }, Weighing { most: 0 }]
+}
+
+test "a step, a least or a most has to be a weight" {
+  heading = each("step kg", "least kg", "most kg")
+  cell = each("-1", "100000.001", "0.0005", "5 kg")
+  text = "name,price,{heading}\noats,1,100000\nwhey,8,{cell}"
+  expect read_ingredients(text) fails Mistake { line: 3, .. }
+}
+
+test "a step, a least or a most can't be given twice" {
+  heading = each("step kg", "least kg", "most kg")
+  text = "name,price,{heading},fat,{heading.upper_ascii()}\noats,1,,7,"
+  expect read_ingredients(text) fails Mistake { line: 1, .. }
+}
+
+test "a step, a least or a most isn't a nutrient" {
+  catalog = read_ingredients("name,price,step kg\noats,1,5")
+  expect read_stages(
+    "stage,a\nfeed,1\nmin step kg,1",
+    catalog,
+    small_farm().equipment,
+  ) fails Mistake { line: 3, message: "no nutrient is named \"step kg\"" }
+}
+
 test "the example is read" {
   farm = example_farm()
   expect farm.ingredients.size == 22 and farm.stages.size == 7

@@ -248,3 +248,39 @@ test "each ingredient is warned of once, in the order of its sheet" with scenari
     expect run_on(listed, needs, "--batch 450 --step 25") == CommandResult { stdout: two_doses }
   })
 }
+
+const least_and_most: Str = embed "../test/reports/least_and_most.txt"
+
+test "the plan and its quotes keep to each least and most" with scenarios {
+  listed = """
+    ingredient;price;Least KG;protein;most kg
+    barley;1,5;;100;
+    soy;3,1;0;450;50
+    fish;11;30;700;
+    peas;2,6;60;220;
+    """
+  needs = "stage;early;middle;late\nfeed;2;6;10\nmin protein;215;185;160\n"
+  with_tool(() => {
+    expect run_on(listed, needs, "--batch 200 --step 10")
+      == CommandResult { stdout: least_and_most }
+  })
+}
+
+const needing_protein = "stage,early,late\nfeed,2,10\nmin protein,200,120\n"
+
+test "a least above its most is refused" with scenarios {
+  listed = "ingredient,price,protein,least kg,most kg\nbarley,1,100,,\nsoy,4,400,50,40\n"
+  with_tool(() => {
+    expect run_on(listed, needing_protein, "--batch 100 --step 5")
+      == refusal(2, "in.csv, line 3: soy: its least kg is above its most kg")
+  })
+}
+
+test "a step of 0 is refused" with scenarios {
+  listed = "ingredient,price,protein,step kg\nbarley,1,100,0\nsoy,4,400,\n"
+  message = "expected a number from 0.001 to 100000 with at most 3 decimals, but found \"0\""
+  with_tool(() => {
+    expect run_on(listed, needing_protein, "--batch 100 --step 5")
+      == refusal(2, "in.csv, line 2: barley, step kg: {message}")
+  })
+}
