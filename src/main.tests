@@ -284,3 +284,29 @@ test "a step of 0 is refused" with scenarios {
       == refusal(2, "in.csv, line 2: barley, step kg: {message}")
   })
 }
+
+const by_hand: Str = embed "../test/reports/by_hand.txt"
+
+test "what's weighed by hand comes last, and isn't on the scale" with scenarios {
+  listed = """
+    ingredient,price,step kg,protein,lysine
+    L-lysine,12.50,0.5,950,780
+    soy,3.05,0.5,460,25
+    barley,1.51,,95,2.6
+    """
+  needs = "stage,early,middle,late\nfeed,3,8,15\nmin protein,190,175,160\nmin lysine,19,14,10\n"
+  with_tool(() => {
+    expect run_on(listed, needs, "--batch 30 --step 5") == CommandResult { stdout: by_hand }
+  })
+}
+
+test "weights get the most decimals that any step needs, used or not" with scenarios {
+  (own, step, shown) = each(("0.25", "1", "2.00"), ("2", "0.5", "2.0"), ("1.000", "1", "2"))
+  listed = "name,price,step kg\noats,1,\nrye,2,{own}"
+  with_tool(() => {
+    lines = run_on(listed, "stage,a\nfeed,1", "--batch 2 --step {step}").stdout
+      .lines()
+      .map(line => copy line)
+    expect lines[0].contains(" {shown} kg ") and lines[2].words().list() == ["oats", shown, shown]
+  })
+}

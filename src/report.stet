@@ -37,16 +37,22 @@ fn mixing_sheet(plan: Plan, silo: Silo) -> Text {
   }
 
   equipment = plan.farm.equipment
-  places = places_in(equipment.step)
+  places = places_in(plan.farm.common_step())  // It needs as many as the step that needs most.
   var rows: List<List<Text>> = [["Ingredient", "kg", "Scale reads"]], on_scale = Kg(0)
+  var by_hand = List<List<Text>>()
   for at, weight in plan.weights(silo) {
     if weight == 0 { continue }
-    on_scale += weight
-    rows.push([plan.farm.ingredients[at].name, fixed(weight, places), fixed(on_scale, places)])
+    ingredient = plan.farm.ingredients[at]
+    if ingredient.weighing.step is none {
+      on_scale += weight
+      rows.push([ingredient.name, fixed(weight, places), fixed(on_scale, places)])
+    } else {
+      by_hand.push([ingredient.name, fixed(weight, places), "by hand"])
+    }
   }
 
   batch = "{fixed(equipment.batch, places)} kg at {cost.per_kg(plan, silo.unblended)} kr/kg"
-  section("{silo.title}: mixing sheet for {batch}", rows)
+  section("{silo.title}: mixing sheet for {batch}", rows + by_hand)
 }
 
 fn feeding(plan: Plan) -> Text {
