@@ -2,7 +2,8 @@
 import ./farm { Equipment, Farm, Grams, Weighing }
 
 // Its rungs are 0, and the multiples of `step` from `least` to `most`.
-pub data Ladder { step: Int, least: Grams, most: Grams } where step > 0
+pub data Ladder { step: Int, least: Grams, most: Grams, batch: Grams }
+  where step > 0, most <= batch, batch > 0
 
 // The farmer's rule for one weight on a mixing sheet.
 pub spec fn can_weigh(weighing: Weighing, equipment: Equipment, grams: Int) -> Bool {
@@ -13,6 +14,7 @@ pub spec fn can_weigh(weighing: Weighing, equipment: Equipment, grams: Int) -> B
 }
 
 pub fn Ladder.new(weighing: Weighing, equipment: Equipment) -> Ladder {
+  claim result.batch == equipment.batch.units
   claim every grams: Int {
     is_rung(result, grams) == can_weigh(weighing, equipment, grams)
   }
@@ -21,6 +23,7 @@ pub fn Ladder.new(weighing: Weighing, equipment: Equipment) -> Ladder {
     step: (weighing.step else equipment.step).units,
     least: weighing.least.units,
     most: min((weighing.most else equipment.batch).units, equipment.batch.units),
+    batch: equipment.batch.units,
   }
 }
 
@@ -44,4 +47,24 @@ pub fn Ladder.has(self, grams: Grams) -> Bool {
   claim result == is_rung(self, grams)
 
   grams == 0 or (@least <= grams <= @most and grams % @step == 0)
+}
+
+// The heaviest rung that's no more than this.
+pub fn Ladder.at_most(self, grams: Grams) -> Grams {
+  claim result <= grams and is_rung(self, result)
+  claim every other in result + 1..grams + 1 { not is_rung(self, other) }
+
+  rung = min(grams, @most).round_down(@step)
+  if rung >= @least { rung } else { 0 }
+}
+
+// The lightest rung that's more than this.
+pub fn Ladder.above(self, grams: Grams) -> Grams? {
+  claim if result is some(rung) { rung > grams and is_rung(self, rung) }
+  claim every other: Int {
+    if other > grams and is_rung(self, other) { result is some(rung) and rung <= other }
+  }
+
+  rung = max(grams + 1, @least).round_up(@step)
+  if rung <= @most { Grams(rung) } else { none }
 }

@@ -310,3 +310,20 @@ test "weights get the most decimals that any step needs, used or not" with scena
     expect lines[0].contains(" {shown} kg ") and lines[2].words().list() == ["oats", shown, shown]
   })
 }
+
+const dose_below_least: Str = embed "../test/reports/dose_below_least.txt"
+
+test "a dose below the least is warned of, and what no weight suits is left out" with scenarios {
+  listed = """
+    ingredient,price,protein,step kg,least kg,most kg
+    barley,1.5,100,,,
+    soy,3.1,450,,,
+    fish,11,700,,30,
+    whey,2,300,20,25,35
+    """
+  needs = "stage,early,late\nfeed,2,10\nmin protein,275,160\nmin% fish,12.7,\nmax% fish,14,\n"
+  with_tool(() => {
+    expect run_on(listed, needs, "--batch 200 --step 10")
+      == CommandResult { stdout: dose_below_least }
+  })
+}

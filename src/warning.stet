@@ -1,10 +1,11 @@
 // Finds the doses that fall between two weighing steps. No single recipe can hold such a dose, so
 // the stage has to blend it from both silos, which can cost a lot.
 import ./farm { Farm, Limit, Stage }
+import ./ladder { Ladder, is_rung }
 
 pub type Percentage = Decimal(2)
 
-// What min% could be lowered to, or max% raised to, for whole steps to give the dose.
+// What min% could be lowered to, or max% raised to, for a weight that's allowed to give the dose.
 pub data Remedy { min: Percentage, max: Percentage }
 
 // `stage` is the first in which the ingredient's dose falls between two steps.
@@ -14,61 +15,68 @@ pub data Warning { ingredient: Size, stage: Size, remedy: Remedy }
 const all_as_limit = 100_000_000
 const all_as_percentage = 10_000
 
-// Whether some whole number of a batch's steps is from `low` to `high` millionths of a percent.
-spec fn is_weighable(low: Int, high: Int, steps: Int) -> Bool {
-  any count in 0..=steps { holds(low, high, steps, count) }
+// Whether some weight that's allowed is from `low` to `high` millionths of a percent of a batch.
+spec fn is_weighable(low: Int, high: Int, ladder: Ladder) -> Bool {
+  any grams in 0..=ladder.batch { holds(low, high, ladder, grams) }
 }
 
-spec fn holds(low: Int, high: Int, steps: Int, count: Int) -> Bool {
-  low * steps <= count * 100 * 1_000_000 <= high * steps
+spec fn holds(low: Int, high: Int, ladder: Ladder, grams: Int) -> Bool {
+  is_rung(ladder, grams) and low * ladder.batch <= grams * 100 * 1_000_000 <= high * ladder.batch
 }
 
-spec fn is_awkward(low: Limit, high: Limit, ingredient: Size, steps: Int) -> Bool {
+// Whether no weight that's allowed is in the range, but one is above it.
+spec fn is_in_a_gap(low: Int, high: Int, ladder: Ladder) -> Bool {
+  low <= high
+    and not is_weighable(low, high, ladder)
+    and is_weighable(high, 100 * 1_000_000, ladder)
+}
+
+spec fn is_awkward(low: Limit, high: Limit, ingredient: Size, ladder: Ladder) -> Bool {
   low.side == :min
     and low.percent_of == ingredient
     and high.side == :max
     and high.percent_of == ingredient
-    and low.bound <= high.bound
-    and not is_weighable(low.bound.units, high.bound.units, steps)
+    and is_in_a_gap(low.bound.units, high.bound.units, ladder)
 }
 
-spec fn falls_between_steps(stage: Stage, ingredient: Size, steps: Int) -> Bool {
+spec fn falls_between_steps(stage: Stage, ingredient: Size, ladder: Ladder) -> Bool {
   any low in stage.limits {
-    any high in stage.limits { is_awkward(low, high, ingredient, steps) }
+    any high in stage.limits { is_awkward(low, high, ingredient, ladder) }
   }
 }
 
-// Either change widens the range so that whole steps give a dose in it, and is a percentage still.
-spec fn clears(remedy: Remedy, low: Int, high: Int, steps: Int) -> Bool {
+// Either change widens the range to take in a weight that's allowed, and is a percentage still.
+spec fn clears(remedy: Remedy, low: Int, high: Int, ladder: Ladder) -> Bool {
   (lowered, raised) = (remedy.min.units * 10_000, remedy.max.units * 10_000)
   0 <= lowered < low
-    and is_weighable(lowered, high, steps)
+    and is_weighable(lowered, high, ladder)
     and high < raised <= 100 * 1_000_000
-    and is_weighable(low, raised, steps)
+    and is_weighable(low, raised, ladder)
 }
 
 // And neither could be a hundredth smaller.
-spec fn is_least(remedy: Remedy, low: Int, high: Int, steps: Int) -> Bool {
-  not is_weighable((remedy.min.units + 1) * 10_000, high, steps)
-    and not is_weighable(low, (remedy.max.units - 1) * 10_000, steps)
+spec fn is_least(remedy: Remedy, low: Int, high: Int, ladder: Ladder) -> Bool {
+  not is_weighable((remedy.min.units + 1) * 10_000, high, ladder)
+    and not is_weighable(low, (remedy.max.units - 1) * 10_000, ladder)
 }
 
-spec fn mends(remedy: Remedy, stage: Stage, ingredient: Size, steps: Int) -> Bool {
+spec fn mends(remedy: Remedy, stage: Stage, ingredient: Size, ladder: Ladder) -> Bool {
   any low in stage.limits {
     any high in stage.limits {
-      is_awkward(low, high, ingredient, steps)
-        and clears(remedy, low.bound.units, high.bound.units, steps)
-        and is_least(remedy, low.bound.units, high.bound.units, steps)
+      is_awkward(low, high, ingredient, ladder)
+        and clears(remedy, low.bound.units, high.bound.units, ladder)
+        and is_least(remedy, low.bound.units, high.bound.units, ladder)
     }
   }
 }
 
 spec fn is_due(warning: Warning, farm: Farm) -> Bool {
-  steps = farm.equipment.steps_per_batch()
+  ingredient = farm.ingredients.get(warning.ingredient) else return false
+  ladder = Ladder(ingredient.weighing, farm.equipment)
   warning.stage < farm.stages.size
-    and mends(warning.remedy, farm.stages[warning.stage], warning.ingredient, steps)
+    and mends(warning.remedy, farm.stages[warning.stage], warning.ingredient, ladder)
     and every earlier in 0..warning.stage {
-      not falls_between_steps(farm.stages[earlier], warning.ingredient, steps)
+      not falls_between_steps(farm.stages[earlier], warning.ingredient, ladder)
     }
 }
 
@@ -77,7 +85,11 @@ pub fn all_for(farm: Farm) -> List<Warning> {
   claim every at in 1..result.size { result[at - 1].ingredient < result[at].ingredient }
   claim every ingredient in 0..farm.ingredients.size {
     every stage in farm.stages {
-      if falls_between_steps(stage, ingredient, farm.equipment.steps_per_batch()) {
+      if falls_between_steps(
+        stage,
+        ingredient,
+        Ladder(farm.ingredients[ingredient].weighing, farm.equipment),
+      ) {
         any warning in result { warning.ingredient == ingredient }
       }
     }
@@ -94,60 +106,68 @@ pub fn all_for(farm: Farm) -> List<Warning> {
 }
 
 fn about(farm: Farm, ingredient: Size) -> Warning? {
+  require ingredient < farm.ingredients.size
   claim if result is some(warning) { warning.ingredient == ingredient and is_due(warning, farm) }
   claim if result is none {
     every stage in farm.stages {
-      not falls_between_steps(stage, ingredient, farm.equipment.steps_per_batch())
+      not falls_between_steps(
+        stage,
+        ingredient,
+        Ladder(farm.ingredients[ingredient].weighing, farm.equipment),
+      )
     }
   }
 
+  ladder = Ladder(farm.ingredients[ingredient].weighing, farm.equipment)
   for at, stage in farm.stages {
-    remedy = remedy_in(stage, ingredient, farm.equipment.steps_per_batch()) else continue
+    remedy = remedy_in(stage, ingredient, ladder) else continue
     return Warning { ingredient, stage: at, remedy }
   }
 
   none
 }
 
-fn remedy_in(stage: Stage, ingredient: Size, steps: Int) -> Remedy? {
-  require steps > 0
+fn remedy_in(stage: Stage, ingredient: Size, ladder: Ladder) -> Remedy? {
   claim if result is some(remedy) {
-    mends(remedy, stage, ingredient, steps)
+    mends(remedy, stage, ingredient, ladder)
   } else {
-    not falls_between_steps(stage, ingredient, steps)
+    not falls_between_steps(stage, ingredient, ladder)
   }
 
   for low in stage.limits {
     if low.side != :min or low.percent_of != ingredient { continue }
     for high in stage.limits {
       if high.side != :max or high.percent_of != ingredient { continue }
-      if remedy_for(low.bound.units, high.bound.units, steps) is some(remedy) { return remedy }
+      if remedy_for(low.bound.units, high.bound.units, ladder) is some(remedy) { return remedy }
     }
   }
 
   none
 }
 
-fn remedy_for(low: Int, high: Int, steps: Int) -> Remedy? {
-  require 0 <= low <= all_as_limit, 0 <= high <= all_as_limit, steps > 0
-  claim (result is not none) == (low <= high and not is_weighable(low, high, steps))
+fn remedy_for(low: Int, high: Int, ladder: Ladder) -> Remedy? {
+  require 0 <= low <= all_as_limit, 0 <= high <= all_as_limit
+  claim (result is not none) == is_in_a_gap(low, high, ladder)
   claim if result is some(remedy) {
-    clears(remedy, low, high, steps) and is_least(remedy, low, high, steps)
+    clears(remedy, low, high, ladder) and is_least(remedy, low, high, ladder)
   }
 
   if low > high { return none }
-  most = high * steps / all_as_limit  // the most steps that the max allows
-  if most * all_as_limit >= low * steps {
-    prove holds(low, high, steps, most)
+  most = high * ladder.batch / all_as_limit  // the most grams that the max allows
+  below = ladder.at_most(most)
+  if below * all_as_limit >= low * ladder.batch {
+    prove holds(low, high, ladder, below)
     return none
   }
 
+  above = try ladder.above(most)
   remedy = Remedy {
-    min: Percentage.units(most * all_as_percentage / steps),
-    max: Percentage.units(((most + 1) * all_as_percentage).ceil_div(steps)),
+    min: Percentage.units(below * all_as_percentage / ladder.batch),
+    max: Percentage.units((above * all_as_percentage).ceil_div(ladder.batch)),
   }
 
-  prove holds(remedy.min.units * 10_000, high, steps, most)
-  prove holds(low, remedy.max.units * 10_000, steps, most + 1)
+  prove holds(high, all_as_limit, ladder, above)
+  prove holds(remedy.min.units * 10_000, high, ladder, below)
+  prove holds(low, remedy.max.units * 10_000, ladder, above)
   remedy
 }

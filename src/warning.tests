@@ -51,3 +51,25 @@ test "typing either suggestion into the sheet clears the warning" (millionths: M
   expect dosed("{warning.remedy.min}", dose, steps) == []
   expect dosed(dose, "{warning.remedy.max}", steps) == []
 }
+
+// The premix's step, least and most are in a batch of 100 kg, whose mixer has steps of 1 kg.
+fn remedy_with(cells: Str, low: Str, high: Str) -> Remedy? {
+  catalog =
+    input.read_ingredients("name,price,step kg,least kg,most kg\noats,1,,,\npremix,18,{cells}")
+  rows = "stage,a\nfeed,1\nmin% premix,{low}\nmax% premix,{high}"
+  all_for(input.read_stages(rows, catalog, Equipment { batch: 100, step: 1, blend_step: 1 }))
+    .first()?.remedy
+}
+
+test "a dose is judged by the ingredient's own step and least" {
+  expect remedy_with("0.5,,", "4.5", "4.5") is none
+  expect remedy_with("30,,", "31", "59") == Remedy { min: 30, max: 60 }
+  expect remedy_with("3,10,", "4", "11") == Remedy { min: 0, max: 12 }
+  expect remedy_with("3,10,", "0", "11") is none
+}
+
+test "a dose isn't between two steps if no weight gives more" {
+  expect remedy_with("30,,60", "31", "59") == Remedy { min: 30, max: 60 }
+  expect remedy_with(each("30,,59.999", "20,25,35", ",,0", ",101,", "101,,"), "31", "59") is none
+  expect remedy_with("30,,", "91", "99") is none
+}
