@@ -134,7 +134,7 @@ pub fn least_cost_with(farm: Farm, choices: [List<Int>]) -> F64? {
 }
 
 // Every way to weigh out a batch of up to four ingredients, in whole kilograms.
-fn all_recipes(farm: Farm) -> List<[Int; 4]> {
+pub fn all_recipes(farm: Farm) -> List<[Int; 4]> {
   var recipes = List<[Int; 4]>()
   for i in weights_of(farm, 0) {
     for j in weights_of(farm, 1) {

@@ -74,6 +74,20 @@ pub fn Farm.common_step(self) -> Kg {
   Kg.units(grams)
 }
 
+// An ingredient's weight is a multiple of its own step. It's also what the others leave of a batch,
+// so it's a multiple of whatever divides the batch and all of their steps.
+pub fn Farm.usable_step(self, ingredient: Size) -> Kg {
+  var left = @equipment.batch.units
+  for at, other in @ingredients {
+    if at != ingredient {
+      left = left.gcd((other.weighing.step else @equipment.step).units)
+    }
+  }
+
+  own = (@ingredients[ingredient].weighing.step else @equipment.step).units
+  Kg.units(own / own.gcd(left) * left)
+}
+
 // Least cost is promised on these farms. None of them has as many as 2,000 recipes.
 pub fn Farm.is_small(self) -> Bool {
   steps = @equipment.batch.units / @common_step().units

@@ -1,4 +1,5 @@
-import ./fixtures { small_farm }
+import ./exhaustive { all_recipes, tiny_farm_weighed_by_hand }
+import ./fixtures { farm_of, small_farm }
 
 fn is_small(ingredients: Size, steps: Int) -> Bool {
   Farm {
@@ -25,4 +26,24 @@ test "steps are counted in the largest weight that divides them all" {
 
   farm.equipment = Equipment { batch: 50, step: 5, blend_step: 1 }
   expect farm.is_small()
+}
+
+test "a step is only of use as far as the other ingredients can make up the batch" {
+  (rows, usable) = each(
+    ("whey,1,2\noats,1,", "10.000"),
+    ("whey,1,2\noats,1,\nsalt,1,0.4", "2.000"),
+    ("whey,1,2\noats,1,30", "10.000"),  // 10 kg divides both 30 and the batch of 100.
+    ("whey,1,30", "300.000"),
+    ("whey,1,99999.999\noats,1,100000", "9999999900.000"),
+  )
+  expect farm_of("name,price,step kg\n{rows}", "stage,a\nfeed,1").usable_step(0).text() == usable
+}
+
+test "no recipe has an ingredient in smaller steps than are said to be usable" (seed: u32) {
+  farm = tiny_farm_weighed_by_hand(seed)
+  for recipe in all_recipes(farm) {
+    for at in 0..farm.ingredients.size {
+      expect Kg(recipe[at]).units % farm.usable_step(at).units == 0
+    }
+  }
 }

@@ -327,3 +327,32 @@ test "a dose below the least is warned of, and what no weight suits is left out"
       == CommandResult { stdout: dose_below_least }
   })
 }
+
+const whey_in_sacks: Str = embed "../test/reports/whey_in_sacks.txt"
+
+test "a step that the other ingredients can't make up for is warned of" with scenarios {
+  listed = """
+    ingredient,price,protein,lactose,step kg
+    whey,8.20,125,700,25
+    barley,1.51,95,0,
+    soy,3.05,460,0,
+    """
+  needs = "stage,early,middle,late\nfeed,3,8,15\nmin protein,190,180,165\nmin lactose,110,40,\n"
+  with_tool(() => {
+    expect run_on(listed, needs, "--batch 280 --step 10") == CommandResult { stdout: whey_in_sacks }
+  })
+}
+
+const both_warnings: Str = embed "../test/reports/both_warnings.txt"
+
+test "warnings of steps follow those of doses, with or without a plan" with scenarios {
+  listed = "ingredient,price,protein,step kg\nbarley,1.5,100,\nsoy,3.1,450,\npremix,18,0,0.5\n"
+  needs = "stage,early,late\nfeed,2,10\nmin protein,210,160\nmin% premix,4,2\nmax% premix,4.5,\n"
+  with_tool(() => {
+    expect run_on(listed, needs, "--batch 30 --step 2.5") == CommandResult { stdout: both_warnings }
+
+    outcome = run_on(listed, needs, "--batch 30 --step 2.5 --blend-step 100")
+    expect outcome.exit_code == 1
+    expect outcome.stderr.lines().last_items(3) == both_warnings.lines().last_items(3)
+  })
+}

@@ -19,6 +19,11 @@ pub fn describe(advice: Advice) -> Text {
 
 // A blank line and then a line for each warning, or nothing if there are none.
 pub fn warnings(farm: Farm) -> Text {
+  lines = dose_warnings(farm) + step_warnings(farm)
+  if lines.is_empty() { "" } else { "\n{lines}" }
+}
+
+fn dose_warnings(farm: Farm) -> Text {
   var lines = ""
   for found in warning.all_for(farm) {
     dose = "{farm.ingredients[found.ingredient].name} in {farm.stages[found.stage].name}"
@@ -28,7 +33,21 @@ pub fn warnings(farm: Farm) -> Text {
     lines.add("Lower min% to {found.remedy.min} or raise max% to {found.remedy.max}.\n")
   }
 
-  if lines.is_empty() { "" } else { "\n{lines}" }
+  lines
+}
+
+fn step_warnings(farm: Farm) -> Text {
+  var lines = ""
+  for at, ingredient in farm.ingredients {
+    step = ingredient.weighing.step else continue
+    usable = farm.usable_step(at)
+    if usable == step { continue }
+    kg = usable.text().without_trailing_zeros()
+    lines.add("Warning: {ingredient.name} can only be used in steps of {kg} kg, ")
+    lines.add("since the other ingredients must make up the batch.\n")
+  }
+
+  lines
 }
 
 fn mixing_sheet(plan: Plan, silo: Silo) -> Text {
