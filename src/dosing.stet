@@ -5,6 +5,7 @@
 // rounding, so this rounds one dose at a time, and lets the shares follow.
 import parallel
 import ./alternation
+import ./ladder { Gap }
 import ./model { Hold, Mix, Model }
 
 pub data Beam {
@@ -20,8 +21,8 @@ const potent_step = 0.05
 data Trial { holds: List<Hold>, mix: Mix }
 
 // The cheapest mixes below `cutoff` that are found by rounding this one's doses.
-pub fn round(model: Model, mix: Mix, steps_per_batch: F64, beam: Beam, cutoff: F64) -> List<Mix> {
-  var choices = choices_of_barred(model, mix, 1.0 / steps_per_batch)
+pub fn round(model: Model, mix: Mix, beam: Beam, cutoff: F64) -> List<Mix> {
+  var choices = choices_of_barred(model, mix)
   if beam.keeping is some(ingredient) {
     choices.retain(
       holds => holds.any(hold => hold.variable % mix.a.size == ingredient and hold.low > 0.0)
@@ -29,20 +30,20 @@ pub fn round(model: Model, mix: Mix, steps_per_batch: F64, beam: Beam, cutoff: F
   }
 
   parallel
-    .map(choices, holds => round_from(model, Trial { holds, mix }, steps_per_batch, beam, cutoff))
+    .map(choices, holds => round_from(model, Trial { holds, mix }, beam, cutoff))
     .flat_map(mixes => mixes)
 }
 
 // An ingredient that's barred from some stages pins them to the other silo, so their shares can't
 // follow the doses. Whether it's worth that only shows at the end, so it's decided first: the mix
 // keeps all such ingredients that it has, or just one of the main two, or none.
-fn choices_of_barred(model: Model, mix: Mix, step: F64) -> List<List<Hold>> {
+fn choices_of_barred(model: Model, mix: Mix) -> List<List<Hold>> {
   fractions = mix.a + mix.b
   barred = List
     .filled_by(fractions.size, at => Size(at))
     .filter(at => model.diets.any(diet => diet.barred.has(at % mix.a.size)))
-  used = barred.filter(at => fractions[at] >= step).sorted_by(at => -fractions[at])
-  var choices: List<List<Hold>> = [used.map(variable => Hold { variable, low: step, high: 1.0 })]
+  used = barred.filter(at => fractions[at] >= one_step(model, at)).sorted_by(at => -fractions[at])
+  var choices: List<List<Hold>> = [used.map(variable => keeping(model, variable))]
   if used.is_empty() { return choices }
 
   none_kept = barred.map(variable => Hold { variable, low: 0.0, high: 0.0 })
@@ -50,30 +51,35 @@ fn choices_of_barred(model: Model, mix: Mix, step: F64) -> List<List<Hold>> {
   if used.size > 1 {
     for kept in used[..2] {
       others = none_kept.filter(hold => hold.variable != kept)
-      choices.push(others + [Hold { variable: kept, low: step, high: 1.0 }])
+      choices.push(others + [keeping(model, kept)])
     }
   }
 
   choices
 }
 
-fn round_from(
-  model: Model,
-  start: Trial,
-  steps_per_batch: F64,
-  beam: Beam,
-  cutoff: F64,
-) -> List<Mix> {
-  potent = model.most_potent_first().filter(at => model.potency(at) > potent_step * steps_per_batch)
+fn one_step(model: Model, variable: Size) -> F64 {
+  ladder = model.ladder(variable)
+  F64(ladder.step) / F64(ladder.batch)
+}
+
+// Holds an ingredient that a mix has to at least its lightest weight.
+fn keeping(model: Model, variable: Size) -> Hold {
+  ladder = model.ladder(variable)
+  lightest = ladder.above(0) else panic("the model leaves out what no weight suits")
+  Hold { variable, low: ladder.fraction(lightest), high: 1.0 }
+}
+
+fn round_from(model: Model, start: Trial, beam: Beam, cutoff: F64) -> List<Mix> {
+  order = model.most_potent_first().sorted_by(at => -model.potency(at) * one_step(model, at))
   var trials: List<Trial> = [start.settled(model) else return []]
   for _ in 0..beam.depth {
     var kept = List<Trial>(), halves = List<Trial>()
     for trial in trials {
-      doses = (trial.mix.a + trial.mix.b).map(fraction => fraction * steps_per_batch)
-      if potent.first_where(at => not is_whole(doses[at])) is some(variable) {
-        below = doses[variable].floor()
-        halves.push(trial.holding(variable, 0.0, below / steps_per_batch))
-        halves.push(trial.holding(variable, (below + 1.0) / steps_per_batch, 1.0))
+      if next_dose(model, trial.mix, order) is some((variable, gap)) {
+        ladder = model.ladder(variable)
+        halves.push(trial.holding(variable, 0.0, ladder.fraction(gap.below)))
+        halves.push(trial.holding(variable, ladder.fraction(gap.above), 1.0))
       } else {
         kept.push(trial)
       }
@@ -87,7 +93,18 @@ fn round_from(
   trials.map(trial => trial.mix)
 }
 
-fn is_whole(steps: F64) -> Bool { (steps - steps.round()).abs() <= 1e-4 }
+// The first variable that's between two rungs which are a potent step apart.
+fn next_dose(model: Model, mix: Mix, order: [Size]) -> (Size, Gap)? {
+  fractions = mix.a + mix.b
+  for variable in order {
+    ladder = model.ladder(variable)
+    gap = ladder.gap_around(fractions[variable], 1e-4) else continue
+    gaps_per_batch = F64(ladder.batch) / F64(gap.above - gap.below)
+    if model.potency(variable) > potent_step * gaps_per_batch { return (variable, gap) }
+  }
+
+  none
+}
 
 fn Trial.holding(self, variable: Size, low: F64, high: F64) -> Trial {
   Trial { ..self, holds: @holds + [Hold { variable, low, high }] }

@@ -22,19 +22,19 @@ fn drawn_from_dosed_silo(mix: Mix) -> List<F64> {
 
 test "a dose that's less than a step goes in one silo, and the shares dilute it" {
   model = lysine_model("")
-  mix = round(model, settled(model), 20.0, beam, F64.infinity())[0]
+  mix = round(model, settled(model), beam, F64.infinity())[0]
   expect is_near([min(mix.a[2], mix.b[2]), max(mix.a[2], mix.b[2])], [0.0, 0.05])
   expect is_near(drawn_from_dosed_silo(mix), [0.4, 0.2])
 }
 
 test "nothing is kept that costs as much as the cutoff" {
   model = lysine_model("")
-  expect round(model, settled(model), 20.0, beam, 1.0).is_empty()
+  expect round(model, settled(model), beam, 1.0).is_empty()
 }
 
 test "a stage may draw on both silos once what it bars is left out" {
   model = lysine_model("bar rye,yes,")
-  mixes = round(model, settled(model), 20.0, beam, F64.infinity())
+  mixes = round(model, settled(model), beam, F64.infinity())
   expect mixes.any(mix => mix.b[1] > 0.0 and mix.shares[0] == 1.0)
 
   mix = mixes.min_by(mix => mix.cost) else panic("there are mixes")
@@ -43,6 +43,6 @@ test "a stage may draw on both silos once what it bars is left out" {
 
 test "a barred ingredient can be kept, whatever that costs" {
   model = lysine_model("bar rye,yes,")
-  mixes = round(model, settled(model), 20.0, Beam { ..beam, keeping: 1 }, F64.infinity())
+  mixes = round(model, settled(model), Beam { ..beam, keeping: 1 }, F64.infinity())
   expect not mixes.is_empty() and mixes.all(mix => mix.b[1] >= 0.05 - 1e-9)
 }

@@ -68,3 +68,29 @@ pub fn Ladder.above(self, grams: Grams) -> Grams? {
   rung = max(grams + 1, @least).round_up(@step)
   if rung <= @most { Grams(rung) } else { none }
 }
+
+pub fn Ladder.heaviest(self) -> Grams { @at_most(@most) }
+
+// The search works in fractions of a batch.
+pub fn Ladder.fraction(self, grams: Grams) -> F64 { F64(grams) / F64(@batch) }
+
+// The rung that's nearest to a fraction of a batch.
+pub fn Ladder.nearest(self, fraction: F64) -> Grams {
+  grams = fraction * F64(@batch)
+  below = @at_most(grams.to_int_clamped(0, @batch))
+  above = @above(below) else return below
+  if grams - F64(below) < F64(above) - grams { below } else { above }
+}
+
+// Two rungs with none between them.
+pub data Gap { below: Grams, above: Grams }
+
+// The gap that a fraction of a batch is in, unless it's no more than this part of it from a rung.
+// The solver may leave a fraction a trace outside the batch.
+pub fn Ladder.gap_around(self, fraction: F64, tolerance: F64) -> Gap? {
+  grams = fraction * F64(@batch)
+  below = @at_most(grams.to_int_clamped(0, @batch))
+  above = try @above(below)
+  distance = min(grams - F64(below), F64(above) - grams)
+  if distance > tolerance * F64(above - below) { Gap { below, above } } else { none }
+}

@@ -2,6 +2,7 @@
 // problem is linear in the recipes or in the shares, but not in both at once.
 import math
 import ./farm { Farm, Limit }
+import ./ladder { Ladder }
 import ./simplex { Constraint, Solver, Variable }
 
 // What it costs to miss a limit by its whole size, as a multiple of the dearest price, so that it's
@@ -19,7 +20,8 @@ pub data Diet { portion: F64, requirements: List<Requirement>, barred: List<Size
 pub data Hold { variable: Size, low: F64, high: F64 }
 
 pub data Model {
-  prices: List<F64>,  // multiples of the typical price
+  prices: List<F64>,      // multiples of the typical price
+  ladders: List<Ladder>,  // with only the steps that the other ingredients can make up for
   diets: List<Diet>,
   cost_unit: F64,  // the kroner per piglet that a cost of 1 stands for
   holds: List<Hold> = [],
@@ -35,6 +37,7 @@ pub fn Model.new(farm: Farm) -> Model {
   total_feed = math.sum(farm.stages.map(stage => F64(stage.feed)))
   Model {
     prices: farm.ingredients.map(ingredient => F64(ingredient.price) / typical_price),
+    ladders: usable_ladders(farm),
     diets: farm.stages.map(stage => Diet {
       portion: F64(stage.feed) / total_feed,
       requirements: stage.limits.map(limit => requirement(farm, limit)),
@@ -42,6 +45,12 @@ pub fn Model.new(farm: Farm) -> Model {
     }),
     cost_unit: typical_price * total_feed,
   }
+}
+
+fn usable_ladders(farm: Farm) -> List<Ladder> {
+  var ladders = ladder.all_for(farm)
+  for at, edit each in ladders { each.step = farm.usable_step(at).units }
+  ladders
 }
 
 fn requirement(farm: Farm, limit: Limit) -> Requirement {
@@ -57,6 +66,8 @@ fn requirement(farm: Farm, limit: Limit) -> Requirement {
     least: F64(limit.bound) / scale,
   }
 }
+
+pub fn Model.ladder(self, variable: Size) -> Ladder { @ladders[variable % @ladders.size] }
 
 // How many times its limit a level would be, at most, if this fraction were the whole feed.
 pub fn Model.potency(self, variable: Size) -> F64 {
@@ -77,7 +88,7 @@ pub fn Model.most_potent_first(self) -> List<Size> {
   List.filled_by(potency.size, at => Size(at)).sorted_by(at => -potency[at])
 }
 
-// The cheapest recipes for these shares. There are none if the bars leave a silo empty.
+// The cheapest recipes for these shares. There are none if the bars and mosts leave a silo short.
 pub fn Model.best_recipes(self, shares: [F64]) -> Mix? {
   var solver = @recipe_program(shares).solver()
   if solver.solve() is not :optimal { return none }
@@ -197,7 +208,12 @@ fn Model.recipe_program(self, shares: [F64]) -> Program {
 // The variables of a silo from which each stage draws this much.
 fn Model.fractions(self, drawn: [F64]) -> List<Variable> {
   portion = math.dot(@diets.map(diet => diet.portion), drawn)
-  var fractions = @prices.map(price => Variable { cost: price * portion, low: 0.0, high: 1.0 })
+  var fractions = List.filled_by(@prices.size, at => Variable {
+    cost: @prices[at] * portion,
+    low: 0.0,
+    high: @ladders[at].fraction(@ladders[at].heaviest()),
+  })
+
   for stage, diet in @diets {
     if drawn[stage] == 0.0 { continue }
     for ingredient in diet.barred { fractions[ingredient].high = 0.0 }

@@ -1,5 +1,5 @@
 import random
-import ./exhaustive { least_cost, tiny_farm, tiny_farm_of_any_shape }
+import ./exhaustive { least_cost, tiny_farm, tiny_farm_of_any_shape, tiny_farm_weighed_by_hand }
 import ./farm { Content, Equipment, Farm, Grams, Weight }
 import ./fixtures { costs, farm_of, small_farm }
 import ./plan { Draft, Recipes }
@@ -53,7 +53,12 @@ test "trying every plan finds a saving at the quoted price, and none a step abov
 }
 
 test "quotes are the highest that they can be, on tiny farms of any shape" (seed: u32) {
-  farm = tiny_farm_of_any_shape(seed)
+  farm = if each(true, false) {
+    tiny_farm_of_any_shape(seed)
+  } else {
+    tiny_farm_weighed_by_hand(seed)
+  }
+
   plan = planner.cheapest_plan(farm) else return
   today = true_least_cost(farm)
   for quote in advise(plan).quotes {
@@ -117,6 +122,20 @@ test "survives the ends of every range" (seed: u32) {
     for quote in advise(plan).quotes { _ = search_reaches(quote, plan) }
   }
 
+  plan = planner.cheapest_plan(farm) else return
+  expect cost.per_piglet(advise(plan).plan) <= cost.per_piglet(plan)
+}
+
+test "survives the ends of every step, least and most" (seed: u32) {
+  var rng = random.new(seed), farm = tiny_farm(seed)
+  weights: [Weight; 5] = [0.001, 0.007, 1000, 33_333.333, 100_000]
+  for edit ingredient in farm.ingredients {
+    if rng.chance(0.5) { ingredient.weighing.step = weights[rng.below(5)] }
+    if rng.chance(0.3) { ingredient.weighing.least = weights[rng.below(5)] }
+    if rng.chance(0.3) { ingredient.weighing.most = weights[rng.below(5)] }
+  }
+
+  farm.equipment = Equipment { batch: 100_000, step: weights[2 * rng.below(3)], blend_step: 25 }
   plan = planner.cheapest_plan(farm) else return
   expect cost.per_piglet(advise(plan).plan) <= cost.per_piglet(plan)
 }

@@ -1,6 +1,7 @@
 // Finds recipes in whole weighing steps for given blends, by branch and bound. Rounding each weight
 // to its nearest step wouldn't do, since least-cost recipes sit right at their limits.
 import ./farm { Farm, Grams }
+import ./ladder { Ladder }
 import ./model { Model }
 import ./plan { Draft, Percent, Plan, Recipes, accept }
 import ./simplex { Solver }
@@ -8,15 +9,15 @@ import ./simplex { Solver }
 // A plan, with its cost in the model's units.
 pub data Rounded { plan: Plan, cost: F64 }
 
-// Keeps one variable within a range of steps.
-data Split { variable: Size, low: Int, high: Int }
+// Keeps one variable within a range, from one rung of its ladder to another.
+data Split { variable: Size, low: Grams, high: Grams }
 
 // A part of the search that's been put off, and the least that its recipes could cost.
 data Branch { splits: List<Split>, cost: F64 }
 
 type Tree {
-  steps_per_batch: F64,
-  order: List<Size>,  // the variables, in the order in which they're rounded
+  ladders: List<Ladder>,  // one for each variable
+  order: List<Size>,      // the variables, in the order in which they're rounded
   cutoff: F64,
   splits_left: Int,
   waiting: Heap<Branch> = Heap(),
@@ -41,8 +42,8 @@ pub fn round(
   var root = model.strict_solver(to_shares(blends), F64(margin) / steps_per_batch)
   var best: Rounded? = none
   var tree = Tree {
-    steps_per_batch,
-    order: model.most_potent_first(),
+    ladders: model.ladders + model.ladders,
+    order: model.most_potent_first().sorted_by(variable => -model.ladder(variable).step),
     cutoff,
     splits_left: max_splits,
   }
@@ -57,10 +58,7 @@ pub fn round(
     var solver = copy root
     for split in branch.splits { tree.apply(edit solver, split) }
     if not tree.dive(edit solver, branch.splits) { continue }
-    plan = accept(farm, Draft {
-      recipes: tree.recipes(solver, farm.equipment.step.units),
-      blends: copy blends,
-    }) else continue
+    plan = accept(farm, Draft { recipes: tree.recipes(solver), blends: copy blends }) else continue
 
     cost = tree.feed_cost(solver)
     best = Rounded { plan, cost }
@@ -96,12 +94,11 @@ fn Tree.feed_cost(self, solver: Solver) -> F64 {
 fn Tree.dive(edit self, edit solver: Solver, take splits: List<Split>) -> Bool {
   var cost = @solved_cost(edit solver)
   while cost < @cutoff {
-    variable = @order.first_where(each => not @is_whole(solver, each)) else return true
+    (down, up) = @next_halves(solver) else return true
     if @splits_left == 0 { return false }
     @splits_left -= 1
 
-    is_again = splits.any(split => split.variable == variable)
-    (down, up) = @halves(solver, variable)
+    is_again = splits.any(split => split.variable == down.variable)
     var raised = copy solver
     @apply(edit solver, down)
     @apply(edit raised, up)
@@ -125,17 +122,22 @@ fn Tree.dive(edit self, edit solver: Solver, take splits: List<Split>) -> Bool {
   false
 }
 
-// Narrows the last split to just these steps, and puts off the rest of its range.
+// Narrows the last split to just this rung, and puts off the rest of its range.
 //
 // Two ingredients that are much alike can pass a fraction back and forth, a step at a time, for as
 // long as there are splits left. Pinning a variable at its second split makes every dive short.
-fn Tree.pin(edit self, edit solver: Solver, edit splits: List<Split>, steps: Int, cost: F64) {
+fn Tree.pin(edit self, edit solver: Solver, edit splits: List<Split>, rung: Grams, cost: F64) {
   last = splits.pop() else panic("a split was just made")
-  for rest in [Split { ..last, high: steps - 1 }, Split { ..last, low: steps + 1 }] {
-    if rest.low <= rest.high { @put_off(splits + [rest], cost) }
+  ladder = @ladders[last.variable]
+  if rung > last.low {
+    @put_off(splits + [Split { ..last, high: ladder.at_most(rung - 1) }], cost)
   }
 
-  pinned = Split { ..last, low: steps, high: steps }
+  if rung < last.high and ladder.above(rung) is some(low) {
+    @put_off(splits + [Split { ..last, low }], cost)
+  }
+
+  pinned = Split { ..last, low: rung, high: rung }
   @apply(edit solver, pinned)
   splits.push(pinned)
 }
@@ -145,39 +147,30 @@ fn Tree.put_off(edit self, take splits: List<Split>, cost: F64) {
 }
 
 fn Tree.apply(self, edit solver: Solver, split: Split) {
-  solver.restrict(
-    split.variable,
-    F64(split.low) / @steps_per_batch,
-    F64(split.high) / @steps_per_batch,
-  )
+  ladder = @ladders[split.variable]
+  solver.restrict(split.variable, ladder.fraction(split.low), ladder.fraction(split.high))
 }
 
-// The solver may leave a value outside its range, by less than its tolerance.
-fn Tree.steps(self, solver: Solver, variable: Size) -> F64 {
-  solver.nearest_in_range(variable) * @steps_per_batch
+// For the first variable that isn't on a rung, the part of its range below its value, and the part
+// above.
+fn Tree.next_halves(self, solver: Solver) -> (Split, Split)? {
+  for variable in @order {
+    ladder = @ladders[variable]
+
+    // The solver may leave a value outside its range, by less than its tolerance.
+    gap = ladder.gap_around(solver.nearest_in_range(variable), 1e-6) else continue
+    range = solver.variable(variable)
+    return (
+      Split { variable, low: ladder.nearest(range.low), high: gap.below },
+      Split { variable, low: gap.above, high: ladder.nearest(range.high) },
+    )
+  }
+
+  none
 }
 
-fn Tree.is_whole(self, solver: Solver, variable: Size) -> Bool {
-  steps = @steps(solver, variable)
-  (steps - steps.round()).abs() < 1e-6
-}
-
-// The whole steps in a variable's range that are below its value, and those that are above.
-fn Tree.halves(self, solver: Solver, variable: Size) -> (Split, Split) {
-  range = solver.variable(variable)
-  below = whole(@steps(solver, variable).floor())
-  (
-    Split { variable, low: whole(range.low * @steps_per_batch), high: below },
-    Split { variable, low: below + 1, high: whole(range.high * @steps_per_batch) },
-  )
-}
-
-fn Tree.recipes(self, solver: Solver, step: Int) -> Recipes {
-  var a = List.filled_by(@order.size, variable => Grams(whole(@steps(solver, variable)) * step))
+fn Tree.recipes(self, solver: Solver) -> Recipes {
+  var a = List.filled_by(@ladders.size, at => @ladders[at].nearest(solver.nearest_in_range(at)))
   b = a.split_off(a.size / 2)
   Recipes { a, b }
-}
-
-fn whole(steps: F64) -> Int {
-  steps.round().to_int() else panic("a fraction is from 0 to 1")
 }

@@ -1,4 +1,5 @@
-import ./exhaustive { least_cost_with, tiny_farm }
+import random
+import ./exhaustive { least_cost_with, tiny_farm, tiny_farm_weighed_by_hand }
 import ./fixtures { costs, farm_of }
 
 fn rounded(farm: Farm, blends: List<Percent>) -> Plan? {
@@ -28,4 +29,22 @@ test "matches trying every pair of recipes" (seed: u32, quarters: [Quarters; 3])
   var choices = List<List<Int>>()
   for blend in blends { choices.push([blend]) }
   expect costs(rounded(farm, blends), least_cost_with(farm, choices))
+}
+
+test "matches trying every pair of recipes that steps, leasts and mosts allow" (seed: u32) {
+  var rng = random.new(seed)
+  farm = tiny_farm_weighed_by_hand(seed)
+  step = farm.equipment.blend_step
+  blends = farm.stages.map(_ => Percent(step * rng.between(0, 100 / step)))
+  var choices = List<List<Int>>()
+  for blend in blends { choices.push([blend]) }
+  expect costs(rounded(farm, blends), least_cost_with(farm, choices))
+}
+
+test "what's weighed finely makes up the batch" {
+  farm = farm_of(
+    "name,price,protein,step kg,least kg\nbarley,1,0,,\nsoy,3,100,0.001,30.001\nchalk,2,0,0.001,",
+    "stage,a\nfeed,1\nmin protein,21",
+  )
+  expect rounded(farm, [100])?.draft.recipes.a == [65_000, 30_001, 4_999]
 }

@@ -194,8 +194,7 @@ fn dosed_blends(
   effort: Effort,
 ) -> List<List<Percent>> {
   cheapest = mixes.min_by(mix => mix.cost) else return []
-  steps = F64(farm.equipment.steps_per_batch())
-  dosed = dosing.round(model, cheapest, steps, effort.beam, cutoff)
+  dosed = dosing.round(model, cheapest, effort.beam, cutoff)
   dosed.map(
     mix => feeder.silo_a_first(feeder.nearest_blends(mix.shares, farm.equipment.blend_step))
   )

@@ -1,4 +1,4 @@
-import ./exhaustive { least_cost, tiny_farm, tiny_farm_of_any_shape }
+import ./exhaustive { least_cost, tiny_farm, tiny_farm_of_any_shape, tiny_farm_weighed_by_hand }
 import ./farm { Equipment }
 import ./fixtures { costs, farm_of, small_farm }
 
@@ -35,6 +35,11 @@ test "matches trying every recipe and every blend, without a sweep" (seed: u32) 
 
 test "matches trying every recipe and every blend, on tiny farms of any shape" (seed: u32) {
   farm = tiny_farm_of_any_shape(seed)
+  expect costs(cheapest_plan(farm), least_cost(farm))
+}
+
+test "matches trying every recipe and every blend, with steps, leasts and mosts" (seed: u32) {
+  farm = tiny_farm_weighed_by_hand(seed)
   expect costs(cheapest_plan(farm), least_cost(farm))
 }
 

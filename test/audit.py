@@ -8,10 +8,12 @@ import random
 import re
 import subprocess
 import sys
+from bisect import bisect_right
 from dataclasses import dataclass
+from decimal import Decimal
 from fractions import Fraction
 from itertools import accumulate
-from math import ceil, floor
+from math import ceil, floor, gcd, lcm
 
 import farms
 
@@ -44,6 +46,10 @@ def rounds_to(exact, printed):
     return abs(exact - Fraction(printed)) <= Fraction(1, 2 * 10**places)
 
 
+def in_kg(grams):
+    return f"{(Decimal(grams) / 1000).normalize():f}"
+
+
 def audit_mixing_sheet(farm, silo, section):
     """Returns each ingredient's fraction of the batch, or nothing if the silo isn't needed."""
     if section == f"Silo {silo} isn't needed.":
@@ -51,14 +57,24 @@ def audit_mixing_sheet(farm, silo, section):
 
     table = printed_table(section)
     weights = [Fraction(weight) for weight, _ in table.values()]
-    assert all(weight > 0 and weight % Fraction(farm.step) == 0 for weight in weights), section
-    assert sum(weights) == Fraction(farm.batch), section
-    assert [Fraction(reads) for _, reads in table.values()] == list(accumulate(weights)), section
-
     recipe = {name: weight / Fraction(farm.batch) for name, weight in zip(table, weights)}
+    assert min(weights) > 0 and farm.can_weigh(recipe), section
+    assert sum(weights) == Fraction(farm.batch), section
+
+    on_scale = [name for name in farm.ingredients if name in table and not farm.own_step(name)]
+    by_hand = [name for name in farm.ingredients if name in table and farm.own_step(name)]
+    assert list(table) == on_scale + by_hand, section
+    assert [Fraction(table[name][1]) for name in on_scale] == list(accumulate(weights[: len(on_scale)])), section
+    assert all(table[name][1] == "by hand" for name in by_hand), section
+
     batch, price = re.match(rf"Silo {silo}: mixing sheet for (\S+) kg at (\S+) kr/kg\n", section).groups()
     assert Fraction(batch) == Fraction(farm.batch), section
     assert Fraction(price) == half_up(farm.mean(recipe, "price"), 4), section
+
+    steps = [farm.own_step(name) or farm.step for name in farm.ingredients] + [farm.step]
+    places = max(len(in_kg(farms.grams(step)).partition(".")[2]) for step in steps)
+    printed = [batch] + [cell for cells in table.values() for cell in cells if cell != "by hand"]
+    assert all(len(weight.partition(".")[2]) == places for weight in printed), section
     return recipe
 
 
@@ -105,14 +121,17 @@ def audit_left_out(farm, feeds, section):
     return quotes
 
 
-def warning_about(farm, name):
-    step = 100 * Fraction(farm.step) / Fraction(farm.batch)
+def dose_warning(farm, name):
+    weights, gram = farm.weights(name), Fraction(100, farms.grams(farm.batch))
     for stage in farm.stages["feed"]:
         cells = [farm.stages.get(f"{side}% {name}", {}).get(stage) for side in ("min", "max")]
         if not all(cells):
             continue
         low, high = map(Fraction, cells)
-        below, above = floor(high / step) * step, ceil(low / step) * step
+        within = bisect_right(weights, high / gram)
+        if within == len(weights):
+            continue
+        below, above = (weights[within - 1] if within else 0) * gram, weights[within] * gram
         if below < low <= high:
             return (
                 f"Warning: the dose of {name} in {stage} falls between two weighing steps, which can cost a lot. "
@@ -121,9 +140,21 @@ def warning_about(farm, name):
     return ""
 
 
+def step_warning(farm, name):
+    own = farms.grams(farm.own_step(name) or 0)
+    others = (farms.grams(farm.own_step(other) or farm.step) for other in farm.ingredients if other != name)
+    shared = gcd(farms.grams(farm.batch), *others)
+    if own % shared == 0:
+        return ""
+    return (
+        f"Warning: {name} can only be used in steps of {in_kg(lcm(own, shared))} kg, "
+        "since the other ingredients must make up the batch.\n"
+    )
+
+
 def audit_warnings(farm, output):
     """Returns the output that comes before the warnings."""
-    lines = "".join(warning_about(farm, name) for name in farm.ingredients)
+    lines = "".join(warning(farm, name) for warning in (dose_warning, step_warning) for name in farm.ingredients)
     ending = lines and "\n" + lines
     assert output.endswith(ending), (output, ending)
     report = output.removesuffix(ending)

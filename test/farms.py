@@ -3,8 +3,14 @@ import csv
 from dataclasses import dataclass, replace
 from fractions import Fraction
 from itertools import combinations_with_replacement
-from math import ceil, floor
+from math import ceil, floor, gcd
 from pathlib import Path
+
+WEIGHING_COLUMNS = "step kg", "least kg", "most kg"
+
+
+def grams(kg):
+    return int(Fraction(kg) * 1000)
 
 
 def is_within(level, side, bound):
@@ -38,7 +44,24 @@ class Farm:
         return replace(self, ingredients={**self.ingredients, name: row})
 
     def nutrients(self):
-        return list(next(iter(self.ingredients.values())))[1:]
+        headings = list(next(iter(self.ingredients.values())))[1:]
+        return [heading for heading in headings if heading not in WEIGHING_COLUMNS]
+
+    def own_step(self, name):
+        return self.ingredients[name].get("step kg", "")
+
+    def weights(self, name):
+        """The grams of the ingredient that a recipe may have, apart from 0."""
+        row, step = self.ingredients[name], grams(self.own_step(name) or self.step)
+        least, most = grams(row.get("least kg") or 0), grams(row.get("most kg") or self.batch)
+        return range(max(-(-least // step), 1) * step, min(most, grams(self.batch)) + 1, step)
+
+    def can_weigh(self, recipe):
+        weights = {name: part * grams(self.batch) for name, part in recipe.items() if part}
+        return all(weight % 1 == 0 and int(weight) in self.weights(name) for name, weight in weights.items())
+
+    def common_step(self):
+        return gcd(grams(self.step), *(grams(self.own_step(name) or 0) for name in self.ingredients))
 
     def blend(self, a, b, from_a):
         share = Fraction(from_a) / 100
