@@ -16,8 +16,9 @@ data Split { variable: Size, low: Grams, high: Grams }
 data Branch { splits: List<Split>, cost: F64 }
 
 type Tree {
-  ladders: List<Ladder>,  // one for each variable
-  order: List<Size>,      // the variables, in the order in which they're rounded
+  ladders: List<Ladder>,     // one for each variable
+  order: List<Size>,         // the variables, in the order in which they're rounded
+  with_a_least: List<Size>,  // those whose lightest weight is more than one step
   cutoff: F64,
   splits_left: Int,
   waiting: Heap<Branch> = Heap(),
@@ -44,6 +45,8 @@ pub fn round(
   var tree = Tree {
     ladders: model.ladders + model.ladders,
     order: model.most_potent_first().sorted_by(variable => -model.ladder(variable).step),
+    with_a_least: model.most_potent_first()
+      .filter(at => model.ladder(at).least > model.ladder(at).step),
     cutoff,
     splits_left: max_splits,
   }
@@ -151,22 +154,35 @@ fn Tree.apply(self, edit solver: Solver, split: Split) {
   solver.restrict(split.variable, ladder.fraction(split.low), ladder.fraction(split.high))
 }
 
-// For the first variable that isn't on a rung, the part of its range below its value, and the part
-// above.
+// For the next variable to be rounded, the part of its range below its value, and the part above.
+// Whether an ingredient with a least is used at all matters more than any step, so that goes first.
 fn Tree.next_halves(self, solver: Solver) -> (Split, Split)? {
-  for variable in @order {
+  for variable in @with_a_least {
     ladder = @ladders[variable]
+    if solver.value(variable) < ladder.fraction(ladder.least)
+        and @halves(solver, variable) is some(halves) {
+      return halves
+    }
+  }
 
-    // The solver may leave a value outside its range, by less than its tolerance.
-    gap = ladder.gap_around(solver.nearest_in_range(variable), 1e-6) else continue
-    range = solver.variable(variable)
-    return (
-      Split { variable, low: ladder.nearest(range.low), high: gap.below },
-      Split { variable, low: gap.above, high: ladder.nearest(range.high) },
-    )
+  for variable in @order {
+    if @halves(solver, variable) is some(halves) { return halves }
   }
 
   none
+}
+
+// Returns none if the variable is on a rung.
+fn Tree.halves(self, solver: Solver, variable: Size) -> (Split, Split)? {
+  ladder = @ladders[variable]
+
+  // The solver may leave a value outside its range, by less than its tolerance.
+  gap = try ladder.gap_around(solver.nearest_in_range(variable), 1e-6)
+  range = solver.variable(variable)
+  (
+    Split { variable, low: ladder.nearest(range.low), high: gap.below },
+    Split { variable, low: gap.above, high: ladder.nearest(range.high) },
+  )
 }
 
 fn Tree.recipes(self, solver: Solver) -> Recipes {

@@ -1,6 +1,7 @@
 // Shares for the alternation to start from.
 import random
 import ./farm { Farm, Stage }
+import ./ladder
 
 // Some of these move the piglets from silo A to silo B as they grow. The rest are in no order, for
 // needs that rise and fall. The seed is fixed, so that the same farm always gets the same plan.
@@ -20,7 +21,27 @@ pub fn varied(farm: Farm, count: Size) -> List<List<F64>> {
     starts.push_unique(farm.stages.map(stage => share_if_in_a(stage, ingredient)))
   }
 
+  // With mosts, it may take several ingredients to fill silo A.
+  if farm.ingredients.any(ingredient => ingredient.weighing.most is not none) {
+    for _ in 0..count { starts.push_unique(crowding_a(farm, edit rng)) }
+  }
+
   starts
+}
+
+// Takes the stages in a random order, and gives silo A to each whose bars leave enough to fill it.
+fn crowding_a(farm: Farm, edit rng: random.Rng) -> List<F64> {
+  var order = List.filled_by(farm.stages.size, at => Size(at))
+  rng.shuffle(edit order)
+  var room = ladder.all_for(farm).map(each => each.heaviest())
+  var shares = List.filled(farm.stages.size, 0.0)
+  for stage in order {
+    var left = room
+    for ingredient in farm.stages[stage].barred { left[ingredient] = 0 }
+    if left.sum() >= farm.equipment.batch.units { (room, shares[stage]) = (left, 1.0) }
+  }
+
+  shares
 }
 
 fn share_if_in_a(stage: Stage, ingredient: Size) -> F64 {

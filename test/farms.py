@@ -3,7 +3,7 @@ import csv
 from dataclasses import dataclass, replace
 from fractions import Fraction
 from itertools import combinations_with_replacement
-from math import ceil, floor, gcd
+from math import ceil, floor, gcd, lcm
 from pathlib import Path
 
 WEIGHING_COLUMNS = "step kg", "least kg", "most kg"
@@ -128,7 +128,7 @@ def example(batch, step):
     return Farm(read("ingredients.csv"), read("stages.csv"), batch, step)
 
 
-def plant(rng, ingredient_count, nutrient_count, stage_count, steps, blend_step):
+def plant(rng, ingredient_count, nutrient_count, stage_count, steps, blend_step, weigh=None):
     """Returns a farm whose limits are drawn around a hidden plan, and that plan's feeds."""
     units = {f"n{at}": 10 ** rng.randint(-2, 5) for at in range(nutrient_count)}
     contents = [
@@ -145,6 +145,8 @@ def plant(rng, ingredient_count, nutrient_count, stage_count, steps, blend_step)
         return {name: Fraction(drawn.count(name), steps) for name in names}
 
     a, b = recipe(), recipe()
+    if weigh:
+        weigh(rng, farm, [a, b])
     blends = [100, 0] + [blend_step * rng.randint(0, 100 // blend_step) for _ in range(stage_count - 2)]
     rng.shuffle(blends)
     feeds = {f"s{at}": farm.blend(a, b, from_a) for at, from_a in enumerate(blends)}
@@ -160,6 +162,29 @@ def plant(rng, ingredient_count, nutrient_count, stage_count, steps, blend_step)
             stage: "yes" if feed[name] == 0 and rng.random() < 0.3 else "" for stage, feed in feeds.items()
         }
     return farm, feeds
+
+
+def weigh_by_hand(rng, farm, recipes):
+    """Gives ingredients finer and coarser steps, leasts and mosts, and fits the recipes to them."""
+    batch, step = grams(farm.batch), grams(farm.step)
+    own = {name: rng.choice([step, step, step // 10, step // 4, 3 * step, 10 * step]) for name in farm.ingredients}
+    for recipe in recipes:
+        filler = rng.choice([name for name in recipe if recipe[name]])
+        own[filler] = min(own[filler], step)
+    for recipe in recipes:
+        # The finest ingredient makes up the batch.
+        finest, *others = sorted((name for name in recipe if recipe[name]), key=own.get)
+        for name in others:
+            unit = lcm(own[name], own[finest])
+            recipe[name] = Fraction(recipe[name] * batch * rng.randint(90, 100) // (100 * unit) * unit, batch)
+        recipe[finest] += 1 - sum(recipe.values())
+
+    for name, cells in farm.ingredients.items():
+        weights = [int(recipe[name] * batch) for recipe in recipes if recipe[name]] or [batch // 10]
+        cells["step kg"] = "" if own[name] == step else f"{own[name]}e-3"
+        cells["least kg"] = rng.choice(["", f"{int(min(weights) * rng.uniform(0.5, 1))}e-3"])
+        cells["most kg"] = rng.choice(["", f"{ceil(max(weights) * rng.uniform(1, 1.5))}e-3"])
+    assert all(farm.can_weigh(recipe) for recipe in recipes)
 
 
 def planted(rng, *size):

@@ -2,6 +2,7 @@
 """Hides a plan in farms of several awkward kinds. The program has to find one that costs no more."""
 import random
 from dataclasses import replace
+from fractions import Fraction
 from subprocess import CalledProcessError
 
 import farms
@@ -47,11 +48,30 @@ def with_a_fixed_dose(rng):
     return farm, dict.fromkeys(feeds, feed)
 
 
+def with_steps_leasts_and_mosts(rng):
+    return farms.plant(rng, 12, 6, 5, steps=400, blend_step=1, weigh=farms.weigh_by_hand)
+
+
+def with_mosts_and_many_bars(rng):
+    """It takes three ingredients to fill a silo, and the stages bar some of the other silo's."""
+    names = [f"i{at}" for at in range(6)]
+    ingredients = {name: {"price": f"{rng.uniform(1, 9):.2f}", "most kg": "400"} for name in names}
+    farm = farms.Farm(ingredients, {}, "1200", "1")
+    a, b = (dict.fromkeys(half, Fraction(1, 3)) for half in (names[:3], names[3:]))
+    feeds = {f"s{at}": farm.blend(a, b, rng.choice([0, 100])) for at in range(10)}
+    farm.stages["feed"] = dict.fromkeys(feeds, "1")
+    for name in names:
+        farm.stages[f"bar {name}"] = {at: "" if feed[name] else rng.choice(["", "yes"]) for at, feed in feeds.items()}
+    return farm, feeds
+
+
 KINDS = [
     with_lookalikes,
     with_many_bars,
     with_prices_far_apart,
     with_a_fixed_dose,
+    with_steps_leasts_and_mosts,
+    with_mosts_and_many_bars,
 ]
 
 
