@@ -1,56 +1,78 @@
 // Tells the farmer what stood in the way when no plan was found.
-import ./farm { Farm, Stage }
+import ./farm { Equipment, Farm, Weighing }
 import ./model { Model }
 import ./search
 
 pub fn explain(farm: Farm) -> Text {
+  ideal = with_a_perfect_scale(farm)
   var conflicts = ""
   for stage in farm.stages {
-    if is_impossible(farm, stage) {
-      conflicts.add("\n  {describe(farm, smallest_conflict(farm, stage))}")
-    }
+    alone = Farm { ..ideal, stages: [stage] }
+    if is_impossible(alone) { conflicts.add("\n  {describe(smallest_conflict(alone))}") }
   }
 
   if not conflicts.is_empty() {
     "no mix of the ingredients can meet these limits:{conflicts}"
-  } else if works_before_rounding(farm) {
+  } else if works_before_rounding(ideal) {
     "two feeds can meet the limits, but none were found that still do after rounding. "
       + "Try a smaller --step or --blend-step, a larger --batch, or wider limits"
+      + if farm.has_weighing_columns { ", or ease a step kg, least kg or most kg" } else { "" }
   } else {
     "each stage could have a feed of its own, but no two feeds were found whose blends suit them all. "
       + "Try wider limits or fewer bars"
   }
 }
 
-// Whether the stage couldn't be fed even with a silo to itself and a perfect scale.
-fn is_impossible(farm: Farm, stage: Stage) -> Bool {
-  var solver = Model(Farm { ..farm, stages: [stage] }).strict_solver([1.0])
+// The model rounds each most down to whole steps, and a stage mustn't be blamed for that.
+fn with_a_perfect_scale(take farm: Farm) -> Farm {
+  farm.equipment = Equipment { ..farm.equipment, step: 0.001 }
+  for edit ingredient in farm.ingredients {
+    ingredient.weighing = Weighing { most: ingredient.weighing.most }
+  }
+
+  farm
+}
+
+// Whether the farm's one stage couldn't be fed even with a silo to itself.
+fn is_impossible(farm: Farm) -> Bool {
+  var solver = Model(farm).strict_solver([1.0])
   solver.solve() is :infeasible
 }
 
-// Drops each limit and bar that an impossible stage is still impossible without.
-fn smallest_conflict(farm: Farm, take stage: Stage) -> Stage {
-  for at in reverse 0..stage.limits.size {
-    limit = stage.limits.remove(at)
-    if not is_impossible(farm, stage) { stage.limits.insert(at, limit) }
+// Drops each limit, bar and most that the farm's one stage is still impossible without.
+fn smallest_conflict(take farm: Farm) -> Farm {
+  for at in reverse 0..farm.stages[0].limits.size {
+    limit = farm.stages[0].limits.remove(at)
+    if not is_impossible(farm) { farm.stages[0].limits.insert(at, limit) }
   }
 
-  for at in reverse 0..stage.barred.size {
-    ingredient = stage.barred.remove(at)
-    if not is_impossible(farm, stage) { stage.barred.insert(at, ingredient) }
+  for at in reverse 0..farm.stages[0].barred.size {
+    ingredient = farm.stages[0].barred.remove(at)
+    if not is_impossible(farm) { farm.stages[0].barred.insert(at, ingredient) }
   }
 
-  stage
+  for at in reverse 0..farm.ingredients.size {
+    most = farm.ingredients[at].weighing.most.take() else continue
+    if not is_impossible(farm) { farm.ingredients[at].weighing.most = most }
+  }
+
+  farm
 }
 
-fn describe(farm: Farm, stage: Stage) -> Text {
+fn describe(conflict: Farm) -> Text {
+  stage = conflict.stages[0]
   var parts = List<Text>()
   for limit in stage.limits {
     bound = limit.bound.text().without_trailing_zeros()
-    parts.push("{limit.side.name} {farm.measures[limit.measure].name} {bound}")
+    parts.push("{limit.side.name} {conflict.measures[limit.measure].name} {bound}")
   }
 
-  for ingredient in stage.barred { parts.push("bar {farm.ingredients[ingredient].name}") }
+  for ingredient in stage.barred { parts.push("bar {conflict.ingredients[ingredient].name}") }
+  for ingredient in conflict.ingredients {
+    most = ingredient.weighing.most else continue
+    parts.push("most kg {ingredient.name} {most.text().without_trailing_zeros()}")
+  }
+
   "{stage.name}: {parts.join(", ")}"
 }
 

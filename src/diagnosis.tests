@@ -2,8 +2,8 @@ import ./fixtures { farm_of }
 
 const ingredients = "name,price,protein,fat\nbarley,1,0,0\nsoy,3,100,0\noil,9,0,100\nfish,11,200,0"
 
-fn explanation(rows: Text) -> Text {
-  farm = farm_of(ingredients, "stage,a,b,c\nfeed,1,1,1\n{rows}")
+fn explanation(rows: Text, listed: Str = ingredients) -> Text {
+  farm = farm_of(copy listed, "stage,a,b,c\nfeed,1,1,1\n{rows}")
   expect search.cheapest_plan(farm) is none
   explain(farm)
 }
@@ -21,4 +21,35 @@ test "says when rounding is to blame" {
 
 test "says when it would take a third silo" {
   expect explanation("min% barley,100,,\nmin% soy,,100,\nmin% oil,,,100").contains("no two feeds")
+}
+
+// Each of these is an ingredient's step, least and most, in a batch of 100 kg with steps of 5.
+fn weighed(barley: Str, soy: Str, fish: Str) -> Text {
+  "name,price,protein,step kg,least kg,most kg\nbarley,1,0,{barley}\nsoy,3,100,{soy}\nfish,11,200,{fish}"
+}
+
+test "names just the mosts that conflict, after the bars" {
+  listed = weighed(",,90", ",,12.5", ",,20")
+  expect explanation("min protein,13,53,201\nbar fish,yes,,", listed).lines()[1..] == [
+    "  a: min protein 13, bar fish, most kg soy 12.5",
+    "  b: min protein 53, most kg soy 12.5, most kg fish 20",
+    "  c: min protein 201",
+  ]
+}
+
+test "mosts may not add up to a batch" {
+  expect explanation("", weighed(",,90", ",,9.999", ",,0")).lines()[1]
+    == "  a: most kg barley 90, most kg soy 9.999, most kg fish 0"
+}
+
+test "a step, a least, or a most between two steps counts as rounding" {
+  listed = weighed(",,", each("20,,", ",20,", ",,14", "20,25,35"), ",,0")
+  expect explanation("min protein,11.01,,\nmax protein,11.02,,", listed)
+    .ends_with("or wider limits, or ease a step kg, least kg or most kg")
+}
+
+test "only a sheet that has those columns is told to ease them" {
+  rows = "min protein,0.1,0.1,0.1\nmax protein,0.2,0.2,0.2"
+  expect explanation(rows).ends_with("or wider limits")
+  expect explanation(rows, weighed(",,", ",,", ",,")).ends_with("most kg")
 }

@@ -49,6 +49,7 @@ pub data Farm {
   measures: List<Measure>,
   stages: List<Stage>,
   equipment: Equipment,
+  has_weighing_columns: Bool = false,  // on the ingredients' sheet, even if they're blank
 }
   where every measure in measures { measure.contents.size == ingredients.size },
     every stage in stages {

@@ -12,6 +12,7 @@ pub type Catalog {
   ingredient_names: Names = Names {},
   nutrients: List<Measure> = [],
   nutrient_names: Names = Names {},
+  has_weighing_columns: Bool = false,
 }
 
 // The columns that say how an ingredient is weighed. Any other after the price is a nutrient.
@@ -34,7 +35,8 @@ pub fn read_ingredients(text: Str) -> Catalog {
 
   if listed.rows.is_empty() { fail header.mistake("no ingredients are listed") }
 
-  var catalog = Catalog {}, nutrient_columns = List<Size>()
+  has_weighing_columns = header.cells.any(heading => column_headed(heading) is not none)
+  var catalog = Catalog { has_weighing_columns }, nutrient_columns = List<Size>()
   for at, name in header.cells {
     if at == 0 or column_headed(name) is not none { continue }
     catalog.nutrient_names.add(name, header)
@@ -169,7 +171,13 @@ fn farm_from(listed: Sheet, catalog: Catalog, equipment: Equipment) -> Farm {
     stages.push(stage)
   }
 
-  Farm { ingredients: catalog.ingredients, measures, stages, equipment }
+  Farm {
+    ingredients: catalog.ingredients,
+    measures,
+    stages,
+    equipment,
+    has_weighing_columns: catalog.has_weighing_columns,
+  }
 }
 
 // What one cell of the stages' sheet asks of its stage.

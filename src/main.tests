@@ -356,3 +356,12 @@ test "warnings of steps follow those of doses, with or without a plan" with scen
     expect outcome.stderr.lines().last_items(3) == both_warnings.lines().last_items(3)
   })
 }
+
+test "a most that makes a stage impossible is named" with scenarios {
+  listed = "ingredient,price,protein,most kg\nbarley,1,100,\nsoy,4,400,10\n"
+  message =
+    "no mix of the ingredients can meet these limits:\n  early: min protein 200, most kg soy 10"
+  with_tool(() => {
+    expect run_on(listed, needing_protein, "--batch 100 --step 5") == refusal(1, message)
+  })
+}
