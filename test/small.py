@@ -7,7 +7,7 @@ With an argument, it tries that many farms of each size.
 import random
 import sys
 from fractions import Fraction
-from itertools import combinations_with_replacement
+from itertools import combinations_with_replacement, product
 from math import ceil, floor
 from subprocess import CalledProcessError
 
@@ -50,6 +50,18 @@ def draw(rng, ingredient_count, steps):
     return farm
 
 
+def draw_weighed(rng, ingredient_count, steps):
+    """Every step is a multiple of 25 kg, so the farm is still small. An ingredient's needn't divide the batch."""
+    farm = draw(rng, ingredient_count, steps)
+    farm.step = str(25 * rng.choice([each for each in (1, 2, 3, 4) if steps % each == 0]))
+    for cells in farm.ingredients.values():
+        least = rng.choice([0, 0, rng.randint(0, 10 * steps)])
+        cells["step kg"] = rng.choice(["", "", "25", "25", "50", "75"])
+        cells["least kg"] = str(least or rng.choice(["", "0"]))
+        cells["most kg"] = rng.choice(["", "", str(least + rng.randint(0, 30 * steps))])
+    return farm
+
+
 def margins(farm, recipe, stage, steps):
     """How far the recipe is inside each of the stage's limits and bars, scaled to whole numbers."""
     inside = [-recipe[name] for keyword, name, _ in farm.demands(stage) if keyword == "bar"]
@@ -74,13 +86,14 @@ def blend_range(margins_a, margins_b, blend_step):
 def all_diets(farm):
     """The kg of each ingredient that a piglet eats, in every plan that's the cheapest of its recipes at
     some prices. Those give every stage its lowest blend, or every stage its highest."""
-    steps = int(Fraction(farm.batch) / Fraction(farm.step))
+    steps = farms.grams(farm.batch) // farm.common_step()
     eaten = {stage: int(cell) for stage, cell in farm.stages["feed"].items()}
     recipes = []
     for chosen in combinations_with_replacement(farm.ingredients, steps):
         counts = [chosen.count(name) for name in farm.ingredients]
         recipe = {name: Fraction(count, steps) for name, count in zip(farm.ingredients, counts)}
-        recipes.append((counts, [margins(farm, recipe, stage, steps) for stage in eaten]))
+        if farm.can_weigh(recipe):
+            recipes.append((counts, [margins(farm, recipe, stage, steps) for stage in eaten]))
 
     diets = set()
     for (a, margins_a), (b, margins_b) in combinations_with_replacement(recipes, 2):
@@ -123,10 +136,10 @@ def fault_in(farm):
 def cases(seeds):
     """Farms of the largest size take seconds each here, so most are smaller."""
     for ingredient_count, most in MOST_STEPS.items():
-        for seed in range(seeds):
+        for seed, kind in product(range(seeds), (draw, draw_weighed)):
             rng = random.Random(seed)
             steps = most if seed % 60 == 0 else rng.randint(1, most // 2)
-            yield (ingredient_count, seed), draw(rng, ingredient_count, steps)
+            yield (kind.__name__, ingredient_count, seed), kind(rng, ingredient_count, steps)
 
 
 if __name__ == "__main__":
