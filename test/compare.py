@@ -18,9 +18,8 @@ SLACK = Fraction(1, 200)
 
 
 def can_use(farm, other):
-    step = Fraction(farm.step) / Fraction(farm.batch)
     return (
-        all(part % step == 0 for recipe in other.recipes for part in recipe.values())
+        all(farm.can_weigh(recipe) for recipe in other.recipes)
         and all(blend % farm.blend_step == 0 for blend in other.blends)
         and all(farm.suits(feed, stage) for stage, feed in other.feeds.items())
     )
@@ -77,6 +76,7 @@ if __name__ == "__main__":
     if sys.argv[1:] == ["all"]:
         compare_variants(coarse, [("oats", 0.3)])
         compare_variants(farms.example("2000", "0.5"))
+        compare_variants(farms.example("1000", "5", "weighed_ingredients.csv"))
         compare_varied(40)
     else:
         cheaper = [("oats", 0), ("fava beans", 1.3)]

@@ -119,13 +119,13 @@ class Farm:
         return False
 
 
-def example(batch, step):
+def example(batch, step, ingredients="ingredients.csv"):
     def read(name):
         path = Path(__file__).parent.parent / "example" / name
         header, *rows = csv.reader(path.read_text().splitlines())
         return {row[0]: dict(zip(header[1:], row[1:])) for row in rows}
 
-    return Farm(read("ingredients.csv"), read("stages.csv"), batch, step)
+    return Farm(read(ingredients), read("stages.csv"), batch, step)
 
 
 def plant(rng, ingredient_count, nutrient_count, stage_count, steps, blend_step, weigh=None):
