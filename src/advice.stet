@@ -2,7 +2,8 @@
 // a rival plan that's cheaper at that price.
 import ./cost
 import ./farm { Farm, Ingredient, Price }
-import ./plan { Plan, uses_ingredient }
+import ./ladder { can_weigh }
+import ./plan { Plan, Silo, uses_ingredient }
 
 // `rival` is none if no cheaper plan was found even with the ingredient free.
 pub data Quote { ingredient: Size, rival: Plan? }
@@ -52,6 +53,7 @@ spec fn only_price_fell(before: Farm, after: Farm, ingredient: Size) -> Bool {
   after.measures == before.measures
     and after.stages == before.stages
     and after.equipment == before.equipment
+    and after.has_weighing_columns == before.has_weighing_columns
     and after.ingredients.size == before.ingredients.size
     and ingredient < before.ingredients.size
     and after.ingredients[ingredient].name == before.ingredients[ingredient].name
@@ -112,6 +114,16 @@ pub proof fn buying_beats_keeping_the_plan(advice: Advice, quote: Quote, rival: 
   claim cost.spent(rival) < cost.spent(kept)
 
   cost.unused_price_is_ignored(advice.plan, kept, quote.ingredient)
+}
+
+// Another harm: the farmer buys, and then can't weigh out the cheaper plan on the farm as it is.
+pub proof fn a_bargain_can_be_weighed(advice: Advice, quote: Quote, rival: Plan, silo: Silo) {
+  require advice.quotes.has(quote), quote.rival == rival
+
+  claim rival.weights(silo).sum(weight => weight.units) == advice.plan.farm.equipment.batch.units
+  claim every at, listed in advice.plan.farm.ingredients {
+    can_weigh(listed.weighing, advice.plan.farm.equipment, rival.weights(silo)[at].units)
+  }
 }
 
 // If nothing beats the plan one øre above the quote, then nothing does at any higher price.

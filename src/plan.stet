@@ -253,3 +253,10 @@ pub proof fn no_piglet_eats_what_is_barred(plan: Plan, stage: Size, silo: Silo, 
 
   claim plan.drawn(stage, silo) == 0 or plan.weights(silo)[ingredient] == 0
 }
+
+// The harm that a most is there to prevent: a silo with so much oil that it won't flow.
+pub proof fn no_silo_has_too_much(plan: Plan, silo: Silo, ingredient: Size, most: Kg) {
+  require plan.farm.ingredients.get(ingredient)?.weighing.most is some(given) and given == most
+
+  claim plan.weights(silo)[ingredient] <= most
+}
