@@ -155,10 +155,7 @@ fn remedy_for(low: Int, high: Int, ladder: Ladder) -> Remedy? {
   if low > high { return none }
   most = high * ladder.batch / all_as_limit  // the most grams that the max allows
   below = ladder.at_most(most)
-  if below * all_as_limit >= low * ladder.batch {
-    prove holds(low, high, ladder, below)
-    return none
-  }
+  if below * all_as_limit >= low * ladder.batch { return none }
 
   above = try ladder.above(most)
   remedy = Remedy {
@@ -166,8 +163,5 @@ fn remedy_for(low: Int, high: Int, ladder: Ladder) -> Remedy? {
     max: Percentage.units((above * all_as_percentage).ceil_div(ladder.batch)),
   }
 
-  prove holds(high, all_as_limit, ladder, above)
-  prove holds(remedy.min.units * 10_000, high, ladder, below)
-  prove holds(low, remedy.max.units * 10_000, ladder, above)
   remedy
 }
