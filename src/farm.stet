@@ -78,14 +78,15 @@ pub fn Farm.common_step(self) -> Kg {
 // An ingredient's weight is a multiple of its own step. It's also what the others leave of a batch,
 // so it's a multiple of whatever divides the batch and all of their steps.
 pub fn Farm.usable_step(self, ingredient: Size) -> Kg {
+  own = (@ingredients[ingredient].weighing.step else @equipment.step).units
   var left = @equipment.batch.units
   for at, other in @ingredients {
+    if own % left == 0 { break }  // It stays that way, so a long sheet needn't be read to its end.
     if at != ingredient {
       left = left.gcd((other.weighing.step else @equipment.step).units)
     }
   }
 
-  own = (@ingredients[ingredient].weighing.step else @equipment.step).units
   Kg.units(own / own.gcd(left) * left)
 }
 
