@@ -4,8 +4,9 @@ Formulates two least-cost feeds, and the blend of them to give in each growth st
 
     stet build -o tmp/piglet-feed
     tmp/piglet-feed example/ingredients.csv example/stages.csv --batch 2000 --step 0.5
+    tmp/piglet-feed example/weighed_ingredients.csv example/stages.csv --batch 1000 --step 5
 
-`--batch` is the weight of a batch and `--step` the weighing step, both in kg. A batch such as `2.000` is refused, since the point could separate thousands: write `2000` or `2`. Blends are whole percents, or multiples of `--blend-step`. The example's figures are illustrations, not feeding advice. [test/small_plan.txt](test/small_plan.txt) shows a whole report.
+`--batch` is the weight of a batch and `--step` the mixer's weighing step, both in kg. A batch such as `2.000` is refused, since the point could separate thousands: write `2000` or `2`. Blends are whole percents, or multiples of `--blend-step`. The second example weighs amino acids on a small scale, and whey in sacks. The examples' figures are illustrations, not feeding advice. [test/small_plan.txt](test/small_plan.txt) shows a whole report.
 
 The exit code is 0 for a plan, 1 if none was found (it says what stood in the way), 2 for a mistake in the input, and 3 if the output was lost.
 
@@ -19,6 +20,16 @@ The ingredients have a price in kr/kg, and then any nutrients, each in a unit pe
     soy,4,400
     fish,11,500
     peas,4,200
+
+Anywhere after the price, the sheet may also have any of these columns. They apply to each silo's batch, not to the blends, and a blank cell changes nothing.
+
+| Column | Its cells |
+|-|-|
+| `step kg` | the ingredient is weighed by hand in this step, which may be finer or coarser than `--step` and needn't divide the batch |
+| `least kg` | a recipe has none of it, or at least this much |
+| `most kg` | no recipe has more |
+
+What's weighed by hand comes last on a mixing sheet, and isn't counted in what the scale reads. An ingredient that no weight suits is left out. The other ingredients have to make up the batch, so a step of 0.5 kg is no use if all the rest come in 2.5 kg. The report then ends with a warning that gives the steps that can be used.
 
 The stages have a column each. A blank cell sets no limit.
 
@@ -37,20 +48,20 @@ The stages have a column each. A blank cell sets no limit.
 
 Limits apply to the blends. One silo's feed alone may suit no stage.
 
-If `min%` and `max%` fix a dose, make it a whole number of weighing steps, or leave a little room between them. Otherwise every stage may have to get the same blend, which can cost a third more. If no whole number of steps in one batch gives a percentage in the range, the report ends with a warning that says how far to lower `min%` or raise `max%`. It names only the ingredient's first such stage, so mend the later ones too. If there's no plan, the warnings follow the explanation.
+If `min%` and `max%` fix a dose, make it a whole number of weighing steps, or leave a little room between them. Otherwise every stage may have to get the same blend, which can cost a third more. If no weight that the ingredient's step, least and most allow gives a percentage in the range, but one gives more, the report ends with a warning that says how far to lower `min%` or raise `max%`. It names only the ingredient's first such stage, so mend the later ones too. If there's no plan, the warnings follow the explanation.
 
 ## How it works
-A farm is **small** if its sheet has at most 3 ingredients and a batch has at most 60 weighing steps, or at most 4 and 20, or at most 5 and 12. It may have any stages and blend step. On a small farm every pair of recipes is tried, so the plan is the cheapest there is, "no plan" means that none exists, and each quote is the highest that it can be.
+A farm is **small** if its sheet has at most 3 ingredients and a batch has at most 60 weighing steps, or at most 4 and 20, or at most 5 and 12. Those steps are counted in the largest weight that divides `--step` and every `step kg`. It may have any stages and blend step. On a small farm every pair of recipes is tried, so the plan is the cheapest there is, "no plan" means that none exists, and each quote is the highest that it can be.
 
-Any other farm gets the best plan that a search finds. From many starts, it alternates a linear program for the recipes with one for the blends. It rounds the potent ingredients, such as amino acids, one at a time while the blends follow. Branch and bound then turns the best results into whole weighing steps. If a farm has few ingredients and few possible blends, every blend is tried. That search only proposes: [src/plan.stet](src/plan.stet) accepts or refuses each plan in exact arithmetic. An unused ingredient is priced by planning again with its price lowered.
+Any other farm gets the best plan that a search finds. From many starts, it alternates a linear program for the recipes with one for the blends. It rounds the potent ingredients, such as amino acids, one at a time while the blends follow. Branch and bound then turns the best results into weights that are allowed: it first decides whether to use each ingredient that has a least, and then rounds from the coarsest steps to the finest. If a farm has few ingredients and few possible blends, every blend is tried. That search only proposes: [src/plan.stet](src/plan.stet) accepts or refuses each plan in exact arithmetic. An unused ingredient is priced by planning again with its price lowered.
 
-The search can miss a cheaper plan, or the only one, most of all with coarse steps or very narrow limits. For the same reason, an ingredient may pay at a higher price than the one quoted, even if that's "not even free". On four cores the example takes about 7 seconds, or 10 to 20 with steps of 2 kg in 500. A small farm usually takes under a second. 40 ingredients with narrow limits on 20 nutrients in 10 stages take about a minute.
+The search can miss a cheaper plan, or the only one, most of all with coarse steps, large leasts or very narrow limits. For the same reason, an ingredient may pay at a higher price than the one quoted, even if that's "not even free". On four cores the example takes about 7 seconds, or 10 to 20 with steps of 2 kg in 500, and the second example about 10. A small farm usually takes under a second. 40 ingredients with narrow limits on 20 nutrients in 10 stages take about a minute.
 
 ## What you can rely on
 ### Proved
 Of the plan that's reported:
-- It's for the very farm that was read, with its prices, limits and equipment.
-- Each weight is a whole number of steps, and a recipe's weights add up to exactly one batch.
+- It's for the very farm that was read, with its prices, limits, equipment, and each ingredient's step, least and most.
+- Each weight is 0, or a whole number of that ingredient's steps from its least to its most, and a recipe's weights add up to exactly one batch.
 - Every stage's blend meets all of its limits after rounding, with no tolerance.
 - A barred ingredient is absent from every silo that the stage draws on.
 - The exact cost per piglet is the sum of what it eats from each silo, at the listed prices. Kroner and kr/kg are the exact costs, rounded half up.
@@ -64,19 +75,20 @@ On a small farm:
 - No recipes and blends that keep those rules cost less than the reported ones, and "no plan" is only said if none keep them.
 - Each quote is in whole øre, and no plan is cheaper at any whole øre between it and today's price. With "not even free", that holds from 0 up.
 
-Of the list of warnings:
+Of the list of warnings about doses:
 - It has just the ingredients with a dose that falls between two steps, once each, in the sheet's order and with the first such stage.
-- With either suggested figure, whole steps give a dose in that stage's range. With a hundredth less of a change, they wouldn't.
+- With either suggested figure, a weight that's allowed gives a dose in that stage's range. With a hundredth less of a change, none would.
 
 Of the stages' sheet, once it's split into cells: every column becomes a stage, and every limit or bar that a cell under the headings is understood to ask for is put on that stage. Only a blank cell or a `no` asks for nothing.
 
 The weights, limits, bars and quotes are **checked on every run,** and the proof is that the checks are right and can't be skipped. A proposal that fails is dropped, and it's proved that none is dropped if it keeps the rules with blends that the feeder can be set to. A quote that failed would stop the program, and so would a small farm's plan. It isn't proved that the program ends, or never stops that way.
 
 ### Only tested
-- **Reading:** splitting a sheet into cells, noticing that its headings are missing, what each label and number means, that a nutrient's limit isn't taken for a dose, the options, each stage's feed, and the ingredients' sheet. Generated farms are written in both notations and read back.
-- **The report:** which figure goes where, its decimals and its text, that the warnings are printed, and what the scale reads. test/audit.py rechecks every printed figure in exact fractions, with every kind of row and option, and slow/large.sh does so for a large farm. On tiny farms it also finds a cheaper plan at each quoted price by itself.
-- **Which farms count as small.** test/small.py plans farms up to the largest of each size by itself, and the program has to match it exactly.
-- **That the search finds a plan, a cheap one, and the highest quotes, on farms that aren't small.** When it's run on tiny farms of many shapes, with up to four stages and blend steps of 10 or more, it matches trying every possibility. test/hidden.py hides plans in farms with ingredients that look alike, many bars, prices far apart or a fixed dose. Larger farms have no known optimum, so test/compare.py and slow/compare.sh set runs with other prices, steps and row orders side by side. On those farms no run's plan beats another's by more than 0.5%, at that one's prices or just above one of its quotes.
+- **Reading:** splitting a sheet into cells, noticing that its headings are missing, what each label and number means, that a nutrient's limit isn't taken for a dose, the options, each stage's feed, and the ingredients' sheet, with its steps, leasts and mosts. Generated farms are written in both notations and read back.
+- **The report:** which figure goes where, its decimals and its text, that the warnings are printed, what's marked `by hand`, and what the scale reads. test/audit.py rechecks every printed figure in exact fractions, with every kind of row and option, and slow/large.sh does so for a large farm. On tiny farms it also finds a cheaper plan at each quoted price by itself.
+- **The warnings about steps.** test/audit.py works them out by itself, and no recipe of a tiny farm gets round one.
+- **Which farms count as small.** test/small.py plans farms up to the largest of each size by itself, with and without steps, leasts and mosts, and the program has to match it exactly.
+- **That the search finds a plan, a cheap one, and the highest quotes, on farms that aren't small.** When it's run on tiny farms of many shapes, with up to four stages and blend steps of 10 or more, it matches trying every possibility. test/hidden.py hides plans in farms with ingredients that look alike, many bars, prices far apart, a fixed dose, or steps, leasts and mosts. test/weighed.py holds the second example under 99 kr. Larger farms have no known optimum, so test/compare.py, test/weighed.py and slow/compare.sh set runs with other prices, steps and row orders side by side. On those farms no run's plan beats another's by more than 0.5%, at that one's prices or just above one of its quotes.
 - **Explaining a failure.**
 
 To run a script in slow/, set PROGRAM to the built program's path.
