@@ -8,16 +8,18 @@ None.
 2. Every stage's feed meets all of its limits, with the weights and blends as they're printed.
 3. An ingredient that's barred from a stage is in no silo that the stage draws on.
 4. The cost per piglet is what the printed recipes and blends really cost.
-5. If I'm told that an ingredient is worth buying at some price, then at that price there's a cheaper plan that uses it and keeps rules 1 to 3.
+5. If I'm told that an ingredient is worth buying at some price, then at that price there's a cheaper plan that uses it and keeps rules 1 to 3 and 8.
 6. On a small farm, no plan that keeps the rules is cheaper than mine, and I get a plan if there is one.
 7. I'm warned of every dose that falls between two steps, and of no other. Making either suggested change in that stage clears that stage's warning.
+8. In every stage, each silo gives either nothing or at least the least share.
 
 ## Other rules
 - Least cost is promised on small farms only, which README.md defines. There, each quote is the highest whole øre at which a cheaper plan exists. On other farms, the best plan that's found is good enough.
 - A "worth buying" price is the highest, in whole øre, at which a strictly cheaper plan was found, with the other prices unchanged. Any saving is enough, however tiny, though one under a millionth of the cost may be ignored.
 - The blends may change when an unused ingredient is priced, since the farmer would plan again at the new price.
 - "Not even free" means that no cheaper plan was found at a price of 0.
-- Blends are whole percents, unless a coarser step is given.
+- Blends are whole percents, unless a coarser step is given. They keep both that step and `--least-share`, so 20 and 30 allow 0, 40, 60 and 100%. If the two allow only 0 and 100%, as 20 and 50 do, each stage is fed from one silo, and the options aren't refused.
+- A `--least-share` that's no more than `--blend-step` rules out no blend, and changes nothing that's printed. A larger one counts as rounding: if rounding is in the way of a plan, the explanation ends by suggesting a smaller one too.
 - An ingredient's step is its `step kg`, or else `--step`. A recipe has none of it, or a whole number of those steps from its `least kg` to its `most kg`. That goes for each silo's batch, and not for the blends. An ingredient that no weight suits is left out, and is quoted as "not even free".
 - To decide whether a farm is small, the batch's steps are counted in the largest weight that divides `--step` and every `step kg`. Ingredients that no weight suits count too.
 - On a mixing sheet, ingredients with a `step kg` come last, in the sheet's order, marked `by hand`, and the readings leave them out. All weights get the most decimals that `--step` or any `step kg` needs, even an unused ingredient's.
