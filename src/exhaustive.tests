@@ -2,7 +2,8 @@
 // functions.
 import random
 import ./farm {
-  Amount, Content, Equipment, Farm, Ingredient, KronerPerKg, Limit, Measure, Price, Stage, Weight,
+  Amount, Content, Equipment, Farm, Ingredient, KronerPerKg, LeastShare, Limit, Measure, Price,
+  Stage, Weight,
 }
 
 // Three stages, four ingredients and two nutrients, in batches of six steps.
@@ -102,10 +103,17 @@ pub fn tiny_farm_weighed_by_hand(seed: Int) -> Farm {
   farm
 }
 
+// The farm, with a feeder whose silos can't give less than this.
+pub fn with_least_share(farm: Farm, least_share: LeastShare) -> Farm {
+  Farm { ..farm, equipment: Equipment { ..farm.equipment, least_share } }
+}
+
 // The cheapest plan's cost per piglet, in kroner.
 pub fn least_cost(farm: Farm) -> F64? {
-  step = farm.equipment.blend_step
-  every_blend = List.filled_by(100 / step + 1, at => at * step)
+  (step, least) = (farm.equipment.blend_step, farm.equipment.least_share)
+  every_blend = List
+    .filled_by(100 / step + 1, at => at * step)
+    .filter(blend => [blend, 100 - blend].all(given => given == 0 or given >= least))
   least_cost_with(farm, List.filled(farm.stages.size, every_blend))
 }
 

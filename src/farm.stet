@@ -11,6 +11,7 @@ pub type Level = Decimal(6)
 pub type Content = Level where -1_000_000_000 <= it <= 1_000_000_000
 
 pub type BlendStep = Int where 1 <= it <= 100 and 100 % it == 0, "must divide 100"
+pub type LeastShare = Int where 1 <= it <= 50, "must be from 1 to 50"
 
 // How much of an ingredient one batch may have.
 pub data Weighing {
@@ -41,8 +42,12 @@ pub data Stage {
   barred: List<Size> = [],  // positions in the farm's ingredients
 }
 
-pub data Equipment { batch: Weight, step: Weight, blend_step: BlendStep }
-  where batch.units % step.units == 0
+pub data Equipment {
+  batch: Weight,
+  step: Weight,
+  blend_step: BlendStep,
+  least_share: LeastShare = 1,  // the least percentage that a silo can give while it's running
+} where batch.units % step.units == 0
 
 pub data Farm {
   ingredients: List<Ingredient>,
@@ -63,6 +68,31 @@ pub fn Equipment.steps_per_batch(self) -> Int {
   claim result * @step.units == @batch.units
 
   @batch.units / @step.units
+}
+
+// The lowest blend that the feeder can be set to, from this percentage up.
+pub fn Equipment.blend_at_least(self, percent: Int) -> Int {
+  require 0 <= percent <= 100
+  claim percent <= result <= 100 and can_blend(self, result)
+  claim every skipped in percent..result { not can_blend(self, skipped) }
+
+  if percent == 0 { return 0 }
+  blend = max(percent, @least_share).round_up(@blend_step)
+  if blend <= 100 - @least_share { blend } else { 100 }
+}
+
+// The farmer's rule for the percentage of a stage's feed that comes from silo A.
+pub spec fn can_blend(equipment: Equipment, blend: Int) -> Bool {
+  blend % equipment.blend_step == 0
+    and (blend == 0 or blend >= equipment.least_share)
+    and (100 - blend == 0 or 100 - blend >= equipment.least_share)
+}
+
+pub fn Equipment.has_blend(self, blend: Int) -> Bool {
+  claim result == can_blend(self, blend)
+
+  lesser = min(blend, 100 - blend)
+  blend % @blend_step == 0 and (lesser == 0 or lesser >= @least_share)
 }
 
 // The largest weight that divides the mixer's step and every ingredient's.

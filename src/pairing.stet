@@ -261,7 +261,7 @@ fn lowest_blend(farm: Farm, stage: Stage, a: Feed, b: Feed) -> Percent? {
     if low > high { return none }
   }
 
-  lowest = low.round_up(farm.equipment.blend_step)
+  lowest = farm.equipment.blend_at_least(low)
   if lowest <= high { Percent(lowest) } else { none }
 }
 

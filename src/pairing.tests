@@ -1,5 +1,7 @@
-import ./exhaustive { least_cost, tiny_farm_of_any_shape, tiny_farm_weighed_by_hand }
-import ./farm { Equipment }
+import ./exhaustive {
+  least_cost, tiny_farm_of_any_shape, tiny_farm_weighed_by_hand, with_least_share,
+}
+import ./farm { Equipment, LeastShare }
 import ./fixtures { costs, farm_of, small_farm }
 
 test "matches trying every recipe and every blend, with any blend step" (seed: u32) {
@@ -12,6 +14,12 @@ test "matches trying every recipe and every blend, with any blend step" (seed: u
 
 test "matches trying every recipe that each ingredient's step, least and most allow" (seed: u32) {
   farm = tiny_farm_weighed_by_hand(seed)
+  expect costs(cheapest_plan(farm, none), least_cost(farm))
+}
+
+test "matches trying every blend that a least share allows" (seed: u32, least_share: LeastShare) {
+  var farm = with_least_share(tiny_farm_of_any_shape(seed), least_share)
+  farm.equipment = Equipment { ..farm.equipment, blend_step: [1, 4, 5, 20, 100][seed % 5] }
   expect costs(cheapest_plan(farm, none), least_cost(farm))
 }
 

@@ -1,6 +1,6 @@
 // Decides, in exact arithmetic, whether recipes and blends may be fed. The search works in floats
 // and can only propose a Draft. What's printed is a Plan, which only this module can make.
-import ./farm { Content, Farm, Grams, Kg, Level, Limit, Stage }
+import ./farm { Content, Farm, Grams, Kg, Level, Limit, Stage, can_blend }
 import ./ladder { Ladder, can_weigh }
 
 pub type Percent = Int where 0 <= it <= 100
@@ -44,7 +44,7 @@ pub spec fn fills_a_batch(farm: Farm, recipe: [Grams]) -> Bool {
 }
 
 pub spec fn suits(farm: Farm, recipes: Recipes, stage: Stage, blend: Percent) -> Bool {
-  blend % farm.equipment.blend_step == 0
+  can_blend(farm.equipment, blend)
     and (every limit in stage.limits { is_within(farm, recipes, blend, limit) })
     and every barred in stage.barred {
       (blend == 0 or recipes.a.get(barred) == 0) and (blend == 100 or recipes.b.get(barred) == 0)
@@ -102,7 +102,7 @@ fn can_feed(farm: Farm, recipes: Recipes, stage: Size, blend: Percent) -> Bool {
   require recipes.a.size == farm.ingredients.size, recipes.b.size == farm.ingredients.size
   claim result == suits(farm, recipes, farm.stages[stage], blend)
 
-  blend % farm.equipment.blend_step == 0
+  farm.equipment.has_blend(blend)
     and farm.stages[stage].barred.all(barred => recipes.blended_grams(barred, blend) == 0)
     and farm.stages[stage].limits.all(limit => meets(farm, recipes, blend, limit))
 }
@@ -259,4 +259,11 @@ pub proof fn no_silo_has_too_much(plan: Plan, silo: Silo, ingredient: Size, most
   require plan.farm.ingredients.get(ingredient)?.weighing.most is some(given) and given == most
 
   claim plan.weights(silo)[ingredient] <= most
+}
+
+// The harm that a least share is there to prevent: an auger that runs so slowly that it stalls.
+pub proof fn no_silo_gives_a_trickle(plan: Plan, stage: Size, silo: Silo) {
+  require stage < plan.farm.stages.size
+
+  claim not (0 < plan.drawn(stage, silo) < plan.farm.equipment.least_share)
 }

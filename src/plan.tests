@@ -1,4 +1,4 @@
-import ./farm { Weighing }
+import ./farm { Equipment, Weighing }
 import ./fixtures { small_farm }
 
 const with_fish: List<Grams> = [75_000, 0, 25_000, 0]  // 200 of protein
@@ -42,6 +42,31 @@ test "a stage can't draw on a silo that holds what it bars" {
 test "each stage has a blend that the feeder can be set to" {
   expect not is_accepted(with_fish, with_soy, [100, 5])
   expect not is_accepted(with_fish, with_soy, [100])
+}
+
+// Whether a stage that needs nothing may have this blend.
+fn may_blend(blend_step: Int, least_share: Int, blend: Percent) -> Bool {
+  farm = Farm {
+    ..small_farm(),
+    stages: List.filled(2, Stage { name: "any", feed: 1 }),
+    equipment: Equipment { batch: 100, step: 5, blend_step, least_share },
+  }
+
+  recipes = Recipes { a: with_fish, b: with_soy }
+  accept(farm, Draft { recipes, blends: [100, blend] }) is not none
+}
+
+test "each silo gives nothing, or at least the least share" {
+  expect may_blend(1, 10, each(0, 10, 11, 90, 100))
+  expect not may_blend(1, 10, each(1, 4, 9, 91, 98, 99))
+}
+
+test "a blend keeps both the blend step and the least share" {
+  blend = Percent(each(0..=100))
+  expect may_blend(20, 30, blend) == [0, 40, 60, 100].has(blend)
+  expect may_blend(20, 50, blend) == [0, 100].has(blend)
+  expect may_blend(1, 50, blend) == [0, 50, 100].has(blend)
+  expect may_blend(1, 1, blend)
 }
 
 test "weights are in kilograms" {
