@@ -81,6 +81,9 @@ pub fn Equipment.blend_at_least(self, percent: Int) -> Int {
   if blend <= 100 - @least_share { blend } else { 100 }
 }
 
+// The highest, from this percentage down.
+pub fn Equipment.blend_at_most(self, percent: Int) -> Int { 100 - @blend_at_least(100 - percent) }
+
 // The farmer's rule for the percentage of a stage's feed that comes from silo A.
 pub spec fn can_blend(equipment: Equipment, blend: Int) -> Bool {
   blend % equipment.blend_step == 0

@@ -1,5 +1,6 @@
 // Turns shares into blends that the feeder can be set to, and ranks those by their unrounded cost.
 import parallel
+import ./farm { Equipment }
 import ./model { Mix, Model }
 import ./plan { Percent }
 import ./rounding
@@ -9,13 +10,18 @@ pub data Setting { blends: List<Percent>, cost: F64 }
 
 // Starts from each mix's nearest setting, and keeps trying the neighbors of the cheapest one that
 // it hasn't yet visited. Returns all that it tried, cheapest first.
-pub fn settings_near(model: Model, mixes: [Mix], blend_step: Int, visits: Int) -> List<Setting> {
+pub fn settings_near(
+  model: Model,
+  mixes: [Mix],
+  equipment: Equipment,
+  visits: Int,
+) -> List<Setting> {
   var seen = Set<List<Percent>>(), visited = List<Setting>()
   var nearest = List<List<Percent>>()
-  for mix in mixes { nearest.push(nearest_blends(mix.shares, blend_step)) }
+  for mix in mixes { nearest.push(nearest_blends(mix.shares, equipment)) }
   if mixes.min_by(mix => mix.cost) is some(best) {
-    for shares in squeezed(best.shares) + nudged(best.shares, blend_step) {
-      nearest.push(nearest_blends(shares, blend_step))
+    for shares in squeezed(best.shares) + nudged(best.shares, equipment.blend_step) {
+      nearest.push(nearest_blends(shares, equipment))
     }
   }
 
@@ -23,7 +29,7 @@ pub fn settings_near(model: Model, mixes: [Mix], blend_step: Int, visits: Int) -
   for _ in 0..visits {
     cheapest = waiting.find_min_by(setting => setting.cost) else break
     next = waiting.remove(cheapest)
-    waiting.append(evaluate(model, neighbors(next.blends, blend_step), edit seen))
+    waiting.append(evaluate(model, neighbors(next.blends, equipment, 1), edit seen))
     visited.push(next)
   }
 
@@ -35,13 +41,14 @@ pub fn settings_near(model: Model, mixes: [Mix], blend_step: Int, visits: Int) -
 
 // Every setting of the feeder, but for those that only swap the silos. Returns none if, with those,
 // there are more than `most`.
-pub fn every_setting(stages: Size, blend_step: Int, most: Int) -> List<List<Percent>>? {
+pub fn every_setting(stages: Size, equipment: Equipment, most: Int) -> List<List<Percent>>? {
+  choices = every_blend(equipment)
   var settings: List<List<Percent>> = [[]]
   for _ in 0..stages {
-    if settings.size * (100 / blend_step + 1) > most { return none }
+    if settings.size * choices.size > most { return none }
     var longer = List<List<Percent>>()
     for blends in settings {
-      for blend in 0..=100 by blend_step { longer.push(blends + [Percent(blend)]) }
+      for blend in choices { longer.push(blends + [blend]) }
     }
 
     settings = longer
@@ -51,10 +58,14 @@ pub fn every_setting(stages: Size, blend_step: Int, most: Int) -> List<List<Perc
 }
 
 // The settings that give every stage the same blend.
-pub fn uniform_settings(stages: Size, blend_step: Int) -> List<List<Percent>> {
-  var settings = List<List<Percent>>()
-  for from_b in 0..=50 by blend_step { settings.push(List.filled(stages, Percent(100 - from_b))) }
-  settings
+pub fn uniform_settings(stages: Size, equipment: Equipment) -> List<List<Percent>> {
+  every_blend(equipment)
+    .filter(from_b => from_b <= 50)
+    .map(from_b => List.filled(stages, Percent(100 - from_b)))
+}
+
+fn every_blend(equipment: Equipment) -> List<Percent> {
+  List.filled_by(101, blend => Percent(blend)).filter(blend => equipment.has_blend(blend))
 }
 
 // The shares, drawn toward one silo or the other. With a stronger recipe in the far silo these
@@ -97,20 +108,31 @@ pub fn silo_a_first(blends: List<Percent>) -> List<Percent> {
   if blends < swapped { swapped } else { blends }
 }
 
-pub fn nearest_blends(shares: [F64], blend_step: Int) -> List<Percent> {
+pub fn nearest_blends(shares: [F64], equipment: Equipment) -> List<Percent> {
   shares.map(share => {
-    steps = (share * F64(100 / blend_step)).round().to_int() else panic("a share is from 0 to 1")
-    Percent(steps * blend_step)
+    steps = (share * F64(100 / equipment.blend_step)).round().to_int()
+      else panic("a share is from 0 to 1")
+    blend = steps * equipment.blend_step
+    (below, above) = (equipment.blend_at_most(blend), equipment.blend_at_least(blend))
+    Percent(if 200.0 * share < F64(below + above) { below } else { above })
   })
 }
 
-// The blends with one stage moved up or down by `stride`.
-pub fn neighbors(blends: List<Percent>, stride: Int) -> List<List<Percent>> {
+// The blends with one stage moved up or down by this many blend steps, or further to pass a
+// trickle.
+pub fn neighbors(blends: List<Percent>, equipment: Equipment, steps: Int) -> List<List<Percent>> {
+  stride = steps * equipment.blend_step
   var found = List<List<Percent>>()
   for stage, blend in blends {
     for change in [-stride, stride] {
+      moved = Percent.of(blend + change) else continue
       var neighbor = blends
-      neighbor[stage] = Percent.of(blend + change) else continue
+      neighbor[stage] = if change < 0 {
+        equipment.blend_at_most(moved)
+      } else {
+        equipment.blend_at_least(moved)
+      }
+
       found.push(neighbor)
     }
   }

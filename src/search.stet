@@ -145,7 +145,7 @@ fn round_cheapest(
 ) -> Plan? {
   claim is_for(result, farm)
 
-  settings = feeder.settings_near(model, mixes, farm.equipment.blend_step, effort.visits)
+  settings = feeder.settings_near(model, mixes, farm.equipment, effort.visits)
   var best = Best { plan: none, cutoff }
 
   // The best setting goes first, so that it wins a tie. It's often simpler.
@@ -171,14 +171,14 @@ fn round_cheapest(
   // If every stage needs the same dose, and it falls between two steps, then the silos have to hold
   // different doses, and the stages have to blend them alike. Nothing shows that before rounding.
   if effort.tries_uniform {
-    uniform = feeder.uniform_settings(farm.stages.size, farm.equipment.blend_step)
+    uniform = feeder.uniform_settings(farm.stages.size, farm.equipment)
     best.try_rounding(farm, model, uniform, sweeping_splits_per_ingredient)
   }
 
   // A setting's unrounded cost says little if a batch has few steps, so where it's cheap to, this
   // tries them all. The work for each grows about as the cube of the number of ingredients.
   most = effort.sweep / max(farm.ingredients.size, 4).pow(3)
-  if feeder.every_setting(farm.stages.size, farm.equipment.blend_step, most) is some(all) {
+  if feeder.every_setting(farm.stages.size, farm.equipment, most) is some(all) {
     best.try_rounding(farm, model, all, sweeping_splits_per_ingredient)
   }
 
@@ -195,9 +195,7 @@ fn dosed_blends(
 ) -> List<List<Percent>> {
   cheapest = mixes.min_by(mix => mix.cost) else return []
   dosed = dosing.round(model, cheapest, effort.beam, cutoff)
-  dosed.map(
-    mix => feeder.silo_a_first(feeder.nearest_blends(mix.shares, farm.equipment.blend_step))
-  )
+  dosed.map(mix => feeder.silo_a_first(feeder.nearest_blends(mix.shares, farm.equipment)))
 }
 
 // The cheapest plan so far, and the cost that another has to be under.
@@ -240,7 +238,7 @@ fn Best.adjust_blends(edit self, farm: Farm, model: Model) {
   while not @is_adjusted and @plan is some(plan) {
     @is_adjusted = true
     nearby = adjusting_strides
-      .flat_map(steps => feeder.neighbors(plan.draft.blends, steps * farm.equipment.blend_step))
+      .flat_map(steps => feeder.neighbors(plan.draft.blends, farm.equipment, steps))
       .map(feeder.silo_a_first)
     @try_rounding(farm, model, nearby, adjusting_splits_per_ingredient)
   }

@@ -1,5 +1,7 @@
-import ./exhaustive { least_cost, tiny_farm, tiny_farm_of_any_shape, tiny_farm_weighed_by_hand }
-import ./farm { Equipment }
+import ./exhaustive {
+  least_cost, tiny_farm, tiny_farm_of_any_shape, tiny_farm_weighed_by_hand, with_least_share,
+}
+import ./farm { Equipment, LeastShare }
 import ./fixtures { costs, farm_of, small_farm }
 
 fn kroner(found: Plan?) -> cost.Kroner? {
@@ -40,6 +42,11 @@ test "matches trying every recipe and every blend, on tiny farms of any shape" (
 
 test "matches trying every recipe and every blend, with steps, leasts and mosts" (seed: u32) {
   farm = tiny_farm_weighed_by_hand(seed)
+  expect costs(cheapest_plan(farm), least_cost(farm))
+}
+
+test "matches trying every blend that a least share allows" (seed: u32, least_share: LeastShare) {
+  farm = with_least_share(tiny_farm_of_any_shape(seed), least_share)
   expect costs(cheapest_plan(farm), least_cost(farm))
 }
 
