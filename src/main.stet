@@ -5,7 +5,7 @@ import ./advice { is_highest }
 import ./batch { Batch }
 import ./cost
 import ./diagnosis
-import ./farm { BlendStep, Equipment, Farm, Weight }
+import ./farm { BlendStep, Equipment, Farm, LeastShare, Weight }
 import ./input
 import ./plan { Draft, keeps_the_rules }
 import ./pricing
@@ -17,11 +17,12 @@ const program = "piglet-feed"
 
 // Formulates two least-cost feeds, and the blends of them that suit each growth stage.
 data Options {
-  ingredients: cli.File,      // a CSV file of prices and nutrient contents
-  stages: cli.File,           // a CSV file of each stage's feed and limits
-  batch: Batch,               // the weight of one batch
-  step: Weight,               // the smallest weight that the scale can add
-  blend_step: BlendStep = 1,  // the smallest change that the feeder can make to a blend
+  ingredients: cli.File,        // a CSV file of prices and nutrient contents
+  stages: cli.File,             // a CSV file of each stage's feed and limits
+  batch: Batch,                 // the weight of one batch
+  step: Weight,                 // the smallest weight that the scale can add
+  blend_step: BlendStep = 1,    // the smallest change that the feeder can make to a blend
+  least_share: LeastShare = 1,  // the least that a silo can give while it's running, from 1 to 50
 }
 
 Options is cli.Cli {
@@ -29,7 +30,8 @@ Options is cli.Cli {
   stages as "STAGES",
   batch as "--batch KG",
   step as "--step KG",
-  blend_step as "--blend-step PERCENT"
+  blend_step as "--blend-step PERCENT",
+  least_share as "--least-share PERCENT"
 }
 
 table Exit    | code: u8 {
@@ -66,7 +68,12 @@ fn equipment_of(options: Options) -> Equipment {
     fail cli.invalid(program, "--batch must be a whole number of --step")
   }
 
-  Equipment { batch, step: options.step, blend_step: options.blend_step }
+  Equipment {
+    batch,
+    step: options.step,
+    blend_step: options.blend_step,
+    least_share: options.least_share,
+  }
 }
 
 fn read_farm(options: Options, equipment: Equipment) -> Farm {

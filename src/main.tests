@@ -365,3 +365,64 @@ test "a most that makes a stage impossible is named" with scenarios {
     expect run_on(listed, needing_protein, "--batch 100 --step 5") == refusal(1, message)
   })
 }
+
+const barley_and_soy = "ingredient,price,protein\nbarley,1,100\nsoy,4,400\n"
+const trickle: Str = embed "../test/reports/trickle.txt"
+const no_trickle: Str = embed "../test/reports/no_trickle.txt"
+
+test "a least share shuts off a trickle, and is 1 by default" with scenarios {
+  needs = "stage,early,middle,late\nfeed,2,5,8\nmin protein,218,210,152\n"
+  (option, stdout) =
+    each((" --least-share 10", no_trickle), (" --least-share 1", trickle), ("", trickle))
+  with_tool(() => {
+    expect run_on(barley_and_soy, needs, "--batch 100 --step 10{option}")
+      == CommandResult { stdout }
+  })
+}
+
+const just_the_least_share: Str = embed "../test/reports/just_the_least_share.txt"
+
+test "either silo may give just the least share" with scenarios {
+  needs = "stage,early,middle,late\nfeed,4,5,7\nmin protein,238,210,142\n"
+  with_tool(() => {
+    expect run_on(barley_and_soy, needs, "--batch 100 --step 10 --least-share 10")
+      == CommandResult { stdout: just_the_least_share }
+  })
+}
+
+const least_share_by_hand: Str = embed "../test/reports/least_share_by_hand.txt"
+
+test "a least share goes with weighing by hand" with scenarios {
+  listed = "ingredient,price,protein,step kg\nbarley,1,100,\nsoy,4,400,10\n"
+  needs = "stage,early,middle,late\nfeed,1,5,6\nmin protein,248,234,228\n"
+  with_tool(() => {
+    expect run_on(listed, needs, "--batch 100 --step 5 --least-share 7")
+      == CommandResult { stdout: least_share_by_hand }
+  })
+}
+
+const least_share_between_steps: Str = embed "../test/reports/least_share_between_steps.txt"
+
+test "a least share needn't be a multiple of the blend step" with scenarios {
+  needs = "stage,early,middle,late\nfeed,2,5,8\nmin protein,280,260,250\n"
+  with_tool(() => {
+    expect run_on(barley_and_soy, needs, "--batch 100 --step 10 --blend-step 20 --least-share 30")
+      == CommandResult { stdout: least_share_between_steps }
+  })
+}
+
+test "a least share is a whole number from 1 to 50" with scenarios {
+  value = each("0", "51", "7.5", "-1", "10%", "ten", "", "99999999999999999999")
+  with_tool(() => {
+    outcome = run_command("{usual} --least-share {value}")
+    expect outcome.exit_code == 2 and outcome.stdout.is_empty()
+    expect outcome.stderr.contains("--least-share")
+    expect run_command("{usual} --least-share 50") == CommandResult { stdout: small_plan }
+  })
+}
+
+test "the help describes the least share" with scenarios {
+  with_tool(() => {
+    expect run_command("--help").stdout.contains("--least-share PERCENT  the least that a silo")
+  })
+}

@@ -81,7 +81,7 @@ def audit_mixing_sheet(farm, silo, section):
 def audit_blend(farm, stage, recipes, cells):
     """Returns each ingredient's fraction of the stage's feed."""
     from_a, from_b, eaten, price, cost = (Fraction(cell.rstrip("%")) for cell in cells)
-    assert from_a + from_b == 100 and from_a % farm.blend_step == 0, stage
+    assert from_a + from_b == 100 and from_a in farm.blends(), stage
     feed = farm.blend(*recipes, from_a)
     assert sum(feed.values()) == 1, stage
     assert farm.suits(feed, stage), stage

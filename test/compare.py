@@ -20,7 +20,7 @@ SLACK = Fraction(1, 200)
 def can_use(farm, other):
     return (
         all(farm.can_weigh(recipe) for recipe in other.recipes)
-        and all(blend % farm.blend_step == 0 for blend in other.blends)
+        and all(blend in farm.blends() for blend in other.blends)
         and all(farm.suits(feed, stage) for stage, feed in other.feeds.items())
     )
 

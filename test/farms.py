@@ -17,6 +17,11 @@ def is_within(level, side, bound):
     return level >= bound if side == "min" else level <= bound
 
 
+def allowed_blends(blend_step, least_share):
+    trickles = range(1, least_share)
+    return [from_a for from_a in range(0, 101, blend_step) if from_a not in trickles and 100 - from_a not in trickles]
+
+
 @dataclass
 class Farm:
     """Each sheet is its cells' texts, by row and then column. A feed is each ingredient's fraction."""
@@ -27,6 +32,7 @@ class Farm:
     step: str
     blend_step: int = 1
     is_danish: bool = False
+    least_share: int = 1
 
     def save(self):
         """Writes the sheets, and returns the program's arguments."""
@@ -37,6 +43,7 @@ class Farm:
             lines = [separator.join(cell.replace(".", mark) for cell in row) for row in rows]
             Path(path).write_text("\n".join(lines) + "\n")
         blending = [] if self.blend_step == 1 else ["--blend-step", str(self.blend_step)]
+        blending += [] if self.least_share == 1 else ["--least-share", str(self.least_share)]
         return ["ingredients.csv", "stages.csv", "--batch", self.batch, "--step", self.step, *blending]
 
     def with_price(self, name, price):
@@ -62,6 +69,9 @@ class Farm:
 
     def common_step(self):
         return gcd(grams(self.step), *(grams(self.own_step(name) or 0) for name in self.ingredients))
+
+    def blends(self):
+        return allowed_blends(self.blend_step, self.least_share)
 
     def blend(self, a, b, from_a):
         share = Fraction(from_a) / 100
@@ -107,7 +117,7 @@ class Farm:
         for a, b in combinations_with_replacement(recipes, 2):
             if ingredient not in a and ingredient not in b:
                 continue
-            feeds = [self.blend(a, b, from_a) for from_a in range(0, 101, self.blend_step)]
+            feeds = [self.blend(a, b, from_a) for from_a in self.blends()]
             feeds.sort(key=lambda feed: self.mean(feed, "price"))
             fed = {
                 stage: next((feed for feed in feeds if self.suits(feed, stage)), None)

@@ -6,6 +6,7 @@ With an argument, it tries that many farms of each size.
 """
 import random
 import sys
+from bisect import bisect_left, bisect_right
 from fractions import Fraction
 from itertools import combinations_with_replacement, product
 from math import ceil, floor
@@ -62,6 +63,12 @@ def draw_weighed(rng, ingredient_count, steps):
     return farm
 
 
+def draw_with_least_share(rng, ingredient_count, steps):
+    farm = rng.choice([draw, draw, draw_weighed])(rng, ingredient_count, steps)
+    farm.least_share = rng.randint(2, 50)
+    return farm
+
+
 def margins(farm, recipe, stage, steps):
     """How far the recipe is inside each of the stage's limits and bars, scaled to whole numbers."""
     inside = [-recipe[name] for keyword, name, _ in farm.demands(stage) if keyword == "bar"]
@@ -70,17 +77,18 @@ def margins(farm, recipe, stage, steps):
     return [int(margin * steps * 10**6) for margin in inside]
 
 
-def blend_range(margins_a, margins_b, blend_step):
+def blend_range(margins_a, margins_b, blends):
     """The lowest and highest blends that suit a stage, or None."""
-    low, high = 0, 100 // blend_step
+    low, high = 0, 100
     for a, b in zip(margins_a, margins_b):
         if a < 0 and b < 0:
             return None
         if a < 0:
-            high = min(high, 100 * b // ((b - a) * blend_step))
+            high = min(high, 100 * b // (b - a))
         if b < 0:
-            low = max(low, -(100 * b // ((a - b) * blend_step)))
-    return (low * blend_step, high * blend_step) if low <= high else None
+            low = max(low, -(100 * b // (a - b)))
+    first, last = bisect_left(blends, low), bisect_right(blends, high) - 1
+    return (blends[first], blends[last]) if first <= last else None
 
 
 def all_diets(farm):
@@ -95,11 +103,11 @@ def all_diets(farm):
         if farm.can_weigh(recipe):
             recipes.append((counts, [margins(farm, recipe, stage, steps) for stage in eaten]))
 
-    diets = set()
+    diets, allowed = set(), farm.blends()
     for (a, margins_a), (b, margins_b) in combinations_with_replacement(recipes, 2):
         ranges = []
         for pair in zip(margins_a, margins_b):
-            ranges.append(blend_range(*pair, farm.blend_step))
+            ranges.append(blend_range(*pair, allowed))
             if ranges[-1] is None:
                 break
         else:
@@ -136,7 +144,7 @@ def fault_in(farm):
 def cases(seeds):
     """Farms of the largest size take seconds each here, so most are smaller."""
     for ingredient_count, most in MOST_STEPS.items():
-        for seed, kind in product(range(seeds), (draw, draw_weighed)):
+        for seed, kind in product(range(seeds), (draw, draw_weighed, draw_with_least_share)):
             rng = random.Random(seed)
             steps = most if seed % 60 == 0 else rng.randint(1, most // 2)
             yield (kind.__name__, ingredient_count, seed), kind(rng, ingredient_count, steps)
