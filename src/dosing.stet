@@ -3,10 +3,13 @@
 // One step of an amino acid can be several times what a stage needs. It may then pay to leave it
 // out of one silo, and have every stage draw a little on the other. Such shares look poor before
 // rounding, so this rounds one dose at a time, and lets the shares follow.
+//
+// A share that's a trickle is rounded in the same way, and before any dose. It may have to move so
+// far that the other stages can't stay where they are.
 import parallel
 import ./alternation
 import ./ladder { Gap }
-import ./model { Hold, Mix, Model }
+import ./model { Hold, Mix, Model, ShareHold }
 
 pub data Beam {
   width: Size,            // how many partly rounded mixes are kept
@@ -17,10 +20,10 @@ pub data Beam {
 // An ingredient is potent if one step of it moves some level by this much of its limit.
 const potent_step = 0.05
 
-// A mix, and the ranges that its doses are held to.
-data Trial { holds: List<Hold>, mix: Mix }
+// A mix, and the ranges that its doses and shares are held to.
+data Trial { holds: List<Hold>, share_holds: List<ShareHold> = [], mix: Mix }
 
-// The cheapest mixes below `cutoff` that are found by rounding this one's doses.
+// The cheapest mixes below `cutoff` that are found by rounding this one's trickles and doses.
 pub fn round(model: Model, mix: Mix, beam: Beam, cutoff: F64) -> List<Mix> {
   var choices = choices_of_barred(model, mix)
   if beam.keeping is some(ingredient) {
@@ -76,7 +79,9 @@ fn round_from(model: Model, start: Trial, beam: Beam, cutoff: F64) -> List<Mix> 
   for _ in 0..beam.depth {
     var kept = List<Trial>(), halves = List<Trial>()
     for trial in trials {
-      if next_dose(model, trial.mix, order) is some((variable, gap)) {
+      if worst_trickle(model, trial.mix) is some(ways_out) {
+        for hold in ways_out { halves.push(trial.holding_share(hold)) }
+      } else if next_dose(model, trial.mix, order) is some((variable, gap)) {
         ladder = model.ladder(variable)
         halves.push(trial.holding(variable, 0.0, ladder.fraction(gap.below)))
         halves.push(trial.holding(variable, ladder.fraction(gap.above), 1.0))
@@ -106,10 +111,39 @@ fn next_dose(model: Model, mix: Mix, order: [Size]) -> (Size, Gap)? {
   none
 }
 
+// For the stage whose share is furthest from any that the least share allows, the ranges that it
+// may have on either side.
+fn worst_trickle(model: Model, mix: Mix) -> [ShareHold; 2]? {
+  least = try model.least_share
+  distances = mix.shares.map(share => {
+    lesser = min(share, 1.0 - share)
+    min(lesser, least - lesser)
+  })
+
+  stage = try distances.find_max_by(distance => distance)
+  if distances[stage] < 1e-6 { return none }
+
+  shut = mix.shares[stage].round()
+  (low, high) = if least <= 0.5 {
+    (least, 1.0 - least)
+  } else {
+    (1.0 - shut, 1.0 - shut)  // The silos can't run together.
+  }
+
+  [ShareHold { stage, low: shut, high: shut }, ShareHold { stage, low, high }]
+}
+
+fn Trial.holding_share(take self, hold: ShareHold) -> Trial {
+  @share_holds.push(hold)
+  @mix.shares[hold.stage] = @mix.shares[hold.stage].clamp(hold.low, hold.high)
+  self
+}
+
 fn Trial.holding(self, variable: Size, low: F64, high: F64) -> Trial {
   Trial { ..self, holds: @holds + [Hold { variable, low, high }] }
 }
 
 fn Trial.settled(self, model: Model) -> Trial? {
-  Trial { ..self, mix: try alternation.resettle(Model { ..model, holds: @holds }, @mix.shares) }
+  held = Model { ..model, holds: @holds, share_holds: @share_holds }
+  Trial { ..self, mix: try alternation.resettle(held, @mix.shares) }
 }

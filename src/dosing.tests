@@ -1,3 +1,4 @@
+import ./farm { Equipment, Farm }
 import ./fixtures { farm_of, is_near }
 
 const beam = Beam { width: 4, depth: 8 }
@@ -45,4 +46,27 @@ test "a barred ingredient can be kept, whatever that costs" {
   model = lysine_model("bar rye,yes,")
   mixes = round(model, settled(model), Beam { ..beam, keeping: 1 }, F64.infinity())
   expect not mixes.is_empty() and mixes.all(mix => mix.b[1] >= 0.05 - 1e-9)
+}
+
+// The shares for a middle stage that would best draw 4% from silo A.
+fn shares_without_trickle(blend_step: Int, least_share: Int, last_feed: Int) -> List<F64> {
+  farm = farm_of(
+    "name,price,protein\nbarley,1,0\nsoy,3,100",
+    "stage,a,b,c\nfeed,1,1,{last_feed}\nmin protein,100,4,0",
+  )
+  equipment = Equipment { batch: 1000, step: 0.001, blend_step, least_share }
+  model = Model(Farm { ..farm, equipment })
+  start = model.best_recipes([1.0, 0.04, 0.0]) else panic("there are recipes")
+  round(model, start, beam, F64.infinity())[0].shares
+}
+
+test "a trickle is shut off or raised to the least share, whichever is cheaper" {
+  expect is_near(shares_without_trickle(1, 10, last_feed: 1), [1.0, 0.0, 0.0])
+  expect is_near(shares_without_trickle(1, 10, last_feed: 9), [1.0, 0.1, 0.0])
+}
+
+test "a trickle is raised to a whole blend step, if the silos can run together at one" {
+  expect is_near(shares_without_trickle(20, 30, last_feed: 10), [1.0, 0.4, 0.0])
+  expect is_near(shares_without_trickle(20, 50, last_feed: 10), [1.0, 0.0, 0.0])
+  expect is_near(shares_without_trickle(20, 50, last_feed: 99), [1.0, 1.0, 0.0])
 }

@@ -70,6 +70,9 @@ pub fn Equipment.steps_per_batch(self) -> Int {
   @batch.units / @step.units
 }
 
+// Whether the least share rules out any multiple of the blend step.
+pub fn Equipment.can_stall(self) -> Bool { @least_share > @blend_step }
+
 // The lowest blend that the feeder can be set to, from this percentage up.
 pub fn Equipment.blend_at_least(self, percent: Int) -> Int {
   require 0 <= percent <= 100

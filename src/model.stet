@@ -19,12 +19,17 @@ pub data Diet { portion: F64, requirements: List<Requirement>, barred: List<Size
 // Keeps one of the recipes' fractions within a range. Silo A's are numbered first, and then B's.
 pub data Hold { variable: Size, low: F64, high: F64 }
 
+// Keeps one stage's share within a range.
+pub data ShareHold { stage: Size, low: F64, high: F64 }
+
 pub data Model {
   prices: List<F64>,      // multiples of the typical price
   ladders: List<Ladder>,  // with only the steps that the other ingredients can make up for
   diets: List<Diet>,
-  cost_unit: F64,  // the kroner per piglet that a cost of 1 stands for
+  cost_unit: F64,     // the kroner per piglet that a cost of 1 stands for
+  least_share: F64?,  // the least that a running silo can be set to, if the feeder can stall
   holds: List<Hold> = [],
+  share_holds: List<ShareHold> = [],
 }
 
 // A plan before rounding. The recipes are fractions of a batch, and each stage's share is the
@@ -35,6 +40,7 @@ pub fn Model.new(farm: Farm) -> Model {
   paid = farm.ingredients.map(ingredient => ingredient.price).filter(price => price > 0).sorted()
   typical_price = if paid.is_empty() { 1.0 } else { F64(paid[(paid.size - 1) / 2]) }
   total_feed = math.sum(farm.stages.map(stage => F64(stage.feed)))
+  least_blend = farm.equipment.blend_at_least(1)
   Model {
     prices: farm.ingredients.map(ingredient => F64(ingredient.price) / typical_price),
     ladders: usable_ladders(farm),
@@ -44,6 +50,7 @@ pub fn Model.new(farm: Farm) -> Model {
       barred: stage.barred,
     }),
     cost_unit: typical_price * total_feed,
+    least_share: if farm.equipment.can_stall() { F64(least_blend) / 100.0 } else { none },
   }
 }
 
@@ -151,6 +158,10 @@ pub fn Model.best_shares(self, mix: Mix, reach: F64) -> List<F64>? {
     }
   }
 
+  for hold in @share_holds {
+    program.narrow(first_share + hold.stage, hold.low, hold.high)
+  }
+
   var solver = program.solver()
   if solver.solve() is not :optimal { return none }
   List.filled_by(@diets.size, stage => without_traces(solver.value(first_share + stage)))
@@ -169,17 +180,19 @@ data Program { variables: List<Variable> = [], constraints: List<Constraint> = [
 
 fn Program.solver(self) -> Solver { Solver(@variables, @constraints) }
 
+fn Program.narrow(edit self, at: Size, low: F64, high: F64) {
+  edit variable = @variables[at]
+  variable.low = max(variable.low, low)
+  variable.high = min(variable.high, high)
+}
+
 // The variables are silo A's fractions, silo B's, and how far each stage misses its limits. The
 // constraints are each stage's requirements, in order, and then that each recipe adds up to 1.
 fn Model.recipe_program(self, shares: [F64]) -> Program {
   var program = Program {}
   program.variables.append(@fractions(shares))
   program.variables.append(@fractions(shares.map(share => 1.0 - share)))
-  for hold in @holds {
-    edit variable = program.variables[hold.variable]
-    variable.low = max(variable.low, hold.low)
-    variable.high = min(variable.high, hold.high)
-  }
+  for hold in @holds { program.narrow(hold.variable, hold.low, hold.high) }
 
   dearest = @prices.max() else panic("a farm has ingredients")
   first_miss = program.variables.size

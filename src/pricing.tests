@@ -1,6 +1,6 @@
 import random
 import ./exhaustive { least_cost, tiny_farm, tiny_farm_of_any_shape, tiny_farm_weighed_by_hand }
-import ./farm { Content, Equipment, Farm, Grams, Weight }
+import ./farm { Content, Equipment, Farm, Grams, LeastShare, Weight }
 import ./fixtures { costs, farm_of, small_farm }
 import ./plan { Draft, Recipes }
 import ./search
@@ -136,6 +136,19 @@ test "survives the ends of every step, least and most" (seed: u32) {
   }
 
   farm.equipment = Equipment { batch: 100_000, step: weights[2 * rng.below(3)], blend_step: 25 }
+  plan = planner.cheapest_plan(farm) else return
+  expect cost.per_piglet(advise(plan).plan) <= cost.per_piglet(plan)
+}
+
+test "survives any least share, with any blend step" (seed: u32, least_share: LeastShare) {
+  var farm = tiny_farm_of_any_shape(seed)
+  farm.equipment = Equipment {
+    batch: 1000,
+    step: 10,
+    blend_step: [1, 4, 20, 50][seed % 4],
+    least_share,
+  }
+
   plan = planner.cheapest_plan(farm) else return
   expect cost.per_piglet(advise(plan).plan) <= cost.per_piglet(plan)
 }

@@ -138,7 +138,7 @@ def example(batch, step, ingredients="ingredients.csv"):
     return Farm(read(ingredients), read("stages.csv"), batch, step)
 
 
-def plant(rng, ingredient_count, nutrient_count, stage_count, steps, blend_step, weigh=None):
+def plant(rng, ingredient_count, nutrient_count, stage_count, steps, blend_step, weigh=None, least_share=1):
     """Returns a farm whose limits are drawn around a hidden plan, and that plan's feeds."""
     units = {f"n{at}": 10 ** rng.randint(-2, 5) for at in range(nutrient_count)}
     contents = [
@@ -147,7 +147,7 @@ def plant(rng, ingredient_count, nutrient_count, stage_count, steps, blend_step,
     ]
     names = [f"i{at}" for at in range(ingredient_count)]
     ingredients = {name: {"price": f"{rng.uniform(1, 20):.2f}", **row} for name, row in zip(names, contents)}
-    farm = Farm(ingredients, {}, str(steps / 2), "0.5", blend_step)
+    farm = Farm(ingredients, {}, str(steps / 2), "0.5", blend_step, least_share=least_share)
 
     def recipe():
         chosen = rng.sample(names, ingredient_count // 2)
@@ -157,7 +157,7 @@ def plant(rng, ingredient_count, nutrient_count, stage_count, steps, blend_step,
     a, b = recipe(), recipe()
     if weigh:
         weigh(rng, farm, [a, b])
-    blends = [100, 0] + [blend_step * rng.randint(0, 100 // blend_step) for _ in range(stage_count - 2)]
+    blends = [100, 0] + [rng.choice(farm.blends()) for _ in range(stage_count - 2)]
     rng.shuffle(blends)
     feeds = {f"s{at}": farm.blend(a, b, from_a) for at, from_a in enumerate(blends)}
 
@@ -219,7 +219,7 @@ def varied(rng, *size, steps):
     return farm
 
 
-def small(rng, bar_chance=0.3):
+def small(rng, bar_chance=0.3, least_share=1):
     """Returns a farm of few ingredients with a fine scale, and the feeds of a plan that suits it."""
     names = [f"i{at}" for at in range(rng.randint(2, 5))]
     nutrients = [f"n{at}" for at in range(rng.randint(1, 2))]
@@ -227,7 +227,7 @@ def small(rng, bar_chance=0.3):
         name: {"price": f"{rng.uniform(1, 9):.2f}", **{each: str(rng.randint(0, 100)) for each in nutrients}}
         for name in names
     }
-    farm = Farm(ingredients, {}, "1000", "0.5", rng.choice([1, 5, 10]))
+    farm = Farm(ingredients, {}, "1000", "0.5", rng.choice([1, 5, 10]), least_share=least_share)
 
     def recipe(chosen):
         drawn = rng.choices(chosen, k=10)
@@ -235,7 +235,7 @@ def small(rng, bar_chance=0.3):
 
     in_a = rng.randrange(1, len(names))
     a, b = recipe(names[:in_a]), recipe(names[in_a:])
-    blends = [rng.choice([0, 100, rng.randrange(0, 101, farm.blend_step)]) for _ in range(rng.randint(3, 10))]
+    blends = [rng.choice([0, 100, rng.choice(farm.blends())]) for _ in range(rng.randint(3, 10))]
     feeds = {f"s{at}": farm.blend(a, b, from_a) for at, from_a in enumerate(blends)}
 
     farm.stages["feed"] = {stage: str(rng.randint(1, 9)) for stage in feeds}

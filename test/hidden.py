@@ -65,6 +65,13 @@ def with_mosts_and_many_bars(rng):
     return farm, feeds
 
 
+def with_a_least_share(rng):
+    least_share = rng.randint(2, 50)
+    if rng.random() < 0.5:
+        return farms.small(rng, least_share=least_share)
+    return farms.plant(rng, 10, 5, 6, steps=400, blend_step=1, least_share=least_share)
+
+
 KINDS = [
     with_lookalikes,
     with_many_bars,
@@ -72,6 +79,7 @@ KINDS = [
     with_a_fixed_dose,
     with_steps_leasts_and_mosts,
     with_mosts_and_many_bars,
+    with_a_least_share,
 ]
 
 
