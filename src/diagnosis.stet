@@ -15,12 +15,18 @@ pub fn explain(farm: Farm) -> Text {
     "no mix of the ingredients can meet these limits:{conflicts}"
   } else if works_before_rounding(ideal) {
     "two feeds can meet the limits, but none were found that still do after rounding. "
-      + "Try a smaller --step or --blend-step, a larger --batch, or wider limits"
-      + if farm.has_weighing_columns { ", or ease a step kg, least kg or most kg" } else { "" }
+      + ways_to_round_less(farm)
   } else {
     "each stage could have a feed of its own, but no two feeds were found whose blends suit them all. "
       + "Try wider limits or fewer bars"
   }
+}
+
+fn ways_to_round_less(farm: Farm) -> Text {
+  var ways = "Try a smaller --step or --blend-step, a larger --batch, or wider limits"
+  if farm.has_weighing_columns { ways.add(", or ease a step kg, least kg or most kg") }
+  if farm.equipment.can_stall() { ways.add(", or lower --least-share") }
+  ways
 }
 
 // The model rounds each most down to whole steps, and a stage mustn't be blamed for that.

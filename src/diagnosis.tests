@@ -1,3 +1,4 @@
+import ./exhaustive { with_least_share }
 import ./fixtures { farm_of }
 
 const ingredients = "name,price,protein,fat\nbarley,1,0,0\nsoy,3,100,0\noil,9,0,100\nfish,11,200,0"
@@ -52,4 +53,16 @@ test "only a sheet that has those columns is told to ease them" {
   rows = "min protein,0.1,0.1,0.1\nmax protein,0.2,0.2,0.2"
   expect explanation(rows).ends_with("or wider limits")
   expect explanation(rows, weighed(",,", ",,", ",,")).ends_with("most kg")
+}
+
+test "a least share is only blamed if it rules out a blend" {
+  // The stages need 100%, 10% and 0% of soy, and the blend step is 10.
+  farm = farm_of(
+    "name,price\nbarley,1\nsoy,3",
+    "stage,a,b,c\nfeed,1,1,1\nmin% soy,100,10,\nmax% soy,,10,0",
+  )
+  (free, stalling) = (with_least_share(farm, 10), with_least_share(farm, 11))
+  expect search.cheapest_plan(free) is not none and search.cheapest_plan(stalling) is none
+  expect explain(stalling).ends_with("or wider limits, or lower --least-share")
+  expect explain(free).ends_with("or wider limits")
 }
