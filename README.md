@@ -8,6 +8,8 @@ Formulates two least-cost feeds, and the blend of them to give in each growth st
 
 `--batch` is the weight of a batch and `--step` the mixer's weighing step, both in kg. A batch such as `2.000` is refused, since the point could separate thousands: write `2000` or `2`. Blends are whole percents, or multiples of `--blend-step`. The second example weighs amino acids on a small scale, and whey in sacks. The examples' figures are illustrations, not feeding advice. [test/small_plan.txt](test/small_plan.txt) shows a whole report.
 
+If the feeder's augers stall when they run slowly, give `--least-share PERCENT`, a whole number from 1 to 50. In every stage, each silo then gives either nothing or at least that much. With `--least-share 10`, a blend may be 100% and 0%, or 90% and 10%, but never 98% and 2%. The recipes, costs and quotes are all worked out for such blends. It's 1 by default, which changes nothing. It needn't be a multiple of `--blend-step`, though the blends still are: a step of 20 and a least share of 30 allow 0, 40, 60 and 100%.
+
 The exit code is 0 for a plan, 1 if none was found (it says what stood in the way), 2 for a mistake in the input, and 3 if the output was lost.
 
 ## The two sheets
@@ -53,9 +55,9 @@ If `min%` and `max%` fix a dose, make it a whole number of weighing steps, or le
 ## How it works
 A farm is **small** if its sheet has at most 3 ingredients and a batch has at most 60 weighing steps, or at most 4 and 20, or at most 5 and 12. Those steps are counted in the largest weight that divides `--step` and every `step kg`. It may have any stages and blend step. On a small farm every pair of recipes is tried, so the plan is the cheapest there is, "no plan" means that none exists, and each quote is the highest that it can be.
 
-Any other farm gets the best plan that a search finds. From many starts, it alternates a linear program for the recipes with one for the blends. It rounds the potent ingredients, such as amino acids, one at a time while the blends follow. Branch and bound then turns the best results into weights that are allowed: it first decides whether to use each ingredient that has a least, and then rounds from the coarsest steps to the finest. If a farm has few ingredients and few possible blends, every blend is tried. That search only proposes: [src/plan.stet](src/plan.stet) accepts or refuses each plan in exact arithmetic. An unused ingredient is priced by planning again with its price lowered.
+Any other farm gets the best plan that a search finds. From many starts, it alternates a linear program for the recipes with one for the blends. If a silo gives less than the least share, it tries both shutting it off and raising it, while the other blends follow. It rounds the potent ingredients, such as amino acids, in the same way, one at a time. Branch and bound then turns the best results into weights that are allowed: it first decides whether to use each ingredient that has a least, and then rounds from the coarsest steps to the finest. If a farm has few ingredients and few possible blends, every blend is tried. That search only proposes: [src/plan.stet](src/plan.stet) accepts or refuses each plan in exact arithmetic. An unused ingredient is priced by planning again with its price lowered.
 
-The search can miss a cheaper plan, or the only one, most of all with coarse steps, large leasts or very narrow limits. For the same reason, an ingredient may pay at a higher price than the one quoted, even if that's "not even free". On four cores the example takes about 7 seconds, or 10 to 20 with steps of 2 kg in 500, and the second example about 10. A small farm usually takes under a second. 40 ingredients with narrow limits on 20 nutrients in 10 stages take about a minute.
+The search can miss a cheaper plan, or the only one, most of all with coarse steps, large leasts, a large least share or very narrow limits. For the same reason, an ingredient may pay at a higher price than the one quoted, even if that's "not even free". On four cores the example takes about 7 seconds, or 10 to 20 with steps of 2 kg in 500, and the second example about 10. A small farm usually takes under a second. 40 ingredients with narrow limits on 20 nutrients in 10 stages take about a minute.
 
 ## What you can rely on
 ### Proved
@@ -64,6 +66,7 @@ Of the plan that's reported:
 - Each weight is 0, or a whole number of that ingredient's steps from its least to its most, and a recipe's weights add up to exactly one batch.
 - Every stage's blend meets all of its limits after rounding, with no tolerance.
 - A barred ingredient is absent from every silo that the stage draws on.
+- In every stage, each silo gives either nothing or at least the least share, and the blend is a multiple of the blend step.
 - The exact cost per piglet is the sum of what it eats from each silo, at the listed prices. Kroner and kr/kg are the exact costs, rounded half up.
 - A level is the exact one, rounded to the nearest. It's never rounded past a limit, if it's given as many decimals as the limit has.
 
@@ -87,8 +90,8 @@ The weights, limits, bars and quotes are **checked on every run,** and the proof
 - **Reading:** splitting a sheet into cells, noticing that its headings are missing, what each label and number means, that a nutrient's limit isn't taken for a dose, the options, each stage's feed, and the ingredients' sheet, with its steps, leasts and mosts. Generated farms are written in both notations and read back.
 - **The report:** which figure goes where, its decimals and its text, that the warnings are printed, what's marked `by hand`, and what the scale reads. test/audit.py rechecks every printed figure in exact fractions, with every kind of row and option, and slow/large.sh does so for a large farm. On tiny farms it also finds a cheaper plan at each quoted price by itself.
 - **The warnings about steps.** test/audit.py works them out by itself, and no recipe of a tiny farm gets round one.
-- **Which farms count as small.** test/small.py plans farms up to the largest of each size by itself, with and without steps, leasts and mosts, and the program has to match it exactly.
-- **That the search finds a plan, a cheap one, and the highest quotes, on farms that aren't small.** When it's run on tiny farms of many shapes, with up to four stages and blend steps of 10 or more, it matches trying every possibility. test/hidden.py hides plans in farms with ingredients that look alike, many bars, prices far apart, a fixed dose, or steps, leasts and mosts. test/weighed.py holds the second example under 99 kr. Larger farms have no known optimum, so test/compare.py, test/weighed.py and slow/compare.sh set runs with other prices, steps and row orders side by side. On those farms no run's plan beats another's by more than 0.5%, at that one's prices or just above one of its quotes.
+- **Which farms count as small.** test/small.py plans farms up to the largest of each size by itself, with and without steps, leasts, mosts and a least share, and the program has to match it exactly.
+- **That the search finds a plan, a cheap one, and the highest quotes, on farms that aren't small.** When it's run on tiny farms of many shapes, with up to four stages and blend steps of 10 or more, it matches trying every possibility. test/hidden.py hides plans in farms with ingredients that look alike, many bars, prices far apart, a fixed dose, a least share, or steps, leasts and mosts. test/weighed.py holds the second example under 99 kr, and test/trickle.py holds what a least share of 10 adds to either example, in batches of 2000 kg, under 0.20 kr. Larger farms have no known optimum, so test/compare.py, test/weighed.py, test/trickle.py and slow/compare.sh set runs with other prices, steps, least shares and row orders side by side. On those farms no run's plan beats another's by more than 0.5%, at that one's prices or just above one of its quotes.
 - **Explaining a failure.**
 
 To run a script in slow/, set PROGRAM to the built program's path.
