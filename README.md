@@ -68,11 +68,11 @@ Of the plan that's reported:
 - A barred ingredient is absent from every silo that the stage draws on.
 - In every stage, each silo gives either nothing or at least the least share, and the blend is a multiple of the blend step.
 - The exact cost per piglet is the sum of what it eats from each silo, at the listed prices. Kroner and kr/kg are the exact costs, rounded half up.
-- A level is the exact one, rounded to the nearest. It's never rounded past a limit, if it's given as many decimals as the limit has.
+- Each level is the exact one, rounded to the nearest. Shown with as many decimals as a limit has, it's never rounded past that limit.
 
 Of the ingredients left out:
 - They're just those that no piglet eats.
-- At each "worth buying" price, with all else unchanged, there's a plan that keeps the rules above, feeds the ingredient, and costs less than the reported recipes and blends would.
+- At each "worth buying" price, with all else unchanged, there's a plan that keeps the rules above, feeds the ingredient, and costs less than the reported recipes and blends would. That plan isn't printed. Unless the farm is small, running again at that price may miss it, and even report a dearer plan.
 
 On a small farm:
 - No recipes and blends that keep those rules cost less than the reported ones, and "no plan" is only said if none keep them.
@@ -80,14 +80,14 @@ On a small farm:
 
 Of the list of warnings about doses:
 - It has just the ingredients with a dose that falls between two steps, once each, in the sheet's order and with the first such stage.
-- With either suggested figure, a weight that's allowed gives a dose in that stage's range. With a hundredth less of a change, none would.
+- With either suggested figure, some weight that the ingredient may have gives a dose in that stage's range. With a hundredth less of a change, none would. That doesn't show that the other ingredients can make up the batch, or that there's a plan.
 
 Of the stages' sheet, once it's split into cells: every column becomes a stage, and every limit or bar that a cell under the headings is understood to ask for is put on that stage. Only a blank cell or a `no` asks for nothing.
 
-The weights, limits, bars and quotes are **checked on every run,** and the proof is that the checks are right and can't be skipped. A proposal that fails is dropped, and it's proved that none is dropped if it keeps the rules with blends that the feeder can be set to. A quote that failed would stop the program, and so would a small farm's plan. It isn't proved that the program ends, or never stops that way.
+The weights, blends, limits, bars and quotes are **checked on every run.** What's proved is that those checks can't be skipped, and that they pass a plan if and only if it keeps the rules. The search drops any plan that fails them. If a quote or a small farm's plan failed them, the program would stop without a report. It isn't proved that this never happens, or that the program always finishes.
 
 ### Only tested
-- **Reading:** splitting a sheet into cells, noticing that its headings are missing, what each label and number means, that a nutrient's limit isn't taken for a dose, the options, each stage's feed, and the ingredients' sheet, with its steps, leasts and mosts. Generated farms are written in both notations and read back.
+- **Reading:** splitting a sheet into cells, noticing that its headings are missing, what each label and number means, that a nutrient's limit isn't taken for a dose, that no stage gets a limit or bar that wasn't asked for, the options, each stage's feed, and the ingredients' sheet, with its steps, leasts and mosts. Generated farms are written in both notations and read back.
 - **The report:** which figure goes where, its decimals and its text, that the warnings are printed, what's marked `by hand`, and what the scale reads. test/audit.py rechecks every printed figure in exact fractions, with every kind of row and option, and slow/large.sh does so for a large farm. On tiny farms it also finds a cheaper plan at each quoted price by itself.
 - **The warnings about steps.** test/audit.py works them out by itself, and no recipe of a tiny farm gets round one.
 - **Which farms count as small.** test/small.py plans farms up to the largest of each size by itself, with and without steps, leasts, mosts and a least share, and the program has to match it exactly.
