@@ -426,3 +426,26 @@ test "the help describes the least share" with scenarios {
     expect run_command("--help").stdout.contains("--least-share PERCENT  the least that a silo")
   })
 }
+
+const misspelled_most = """
+  ingredient,price,protein g/kg,minerals,most (kg)
+  barley,1,100,20,100
+  soy,4,400,60,10
+  fish,11,500,150,100
+  peas,4,200,30,100
+  """
+const most_kept: Str = embed "../test/reports/most_kept.txt"
+
+test "a misspelled weighing column is refused, and kept to once it's mended" with scenarios {
+  heading = each("most (kg)", "Max_kg")
+  needs = stages.replace("protein", "protein g/kg")
+  options = "--batch 100 --step 5"
+  message = "in.csv, line 1: \"{heading}\" looks like a weighing column, "
+    + "which must be headed \"step kg\", \"least kg\" or \"most kg\""
+  with_tool(() => {
+    expect run_on(misspelled_most.replace("most (kg)", heading), needs, options)
+      == refusal(2, message)
+    expect run_on(misspelled_most.replace("most (kg)", "most kg"), needs, options)
+      == CommandResult { stdout: most_kept }
+  })
+}
