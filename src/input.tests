@@ -305,3 +305,51 @@ test "only a sheet with commas may have a point in a number" {
   needs = "stage,a\nfeed,2\nmin protein,8.000".replace(",", between)
   expect read_stages(needs, catalog, small_farm().equipment) fails Mistake { .. }
 }
+
+type Word = step | least | most | min | max
+
+const non_letters: List<Text> = [" ", "  ", "\u{a0}", "_", "-", ".", "(", ")", "/", "%", "2", "·"]
+
+// The letters in any case, with other characters before, between and after them.
+fn disguised(letters: Str, edit rng: random.Rng) -> Text {
+  var heading = ""
+  for at in 0..=letters.size {
+    while rng.chance(0.2) { heading.add(non_letters[rng.below(non_letters.size)]) }
+    letter = letters[at..].first_bytes(1)
+    heading.add(if rng.chance(0.3) { letter.upper_ascii() } else { letter })
+  }
+
+  unicode.trim(heading)
+}
+
+// A sheet that has the heading among others, with a cell that would suit any kind of column.
+fn headed(heading: Str, edit rng: random.Rng) -> Text {
+  var headings: List<Text> = ["fat", "salt"]
+  headings.insert(rng.below(3), heading)
+  "name,price,{headings.join(",")}\noats,1,5,5,5"
+}
+
+test "a heading that spells a weighing word is never a nutrient" (seed: u32, word: Word) {
+  var rng = random.new(seed)
+  heading = disguised("{word.name}{each("", "kg")}", edit rng)
+  catalog = read_ingredients(headed(heading, edit rng)) catch mistake {
+    expect not ["step kg", "least kg", "most kg"].has(heading.lower_ascii())
+    expect mistake.line == 1 and mistake.message.contains("\"{heading}\"")
+    return
+  }
+
+  expect ["step kg", "least kg", "most kg"].has(heading.lower_ascii())
+  expect catalog.nutrients.map(nutrient => nutrient.name) == ["fat", "salt"]
+}
+
+test "a heading with any other letters is a nutrient" (seed: u32, word: Word) {
+  var rng = random.new(seed)
+  (before, after) = each(("", "erals"), ("", "gkg"), ("", "kgkg"), ("kg", ""), ("vita", "kg"))
+  heading = disguised("{before}{word.name}{after}", edit rng)
+  expect read_ingredients(headed(heading, edit rng)).nutrient_names.find(heading) is not none
+}
+
+test "letters count in any alphabet, and with their accents" {
+  heading = each("min æ", "max µ", "min\u{301}", "kg", "%")
+  expect read_ingredients("name,price,{heading}\noats,1,5").nutrients.size == 1
+}
