@@ -12,6 +12,7 @@ None.
 6. On a small farm, no plan that keeps the rules is cheaper than mine, and I get a plan if there is one.
 7. I'm warned of every dose that falls between two steps, and of no other. Making either suggested change in that stage clears that stage's warning.
 8. In every stage, each silo gives either nothing or at least the least share.
+9. A heading whose letters spell `step`, `least`, `most`, `min` or `max`, alone or followed by `kg`, is never taken for a nutrient.
 
 ## Other rules
 - Least cost is promised on small farms only, which README.md defines. There, each quote is the highest whole øre at which a cheaper plan exists. On other farms, the best plan that's found is good enough.
@@ -33,6 +34,7 @@ None.
 - Silo A is the one that the first stage draws at least half from. If no stage draws on silo B, it gets no mixing sheet.
 - Each cost is rounded by itself, half up, so the stages' costs may not add up to the total's last digit.
 - A blank nutrient content is refused, and not taken as 0. So is a row that's repeated or not understood, and a stages' sheet whose first cell has `min`, `max`, `min%`, `max%` or `bar` as its first word, since that row may be a limit and not the stages' names.
+- A heading's letters are those of any alphabet, with their accents, so `min æ` is a nutrient. A heading with a line break or a control character is refused for that, and isn't quoted.
 - A sheet with semicolons may have no point in a number, since 1.000 could mean a thousand. A sheet with tabs or any other separator is refused.
 - Names and keywords are matched without regard to case.
 - `max%` of 0 is a bar.

@@ -31,6 +31,8 @@ Anywhere after the price, the sheet may also have any of these columns. They app
 | `least kg` | a recipe has none of it, or at least this much |
 | `most kg` | no recipe has more |
 
+A heading that only comes close, such as `most (kg)` or `Max_kg`, is refused. That's any other whose letters, in either case, spell `step`, `least`, `most`, `min` or `max`, alone or followed by `kg`.
+
 What's weighed by hand comes last on a mixing sheet, and isn't counted in what the scale reads. An ingredient that no weight suits is left out. The other ingredients have to make up the batch, so a step of 0.5 kg is no use if all the rest come in 2.5 kg. The report then ends with a warning that gives the steps that can be used.
 
 The stages have a column each. A blank cell sets no limit.

@@ -15,7 +15,7 @@ pub type Catalog {
   has_weighing_columns: Bool = false,
 }
 
-// The columns that say how an ingredient is weighed. Any other after the price is a nutrient.
+// The columns that say how an ingredient is weighed.
 table Column | heading: Str {
   step       | "step kg"
   least      | "least kg"
@@ -26,7 +26,24 @@ fn column_headed(heading: Str) -> Column? {
   Column.all.first_where(column => column.heading == heading.lower_ascii())
 }
 
+const weighing_words: List<Text> = ["step", "least", "most", "min", "max"]
+
+// Whether the heading's letters spell one of those words, alone or followed by kg.
+fn is_about_weighing(heading: Str) -> Bool {
+  var letters = ""
+  for c in unicode.name_key(heading).chars {
+    if unicode.is_letter(c) { letters.push_char(c) }
+  }
+
+  weighing_words.any(word => word == letters.trim_suffix("kg"))
+}
+
 pub fn read_ingredients(text: Str) -> Catalog {
+  // If a misspelled column were taken for a nutrient, its weights would be ignored.
+  claim if succeeds {
+    every nutrient in result.nutrients { not is_about_weighing(nutrient.name) }
+  }
+
   listed = sheet.parse(text, "price")
   header = listed.header
   if header.cells.is_empty() or header.cells[0].lower_ascii() != "price" {
@@ -39,6 +56,13 @@ pub fn read_ingredients(text: Str) -> Catalog {
   var catalog = Catalog { has_weighing_columns }, nutrient_columns = List<Size>()
   for at, name in header.cells {
     if at == 0 or column_headed(name) is not none { continue }
+    if is_about_weighing(name) {
+      fail header.mistake(
+        "\"{name}\" looks like a weighing column, "
+          + "which must be headed \"step kg\", \"least kg\" or \"most kg\""
+      )
+    }
+
     catalog.nutrient_names.add(name, header)
     catalog.nutrients.push(Measure { name, contents: [] })
     nutrient_columns.push(at)

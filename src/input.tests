@@ -182,7 +182,7 @@ fn random_ingredients(edit rng: random.Rng) -> (List<Ingredient>, List<Measure>)
 
   rng.shuffle(edit names)
   nutrients = names[..rng.below(4)].map(name => Measure {
-    name,
+    name: name.replace("max", "max soy"),  // A column can't be headed "max" alone.
     contents: listed.map(_ => random_level(edit rng, -9, 900)),
   })
 
