@@ -449,3 +449,31 @@ test "a misspelled weighing column is refused, and kept to once it's mended" wit
       == CommandResult { stdout: most_kept }
   })
 }
+
+const shared_step: Str = embed "../test/reports/shared_step.txt"
+
+test "a step that's shared is warned of if each ingredient would pass a max" with scenarios {
+  listed = "ingredient,price,step kg,zinc\nbarley,1.5,,0\npremix,18,0.5,0\nzinc mix,6,0.5,1000\n"
+  needs = "stage,early,late\nfeed,2,10\nmin zinc,80,20\nmax zinc,120,\nmin% premix,6,2\n"
+  options = "--batch 25 --step 5"
+  with_tool(() => {
+    expect run_on(listed, "{needs}max% premix,,19.9", options)
+      == CommandResult { stdout: shared_step }
+
+    // 5 kg of premix only just reaches this limit.
+    expect run_on(listed, "{needs}max% premix,,20", options)
+      == CommandResult { stdout: shared_step.cut_text("\nWarning").0 }
+  })
+}
+
+test "a step that's shared is warned of if there's no plan" with scenarios {
+  listed = "ingredient,price,step kg\nbarley,1,\npremix,18,0.1\nzinc,20,0.1\n"
+  needs = "stage,all\nfeed,10\nmin% zinc,0.3\nmax% zinc,0.3\nmin% premix,0.4\nmax% premix,0.405\n"
+  warning = "Warning: premix + zinc must be a multiple of 5 kg, since the other ingredients must "
+    + "make up the batch. Give a cheap ingredient the same step kg."
+  with_tool(() => {
+    outcome = run_on(listed, needs, "--batch 1000 --step 5 --blend-step 100")
+    expect outcome.exit_code == 1 and outcome.stdout.is_empty()
+    expect outcome.stderr.ends_with("most kg\n\n{warning}\n")
+  })
+}
