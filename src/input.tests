@@ -331,7 +331,7 @@ fn headed(heading: Str, edit rng: random.Rng) -> Text {
 
 test "a heading that spells a weighing word is never a nutrient" (seed: u32, word: Word) {
   var rng = random.new(seed)
-  heading = disguised("{word.name}{each("", "kg")}", edit rng)
+  heading = disguised("{word.name}{each("", "kg", " kg")}", edit rng)
   catalog = read_ingredients(headed(heading, edit rng)) catch mistake {
     expect not ["step kg", "least kg", "most kg"].has(heading.lower_ascii())
     expect mistake.line == 1 and mistake.message.contains("\"{heading}\"")
