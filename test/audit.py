@@ -152,9 +152,29 @@ def step_warning(farm, name):
     )
 
 
+def shared_step_warning(farm, first):
+    steps = {name: farms.grams(farm.own_step(name) or 0) for name in farm.ingredients}
+    own, batch = steps[first], farms.grams(farm.batch)
+    sharing = [name for name in steps if steps[name] == own]
+    if not own or sharing[0] != first or not 2 <= len(sharing) < len(steps):
+        return ""
+
+    shared = gcd(batch, *(step or farms.grams(farm.step) for step in steps.values() if step != own))
+    total = lcm(own, shared)
+    maxes = [(row, bound) for stage in farm.stages["feed"] for row, side, bound in farm.limits(stage) if side == "max"]
+    alone = [{**dict.fromkeys(steps, 0), name: Fraction(total, batch)} for name in sharing]
+    if own % shared == 0 or not all(any(farm.level(feed, row) > bound for row, bound in maxes) for feed in alone):
+        return ""
+    return (
+        f"Warning: {' + '.join(sharing)} must be a multiple of {in_kg(total)} kg, "
+        "since the other ingredients must make up the batch. Give a cheap ingredient the same step kg.\n"
+    )
+
+
 def audit_warnings(farm, output):
     """Returns the output that comes before the warnings."""
-    lines = "".join(warning(farm, name) for warning in (dose_warning, step_warning) for name in farm.ingredients)
+    kinds = dose_warning, step_warning, shared_step_warning
+    lines = "".join(warning(farm, name) for warning in kinds for name in farm.ingredients)
     ending = lines and "\n" + lines
     assert output.endswith(ending), (output, ending)
     report = output.removesuffix(ending)
