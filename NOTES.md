@@ -13,6 +13,7 @@ None.
 7. I'm warned of every dose that falls between two steps, and of no other. Making either suggested change in that stage clears that stage's warning.
 8. In every stage, each silo gives either nothing or at least the least share.
 9. A heading whose letters spell `step`, `least`, `most`, `min` or `max`, alone or followed by `kg`, is never taken for a nutrient.
+10. I'm warned of every group of ingredients with the same `step kg` that README.md describes, and of no other.
 
 ## Other rules
 - Least cost is promised on small farms only, which README.md defines. There, each quote is the highest whole øre at which a cheaper plan exists. On other farms, the best plan that's found is good enough.
@@ -28,6 +29,7 @@ None.
 - Each ingredient with such a dose gets one warning, which names its first such stage, whether or not the plan is dearer for it. The warnings are in the order of the ingredients' sheet. They follow a blank line at the end of the report, or of the explanation if there's no plan, and change neither the plan nor the exit code.
 - A warning suggests the nearest percentages below and above the range that those weights give, with two decimals, the lower rounded down and the upper rounded up. They have decimal points, like the rest of the report, so a sheet with semicolons needs them typed with commas.
 - A `step kg` is warned of if it isn't a multiple of the largest weight that divides the batch and every other ingredient's step, used or not. The warning gives their least common multiple, even if that's more than a batch. These warnings follow those about doses, in the sheet's order, with or without a plan.
+- For the warning about a shared `step kg`, an ingredient puts a stage over a limit "by itself" if that weight of it, in a batch whose other ingredients count as 0, gives a level above the limit. So a `max` below 0 is passed even by an ingredient that has none of the nutrient. The weight may be more than a batch. Leasts, mosts and bars are ignored, so a stage's `max` counts even if the stage bars the ingredient. These warnings come last, in the order of their first ingredients.
 - If a `most kg` helps to make a stage impossible even with a perfect scale, the stage's line names it after any bars. A `step kg` or a `least kg` counts as rounding. If rounding is in the way and the sheet has any of the three columns, even a blank one, the explanation suggests easing them too.
 - The same sheets and options always give the same report.
 - On a small farm, one feed for every stage is preferred to two that cost the same.

@@ -35,6 +35,8 @@ A heading that only comes close, such as `most (kg)` or `Max_kg`, is refused. Th
 
 What's weighed by hand comes last on a mixing sheet, and isn't counted in what the scale reads. An ingredient that no weight suits is left out. The other ingredients have to make up the batch, so a step of 0.5 kg is no use if all the rest come in 2.5 kg. The report then ends with a warning that gives the steps that can be used.
 
+Two or more ingredients with the same `step kg` can make up for each other, but their total has to suit the rest of the sheet. If selenite and iodate are weighed in grams, and all else in 100 g or more, the two must add up to a multiple of 0.1 kg. You're warned of that if the multiple is more than their step, and that much of any one of them in a batch would by itself put some stage over a `max` or `max%`. Bars don't count, nor does just reaching a limit. Giving a cheap ingredient, such as limestone, the same step mends it. Differing steps aren't grouped, so there's no such warning for one ingredient in steps of 1 g and another in steps of 2 g.
+
 The stages have a column each. A blank cell sets no limit.
 
     stage,early,late
@@ -91,7 +93,7 @@ The weights, blends, limits, bars and quotes are **checked on every run.** What'
 ### Only tested
 - **Reading:** splitting a sheet into cells, noticing that its headings are missing, what each label and number means, that a nutrient's limit isn't taken for a dose, that no stage gets a limit or bar that wasn't asked for, the options, each stage's feed, and the ingredients' sheet, with its steps, leasts and mosts. Generated farms are written in both notations and read back.
 - **The report:** which figure goes where, its decimals and its text, that the warnings are printed, what's marked `by hand`, and what the scale reads. test/audit.py rechecks every printed figure in exact fractions, with every kind of row and option, and slow/large.sh does so for a large farm. On tiny farms it also finds a cheaper plan at each quoted price by itself.
-- **The warnings about steps.** test/audit.py works them out by itself, and no recipe of a tiny farm gets round one.
+- **The warnings about steps.** test/audit.py works them out by itself, and no recipe of a tiny farm gets round one about a single ingredient. test/shared_steps.py draws farms for those about a shared step.
 - **Which farms count as small.** test/small.py plans farms up to the largest of each size by itself, with and without steps, leasts, mosts and a least share, and the program has to match it exactly.
 - **That the search finds a plan, a cheap one, and the highest quotes, on farms that aren't small.** When it's run on tiny farms of many shapes, with up to four stages and blend steps of 10 or more, it matches trying every possibility. test/hidden.py hides plans in farms with ingredients that look alike, many bars, prices far apart, a fixed dose, a least share, or steps, leasts and mosts. test/weighed.py holds the second example under 99 kr, and test/trickle.py holds what a least share of 10 adds to either example, in batches of 2000 kg, under 0.20 kr. Larger farms have no known optimum, so test/compare.py, test/weighed.py, test/trickle.py and slow/compare.sh set runs with other prices, steps, least shares and row orders side by side. On those farms no run's plan beats another's by more than 0.5%, at that one's prices or just above one of its quotes.
 - **Explaining a failure.**

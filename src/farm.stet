@@ -111,14 +111,17 @@ pub fn Farm.common_step(self) -> Kg {
   Kg.units(grams)
 }
 
-// An ingredient's weight is a multiple of its own step. It's also what the others leave of a batch,
-// so it's a multiple of whatever divides the batch and all of their steps.
-pub fn Farm.usable_step(self, ingredient: Size) -> Kg {
-  own = (@ingredients[ingredient].weighing.step else @equipment.step).units
+// The total weight of a group of ingredients that have the same step is a multiple of that. It's
+// also what the others leave of a batch, so it's a multiple of whatever divides the batch and all
+// of their steps.
+pub fn Farm.usable_step(self, group: [Size]) -> Kg {
+  require not group.is_empty()
+
+  own = (@ingredients[group[0]].weighing.step else @equipment.step).units
   var left = @equipment.batch.units
   for at, other in @ingredients {
     if own % left == 0 { break }  // It stays that way, so a long sheet needn't be read to its end.
-    if at != ingredient {
+    if not group.has(at) {
       left = left.gcd((other.weighing.step else @equipment.step).units)
     }
   }

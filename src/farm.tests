@@ -36,14 +36,14 @@ test "a step is only of use as far as the other ingredients can make up the batc
     ("whey,1,30", "300.000"),
     ("whey,1,99999.999\noats,1,100000", "9999999900.000"),
   )
-  expect farm_of("name,price,step kg\n{rows}", "stage,a\nfeed,1").usable_step(0).text() == usable
+  expect farm_of("name,price,step kg\n{rows}", "stage,a\nfeed,1").usable_step([0]).text() == usable
 }
 
 test "no recipe has an ingredient in smaller steps than are said to be usable" (seed: u32) {
   farm = tiny_farm_weighed_by_hand(seed)
   for recipe in all_recipes(farm) {
     for at in 0..farm.ingredients.size {
-      expect Kg(recipe[at]).units % farm.usable_step(at).units == 0
+      expect Kg(recipe[at]).units % farm.usable_step([at]).units == 0
     }
   }
 }

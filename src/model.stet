@@ -56,7 +56,7 @@ pub fn Model.new(farm: Farm) -> Model {
 
 fn usable_ladders(farm: Farm) -> List<Ladder> {
   var ladders = ladder.all_for(farm)
-  for at, edit each in ladders { each.step = farm.usable_step(at).units }
+  for at, edit each in ladders { each.step = farm.usable_step([at]).units }
   ladders
 }
 

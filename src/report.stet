@@ -4,6 +4,7 @@ import ./advice { Advice }
 import ./cost
 import ./farm { Farm, Kg }
 import ./plan { Plan, Silo }
+import ./shared_step
 import ./warning
 
 pub fn describe(advice: Advice) -> Text {
@@ -19,7 +20,7 @@ pub fn describe(advice: Advice) -> Text {
 
 // A blank line and then a line for each warning, or nothing if there are none.
 pub fn warnings(farm: Farm) -> Text {
-  lines = dose_warnings(farm) + step_warnings(farm)
+  lines = dose_warnings(farm) + step_warnings(farm) + shared_step_warnings(farm)
   if lines.is_empty() { "" } else { "\n{lines}" }
 }
 
@@ -40,11 +41,24 @@ fn step_warnings(farm: Farm) -> Text {
   var lines = ""
   for at, ingredient in farm.ingredients {
     step = ingredient.weighing.step else continue
-    usable = farm.usable_step(at)
+    usable = farm.usable_step([at])
     if usable == step { continue }
     kg = usable.text().without_trailing_zeros()
     lines.add("Warning: {ingredient.name} can only be used in steps of {kg} kg, ")
     lines.add("since the other ingredients must make up the batch.\n")
+  }
+
+  lines
+}
+
+fn shared_step_warnings(farm: Farm) -> Text {
+  var lines = ""
+  for group in shared_step.awkward_groups(farm) {
+    names = group.map(at => farm.ingredients[at].name).join(" + ")
+    kg = farm.usable_step(group).text().without_trailing_zeros()
+    lines.add("Warning: {names} must be a multiple of {kg} kg, ")
+    lines.add("since the other ingredients must make up the batch. ")
+    lines.add("Give a cheap ingredient the same step kg.\n")
   }
 
   lines

@@ -13,13 +13,16 @@ from audit import audit_warnings
 def with_shared_steps(rng):
     """The figures are few and round, so that many limits are only just reached."""
     steps = rng.sample(["", "0.001", "0.5", "0.50", "1", "2", "3", "4", "5", "10", "30"], rng.randint(1, 4))
+    steps = rng.choices(steps, k=rng.randint(2, 7))
+    if rng.random() < 0.3:
+        steps = rng.sample(["10", "2", "2", "5", "5"], 5)  # Both groups may be warned of.
     ingredients = {
         f"i{at}": {
             "price": str(rng.randint(1, 9)),
-            "step kg": rng.choice(steps),
+            "step kg": step,
             "n": rng.choice(["-20", "0", "10", "20", "40", "100"]),
         }
-        for at in range(rng.randint(2, 7))
+        for at, step in enumerate(steps)
     }
 
     def row(*cells):
