@@ -477,3 +477,23 @@ test "a step that's shared is warned of if there's no plan" with scenarios {
     expect outcome.stderr.ends_with("most kg\n\n{warning}\n")
   })
 }
+
+const far_apart: Str = embed "../test/reports/far_apart.txt"
+
+test "contents that are far apart don't make a stage impossible" with scenarios {
+  listed = """
+    ingredient,price,a,b,c
+    p,1,0.1,1,1
+    q,2,0.1,0.02,0
+    r,1.1,5000,0,0
+    s,1.1,0.7,0.5,40000
+    t,1.1,1.2,0.019,9000000
+    """
+  needs = "stage,early,late\nfeed,4,6\nmax a,,0.1\nmax b,,0.03\nmin c,0.02,\nmax c,,0\n"
+  message = "no mix of the ingredients can meet these limits:\n  late: max a 0.1, max b 0.01"
+  with_tool(() => {
+    expect run_on(listed, needs, "--batch 1000 --step 1") == CommandResult { stdout: far_apart }
+    expect run_on(listed, needs.replace("0.03", "0.01"), "--batch 1000 --step 1")
+      == refusal(1, message)
+  })
+}
