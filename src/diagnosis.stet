@@ -1,5 +1,6 @@
 // Tells the farmer what stood in the way when no plan was found.
 import ./farm { Equipment, Farm, Weighing }
+import ./mixture { cannot_be_fed }
 import ./model { Model }
 import ./search
 
@@ -66,6 +67,9 @@ fn smallest_conflict(take farm: Farm) -> Farm {
 }
 
 fn describe(conflict: Farm) -> Text {
+  // The farmer is told that no mix can meet what's listed here, so that has to be so.
+  proved require conflict.stages.size == 1 and cannot_be_fed(conflict, conflict.stages[0])
+
   stage = conflict.stages[0]
   var parts = List<Text>()
   for limit in stage.limits {

@@ -1,5 +1,7 @@
+import random
 import ./exhaustive { with_least_share }
-import ./fixtures { farm_of }
+import ./farm { Content, Ingredient, Level, Limit, Measure, Price, Side, Stage }
+import ./fixtures { farm_of, small_farm }
 
 const ingredients = "name,price,protein,fat\nbarley,1,0,0\nsoy,3,100,0\noil,9,0,100\nfish,11,200,0"
 
@@ -65,4 +67,49 @@ test "a least share is only blamed if it rules out a blend" {
   expect search.cheapest_plan(free) is not none and search.cheapest_plan(stalling) is none
   expect explain(stalling).ends_with("or wider limits, or lower --least-share")
   expect explain(free).ends_with("or wider limits")
+}
+
+// 0, or anything from a millionth to almost a billion.
+fn any_content(edit rng: random.Rng) -> Content {
+  if rng.chance(0.2) { return 0 }
+  Level.units(rng.between(-9, 99) * Int(10).pow(rng.between(0, 13)))
+}
+
+// One stage, whose limits are just the first ingredient's own contents.
+fn fed_by_the_first(seed: Int) -> Farm {
+  var rng = random.new(seed), stage = Stage { name: "a", feed: 1 }
+  listed = List.filled_by(rng.between(1, 8), at => Ingredient {
+    name: "i{at}",
+    price: Price(rng.between(1, 9)),
+  })
+
+  measures = List.filled_by(rng.between(1, 5), at => Measure {
+    name: "n{at}",
+    contents: listed.map(_ => any_content(edit rng)),
+  })
+
+  for at, measure in measures {
+    for side in Side.all {
+      if rng.chance(0.6) {
+        stage.limits.push(Limit { measure: at, side, bound: measure.contents[0] })
+      }
+    }
+  }
+
+  Farm { ingredients: listed, measures, stages: [stage], equipment: small_farm().equipment }
+}
+
+test "a stage that can just be fed isn't impossible, however far apart the contents" (seed: u32) {
+  for offset in 0..20 {
+    expect not is_impossible(fed_by_the_first(seed * 20 + offset))
+  }
+}
+
+test "a stage that's short by a millionth is impossible, however far apart the contents" (
+  seed: u32,
+) {
+  var farm = fed_by_the_first(seed)
+  richest = farm.measures[0].contents.max() else panic("there are ingredients")
+  farm.stages[0].limits.push(Limit { measure: 0, side: :min, bound: richest + 0.000001 })
+  expect is_impossible(farm)
 }
