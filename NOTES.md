@@ -14,6 +14,7 @@ None.
 8. In every stage, each silo gives either nothing or at least the least share.
 9. A heading whose letters spell `step`, `least`, `most`, `min` or `max`, alone or followed by `kg`, is never taken for a nutrient.
 10. I'm warned of every group of ingredients with the same `step kg` that README.md describes, and of no other.
+11. If I'm told that no mix can meet some limits, then no mix can, however finely it's weighed.
 
 ## Other rules
 - Least cost is promised on small farms only, which README.md defines. There, each quote is the highest whole øre at which a cheaper plan exists. On other farms, the best plan that's found is good enough.

@@ -8,7 +8,7 @@ pub fn explain(farm: Farm) -> Text {
   ideal = with_a_perfect_scale(farm)
   var conflicts = ""
   for stage in farm.stages {
-    alone = Farm { ..ideal, stages: [stage] }
+    alone = Farm { ..copy ideal, stages: [stage] }
     if is_impossible(alone) { conflicts.add("\n  {describe(smallest_conflict(alone))}") }
   }
 
@@ -40,27 +40,50 @@ fn with_a_perfect_scale(take farm: Farm) -> Farm {
   farm
 }
 
+spec fn is_conflict(farm: Farm) -> Bool {
+  farm.stages.size > 0 and cannot_be_fed(farm, farm.stages[0])
+}
+
+// Floats are far quicker, but may be wrong either way.
+type Arithmetic = floats | exact
+
 // Whether the farm's one stage couldn't be fed even with a silo to itself.
-fn is_impossible(farm: Farm) -> Bool {
+fn is_impossible(farm: Farm, arithmetic: Arithmetic = :exact) -> Bool {
+  claim if result and arithmetic is :exact { is_conflict(farm) }
+
+  if arithmetic is :exact { return mixture.is_impossible(farm, farm.stages[0]) }
   var solver = Model(farm).strict_solver([1.0])
   solver.solve() is :infeasible
 }
 
+fn smallest_conflict(farm: Farm) -> Farm {
+  claim if is_conflict(farm) { is_conflict(result) }
+
+  guess = pared_down(farm, :floats)
+  pared_down(if is_impossible(guess) { guess } else { farm }, :exact)
+}
+
 // Drops each limit, bar and most that the farm's one stage is still impossible without.
-fn smallest_conflict(take farm: Farm) -> Farm {
+fn pared_down(take farm: Farm, arithmetic: Arithmetic) -> Farm {
+  claim if arithmetic is :exact and is_conflict(old farm) { is_conflict(result) }
+
   for at in reverse 0..farm.stages[0].limits.size {
-    limit = farm.stages[0].limits.remove(at)
-    if not is_impossible(farm) { farm.stages[0].limits.insert(at, limit) }
+    var eased = copy farm
+    eased.stages[0].limits.remove(at)
+    if is_impossible(eased, arithmetic) { farm = eased }
   }
 
   for at in reverse 0..farm.stages[0].barred.size {
-    ingredient = farm.stages[0].barred.remove(at)
-    if not is_impossible(farm) { farm.stages[0].barred.insert(at, ingredient) }
+    var eased = copy farm
+    eased.stages[0].barred.remove(at)
+    if is_impossible(eased, arithmetic) { farm = eased }
   }
 
   for at in reverse 0..farm.ingredients.size {
-    most = farm.ingredients[at].weighing.most.take() else continue
-    if not is_impossible(farm) { farm.ingredients[at].weighing.most = most }
+    if farm.ingredients[at].weighing.most is none { continue }
+    var eased = copy farm
+    eased.ingredients[at].weighing.most = none
+    if is_impossible(eased, arithmetic) { farm = eased }
   }
 
   farm
@@ -68,7 +91,7 @@ fn smallest_conflict(take farm: Farm) -> Farm {
 
 fn describe(conflict: Farm) -> Text {
   // The farmer is told that no mix can meet what's listed here, so that has to be so.
-  proved require conflict.stages.size == 1 and cannot_be_fed(conflict, conflict.stages[0])
+  proved require is_conflict(conflict)
 
   stage = conflict.stages[0]
   var parts = List<Text>()

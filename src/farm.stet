@@ -129,6 +129,12 @@ pub fn Farm.usable_step(self, group: [Size]) -> Kg {
   Kg.units(own / own.gcd(left) * left)
 }
 
+// How far the ingredient's own content is inside the limit, in a Level's units.
+pub fn Farm.spare(self, limit: Limit, ingredient: Size) -> Int {
+  excess = @measures[limit.measure].contents[ingredient].units - limit.bound.units
+  if limit.side is :min { excess } else { -excess }
+}
+
 // Least cost is promised on these farms. None of them has as many as 2,000 recipes.
 pub fn Farm.is_small(self) -> Bool {
   steps = @equipment.batch.units / @common_step().units
