@@ -1,7 +1,7 @@
 // The farm in floats, and its two linear programs. A stage's feed is a share times a recipe, so the
 // problem is linear in the recipes or in the shares, but not in both at once.
 import math
-import ./farm { Farm, Limit }
+import ./farm { Farm, Limit, Stage }
 import ./ladder { Ladder }
 import ./simplex { Constraint, Solver, Variable }
 
@@ -14,7 +14,12 @@ const miss_penalty = 1000.0
 pub data Requirement { contents: List<F64>, least: F64 }
 
 // A stage, whose `portion` is its part of all that a piglet eats.
-pub data Diet { portion: F64, requirements: List<Requirement>, barred: List<Size> }
+pub data Diet {
+  portion: F64,
+  requirements: List<Requirement>,
+  barred: List<Size>,
+  ruled_out: List<Size>,  // those, and the ingredients that its limits leave no room for
+}
 
 // Keeps one of the recipes' fractions within a range. Silo A's are numbered first, and then B's.
 pub data Hold { variable: Size, low: F64, high: F64 }
@@ -48,6 +53,7 @@ pub fn Model.new(farm: Farm) -> Model {
       portion: F64(stage.feed) / total_feed,
       requirements: stage.limits.map(limit => requirement(farm, limit)),
       barred: stage.barred,
+      ruled_out: ruled_out(farm, stage),
     }),
     cost_unit: typical_price * total_feed,
     least_share: if farm.equipment.can_stall() { F64(least_blend) / 100.0 } else { none },
@@ -58,6 +64,20 @@ fn usable_ladders(farm: Farm) -> List<Ladder> {
   var ladders = ladder.all_for(farm)
   for at, edit each in ladders { each.step = farm.usable_step([at]).units }
   ladders
+}
+
+// If no ingredient has anything to spare on a limit, such as a max of 0, then nothing can make up
+// for one that misses it, so that's as good as barred.
+fn ruled_out(farm: Farm, stage: Stage) -> List<Size> {
+  var absent = copy stage.barred
+  loop {
+    left = List.filled_by(farm.ingredients.size, at => Size(at)).filter(at => not absent.has(at))
+    tight = stage.limits.first_where(limit => {
+      left.all(at => farm.spare(limit, at) <= 0) and left.any(at => farm.spare(limit, at) < 0)
+    }) else return absent
+
+    absent.append(left.filter(at => farm.spare(tight, at) < 0))
+  }
 }
 
 fn requirement(farm: Farm, limit: Limit) -> Requirement {
@@ -114,6 +134,14 @@ pub fn Model.strict_solver(self, shares: [F64], margin: F64 = 0.0) -> Solver {
   for stage, diet in @diets {
     miss = 2 * @prices.size + stage
     program.variables[miss].high = margin
+
+    // The limits imply this, but rounding errors can keep the solver from finding the few feeds
+    // that they leave.
+    for ingredient in diet.ruled_out {
+      if shares[stage] > 0.0 { program.narrow(ingredient, 0.0, 0.0) }
+      if shares[stage] < 1.0 { program.narrow(@prices.size + ingredient, 0.0, 0.0) }
+    }
+
     for needed in diet.requirements {
       edit constraint = program.constraints[row]
       if needed.wants_margin() { constraint.low += margin } else { constraint.weights[miss] = 0.0 }

@@ -1,3 +1,4 @@
+import random
 import ./exhaustive {
   least_cost, tiny_farm, tiny_farm_of_any_shape, tiny_farm_weighed_by_hand, with_least_share,
 }
@@ -121,4 +122,23 @@ test "a fixed dose that falls between two steps is blended from both silos" {
   )
   equipment = Equipment { batch: 250, step: 1, blend_step: 1 }
   expect kroner(cheapest_plan(Farm { ..farm, equipment })) == 15.93
+}
+
+test "a feed is found where the limits leave just one, however far apart the contents" (seed: u32) {
+  var rng = random.new(seed)
+  strong = List.filled_by(3, _ => rng.between(1, 99) * Int(10).pow(rng.between(2, 7)))
+  var rows: List<Text> = [
+    "p,1,0.1,1,1",
+    "q,2,0.1,0.02,0",
+    "r,1.1,{strong[0]},0,0",
+    "s,1.1,0.7,0.5,{strong[1]}",
+    "t,1.1,1.2,0.019,{strong[2]}",
+  ]
+  rng.shuffle(edit rows)
+  farm = farm_of(
+    "name,price,a,b,c\n{rows.join("\n")}",
+    "stage,early,late\nfeed,4,6\nmax a,,0.1\nmax b,,0.03\nmin c,0.02,\nmax c,,0",
+  )
+  equipment = Equipment { batch: 1000, step: 1, blend_step: 10 }
+  expect kroner(cheapest_plan(Farm { ..farm, equipment })) == 16.00
 }
