@@ -8,8 +8,9 @@ import ./rounding
 // Blends that the feeder can be set to, and the least that a plan with them could cost.
 pub data Setting { blends: List<Percent>, cost: F64 }
 
-// Starts from each mix's nearest setting, and keeps trying the neighbors of the cheapest one that
-// it hasn't yet visited. Returns all that it tried, cheapest first.
+// Starts from each mix's nearest setting and those that suit the fixed doses, and keeps trying the
+// neighbors of the cheapest one that it hasn't yet visited. Returns all that it tried, cheapest
+// first.
 pub fn settings_near(
   model: Model,
   mixes: [Mix],
@@ -22,6 +23,12 @@ pub fn settings_near(
   if mixes.min_by(mix => mix.cost) is some(best) {
     for shares in squeezed(best.shares) + nudged(best.shares, equipment.blend_step) {
       nearest.push(nearest_blends(shares, equipment))
+    }
+
+    for schedule in model.schedules {
+      for shares in schedule.all_shares(every_blend(equipment), best.fed(schedule.ingredient)) {
+        nearest.push(nearest_blends(shares, equipment))
+      }
     }
   }
 
@@ -88,13 +95,14 @@ fn nudged(shares: [F64], blend_step: Int) -> List<List<F64>> {
   [shares.map(share => share - reach), shares.map(share => share + reach)]
 }
 
-// Costs those of the candidates that haven't been seen before.
+// Costs those of the candidates that can give the fixed doses, and haven't been seen before.
 fn evaluate(
   model: Model,
   candidates: [List<Percent>],
   edit seen: Set<List<Percent>>,
 ) -> List<Setting> {
-  unseen = candidates.map(silo_a_first).filter(blends => seen.add(blends))
+  unseen = candidates.map(silo_a_first)
+    .filter(blends => model.schedules.all(schedule => schedule.allows(blends)) and seen.add(blends))
   parallel.map(unseen, blends => setting_of(model, blends)).filter_map(setting => setting)
 }
 

@@ -3,6 +3,7 @@
 import math
 import ./farm { Farm, Limit, Stage }
 import ./ladder { Ladder }
+import ./schedule { Schedule }
 import ./simplex { Constraint, Solver, Variable }
 
 // What it costs to miss a limit by its whole size, as a multiple of the dearest price, so that it's
@@ -31,6 +32,7 @@ pub data Model {
   prices: List<F64>,      // multiples of the typical price
   ladders: List<Ladder>,  // with only the steps that the other ingredients can make up for
   diets: List<Diet>,
+  schedules: List<Schedule>,
   cost_unit: F64,     // the kroner per piglet that a cost of 1 stands for
   least_share: F64?,  // the least that a running silo can be set to, if the feeder can stall
   holds: List<Hold> = [],
@@ -41,20 +43,29 @@ pub data Model {
 // fraction that it draws from silo A. The cost is per kilogram, and includes the penalties.
 pub data Mix { a: List<F64>, b: List<F64>, shares: List<F64>, cost: F64 }
 
+// The fraction of each stage's feed that's this ingredient.
+pub fn Mix.fed(self, ingredient: Size) -> List<F64> {
+  @shares.map(share => share * @a[ingredient] + (1.0 - share) * @b[ingredient])
+}
+
 pub fn Model.new(farm: Farm) -> Model {
   paid = farm.ingredients.map(ingredient => ingredient.price).filter(price => price > 0).sorted()
   typical_price = if paid.is_empty() { 1.0 } else { F64(paid[(paid.size - 1) / 2]) }
   total_feed = math.sum(farm.stages.map(stage => F64(stage.feed)))
+  ladders = usable_ladders(farm)
   least_blend = farm.equipment.blend_at_least(1)
   Model {
     prices: farm.ingredients.map(ingredient => F64(ingredient.price) / typical_price),
-    ladders: usable_ladders(farm),
+    ladders,
     diets: farm.stages.map(stage => Diet {
       portion: F64(stage.feed) / total_feed,
       requirements: stage.limits.map(limit => requirement(farm, limit)),
       barred: stage.barred,
       ruled_out: ruled_out(farm, stage),
     }),
+    schedules: List
+      .filled_by(ladders.size, at => Schedule.of(farm, at, ladders[at]))
+      .filter_map(found => found),
     cost_unit: typical_price * total_feed,
     least_share: if farm.equipment.can_stall() { F64(least_blend) / 100.0 } else { none },
   }

@@ -41,6 +41,13 @@ const full_effort = Effort {
   tries_uniform: true,
 }
 
+// Fixed doses that differ leave few settings, and those can be hard to round. Stages with the same
+// dose have the same blend, and one's min may be another's max.
+const passes_for_schedules = [
+  Pass { settings: 200, splits_per_ingredient: 100 },
+  Pass { settings: 8, splits_per_ingredient: 1000 },
+]
+
 // A rival is looked for several times for each unused ingredient.
 const rival_effort = Effort {
   starts: 8,
@@ -82,7 +89,9 @@ pub fn cheapest_plan(farm: Farm) -> Plan? {
   claim is_for(result, farm)
 
   model = Model(farm)
-  round_cheapest(farm, model, unrounded_mixes(farm, model), F64.infinity(), full_effort)
+  var effort = copy full_effort
+  if not model.schedules.is_empty() { effort.passes.extend(passes_for_schedules) }
+  round_cheapest(farm, model, unrounded_mixes(farm, model), F64.infinity(), effort)
 }
 
 spec fn is_for(found: Plan?, farm: Farm) -> Bool {
