@@ -3,6 +3,7 @@ import cli
 import io
 import ./advice { is_highest }
 import ./batch { Batch }
+import ./coarser
 import ./cost
 import ./diagnosis
 import ./farm { BlendStep, Equipment, Farm, LeastShare, Weight }
@@ -107,7 +108,7 @@ fn run(options: Options, equipment: Equipment) {
   }
 
   farm = read_farm(options, equipment)
-  plan = planner.cheapest_plan(farm) else {
+  plan = coarser.improve(farm, planner.cheapest_plan(farm)) else {
     lines = "{diagnosis.explain(farm)}\n{report.warnings(farm)}"
     fail Failure { exit: :no_plan, message: lines.trim_suffix("\n") }
   }

@@ -7,6 +7,7 @@ import random
 import sys
 from dataclasses import replace
 from fractions import Fraction
+from subprocess import CalledProcessError
 
 import farms
 from audit import audit
@@ -24,9 +25,19 @@ def with_doses(example, doses):
 
 
 def compare_with_coarser_feeder(example, doses):
+    """Returns whether --blend-step 5 got a plan."""
     print(example, doses, flush=True)
     farm = with_doses(example, doses)
-    compare({f"a blend step of {step}": audit(replace(farm, blend_step=step)) for step in (1, 5)})
+    try:
+        coarse = audit(replace(farm, blend_step=5))
+    except CalledProcessError as error:
+        assert error.returncode == 1  # No blends in steps of 5 may give the doses.
+        return False
+
+    fine = audit(farm)
+    assert fine.cost <= coarse.cost, (float(fine.cost), float(coarse.cost))
+    compare({"the default": fine, "--blend-step 5": coarse})
+    return True
 
 
 def falling_row(rng):
@@ -58,6 +69,9 @@ if __name__ == "__main__":
         assert audit(farm).cost <= farm.cost(feeds)
 
     # With weeks 1 and 4 on the same blend, calcium has to be exactly 7.5, which few recipes give.
-    compare_with_coarser_feeder(SECOND, ["1.75"] * 6 + ["0.05"])
-    for seed in range(int(sys.argv[1]) if sys.argv[1:] else 2):
-        compare_with_coarser_feeder([FIRST, SECOND][seed % 2], falling_row(random.Random(seed)))
+    for doses in ["1.75"] * 6 + ["0.05"], ["0.55"] + ["0.10"] * 6:
+        assert compare_with_coarser_feeder(SECOND, doses)
+
+    rows = [falling_row(random.Random(seed)) for seed in range(int(sys.argv[1]) if sys.argv[1:] else 2)]
+    compared = [compare_with_coarser_feeder([FIRST, SECOND][at % 2], row) for at, row in enumerate(rows)]
+    assert sum(compared) > len(rows) / 2
