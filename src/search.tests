@@ -142,3 +142,37 @@ test "a feed is found where the limits leave just one, however far apart the con
   equipment = Equipment { batch: 1000, step: 1, blend_step: 10 }
   expect kroner(cheapest_plan(Farm { ..farm, equipment })) == 16.00
 }
+
+const large_leasts: List<Text> = [
+  "wheat,1.30,,50,,1.16,100,0.4",
+  "barley,1.73,,50,,1.05,95,0.5",
+  "soybean meal,3.54,,50,,0.94,460,3.4",
+  "fava beans,1.94,,50,,0.89,250,1.2",
+  "fish meal,10.32,25,,,1.15,700,32",
+  "vegetable oil,11.37,,,40,3.80,0,0",
+  "limestone,0.79,0.1,,,0,0,380",
+  "premix,21.79,0.1,,,0,0,200",
+]
+
+test "leasts of half a batch don't hide a cheap plan, in either order" {
+  rows = each(large_leasts, large_leasts.reversed())
+  farm = farm_of(
+    "ingredient,price,step kg,least kg,most kg,energy,protein,calcium\n{rows.join("\n")}",
+    """
+      stage,week 2,week 3,week 5
+      feed,2.6,4.0,7.2
+      min energy,1.15,1.13,1.10
+      min protein,170,170,170
+      max protein,185,188,192
+      min calcium,6.5,7.0,7.5
+      max calcium,7.5,8.5,9.0
+      min% barley,20,20,20
+      min% premix,0.4,0.4,0.4
+      max% premix,1,1,1
+      max% vegetable oil,4,4,4
+      max% soybean meal,9,14,21
+      """,
+  )
+  equipment = Equipment { batch: 100, step: 1, blend_step: 1 }
+  expect kroner(cheapest_plan(Farm { ..farm, equipment })) is some(found) and found <= 38.34
+}
