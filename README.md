@@ -59,7 +59,7 @@ If `min%` and `max%` fix a dose, make it a whole number of weighing steps, or le
 ## How it works
 A farm is **small** if its sheet has at most 3 ingredients and a batch has at most 60 weighing steps, or at most 4 and 20, or at most 5 and 12. Those steps are counted in the largest weight that divides `--step` and every `step kg`. It may have any stages and blend step. On a small farm every pair of recipes is tried, so the plan is the cheapest there is, "no plan" means that none exists, and each quote is the highest that it can be.
 
-Any other farm gets the best plan that a search finds. From many starts, it alternates a linear program for the recipes with one for the blends. If a silo gives less than the least share, it tries both shutting it off and raising it, while the other blends follow. It rounds the potent ingredients, such as amino acids, in the same way, one at a time. Branch and bound then turns the best results into weights that are allowed: it first decides whether to use each ingredient that has a least, and then rounds from the coarsest steps to the finest. If a farm has few ingredients and few possible blends, every blend is tried. Fixed doses that differ from stage to stage leave only a few blends, so those are worked out exactly. Such a farm is also planned with `--blend-step 5`, unless you gave another step, and gets the cheaper plan. That search only proposes: [src/plan.stet](src/plan.stet) accepts or refuses each plan in exact arithmetic. An unused ingredient is priced by planning again with its price lowered.
+Any other farm gets the best plan that a search finds. From many starts, it alternates a linear program for the recipes with one for the blends. If a silo gives less than the least share, it tries both shutting it off and raising it, while the other blends follow. It rounds the potent ingredients, such as amino acids, in the same way, one at a time. Branch and bound then turns the best results into weights that are allowed: it first decides whether to use each ingredient that has a least, and then rounds from the coarsest steps to the finest. If a farm has few ingredients and few possible blends, every blend is tried. Fixed doses that differ from stage to stage leave only a few blends, so those are worked out exactly. Such a farm is also planned with `--blend-step 5`, unless you gave another step, and gets the cheaper plan. If some least is a tenth of a batch or more, a second search first decides which ingredients each silo has, and finds blends for each choice. That search only proposes: [src/plan.stet](src/plan.stet) accepts or refuses each plan in exact arithmetic. An unused ingredient is priced by planning again with its price lowered.
 
 The search can miss a cheaper plan, or the only one, most of all with coarse steps, large leasts, a large least share or very narrow limits. For the same reason, an ingredient may pay at a higher price than the one quoted, even if that's "not even free". On four cores the example takes about 7 seconds, or 10 to 20 with steps of 2 kg in 500, and the second example about 10. A small farm usually takes under a second. 40 ingredients with narrow limits on 20 nutrients in 10 stages take about a minute.
 

@@ -101,7 +101,9 @@ fn evaluate(
   candidates: [List<Percent>],
   edit seen: Set<List<Percent>>,
 ) -> List<Setting> {
-  unseen = candidates.map(silo_a_first)
+  // A hold is on one silo, so then the two can't be swapped.
+  unseen = candidates
+    .map(blends => if model.holds.is_empty() { silo_a_first(blends) } else { blends })
     .filter(blends => model.schedules.all(schedule => schedule.allows(blends)) and seen.add(blends))
   parallel.map(unseen, blends => setting_of(model, blends)).filter_map(setting => setting)
 }

@@ -7,6 +7,7 @@ import ./cost
 import ./dosing { Beam }
 import ./farm { Farm, Price }
 import ./feeder
+import ./leasts
 import ./model { Mix, Model }
 import ./plan { Percent, Plan }
 import ./rounding { just_below, to_shares }
@@ -21,6 +22,7 @@ data Effort {
   passes: List<Pass>,
   sweep: Int = 1_000_000,       // the most work that's spent on rounding every setting
   tries_uniform: Bool = false,  // whether each blend is tried for all the stages at once
+  tries_leasts: Bool = false,   // whether large leasts get a search of their own
 }
 
 // One pass of rounding over the most promising settings.
@@ -39,6 +41,7 @@ const full_effort = Effort {
     Pass { settings: 4, splits_per_ingredient: 400 },
   ],
   tries_uniform: true,
+  tries_leasts: true,
 }
 
 // Fixed doses that differ leave few settings, and those can be hard to round. Stages with the same
@@ -79,6 +82,10 @@ const adjusting_splits_per_ingredient = 30
 
 const first_splits_per_ingredient = 30
 const sweeping_splits_per_ingredient = 100
+
+// Where leasts are large, this many choices of ingredients each get this pass.
+const choices_of_leasts = 16
+const pass_for_leasts = Pass { settings: 128, splits_per_ingredient: 10 }
 
 // This many settings are rounded at once, and then the cutoff is lowered.
 const wave_size = 8
@@ -191,6 +198,10 @@ fn round_cheapest(
     best.try_rounding(farm, model, all, sweeping_splits_per_ingredient)
   }
 
+  if effort.tries_leasts and mixes.min_by(mix => mix.cost) is some(cheapest) {
+    best.try_leasts(farm, model, cheapest, effort.visits)
+  }
+
   best.plan
 }
 
@@ -236,6 +247,21 @@ fn Best.try_rounding(
         @is_adjusted = false
       }
     }
+  }
+}
+
+// Rounds the settings near each of the cheapest ways to meet the large leasts.
+fn Best.try_leasts(edit self, farm: Farm, model: Model, start: Mix, visits: Int) {
+  claim if is_for(old @plan, farm) { is_for(@plan, farm) }
+
+  for choice in leasts.choices(model, start, @cutoff).first_items(choices_of_leasts) {
+    if choice.mix.cost >= @cutoff { break }
+    settings = feeder.settings_near(choice.held(model), [choice.mix], farm.equipment, visits)
+    chosen = settings.first_items(pass_for_leasts.settings)
+      .filter(setting => setting.cost < @cutoff)
+      .map(setting => feeder.silo_a_first(setting.blends))
+    @try_rounding(farm, model, chosen, pass_for_leasts.splits_per_ingredient)
+    @adjust_blends(farm, model)
   }
 }
 
