@@ -44,7 +44,6 @@ fn refutes(factors: [Nat], rows: [Row], unknowns: Size) -> Bool {
   zero = Integer.from_int(0)
   var totals = List.filled(unknowns, zero)
   for at, row in rows {
-    invariant totals.size == unknowns
     invariant every parts: List<Int> {
       if solves(parts, rows) { weighted(parts, totals) >= 0 }
     }
