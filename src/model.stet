@@ -126,9 +126,13 @@ pub fn Model.most_potent_first(self) -> List<Size> {
   List.filled_by(potency.size, at => Size(at)).sorted_by(at => -potency[at])
 }
 
-// The cheapest recipes for these shares. There are none if the bars and mosts leave a silo short.
+// The cheapest recipes for these shares. There are none if the bars and mosts leave a silo short,
+// or if a silo is held to something that they bar from it.
 pub fn Model.best_recipes(self, shares: [F64]) -> Mix? {
-  var solver = @recipe_program(shares).solver()
+  program = @recipe_program(shares)
+  if program.variables.any(variable => variable.low > variable.high) { return none }
+
+  var solver = program.solver()
   if solver.solve() is not :optimal { return none }
   Mix {
     a: List.filled_by(@prices.size, at => solver.value(at)),

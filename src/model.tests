@@ -11,6 +11,11 @@ test "drawing a little from a silo bars an ingredient from it" {
   expect mix.a[1] == 0.0 and mix.b[1] == 0.0
 }
 
+test "a silo that's held to an ingredient can't feed a stage that bars it" {
+  model = Model { ..Model(small_farm()), holds: [Hold { variable: 1, low: 0.5, high: 1.0 }] }
+  expect model.best_recipes([0.5, 0.5]) is none and model.best_recipes([0.0, 0.5]) is not none
+}
+
 test "a share moves toward the cheaper silo, unless that holds what the stage bars" {
   model = Model(small_farm())
   mix = Mix { a: [0.75, 0.0, 0.25, 0.0], b: [0.8, 0.2, 0.0, 0.0], shares: [1.0, 0.5], cost: 0.0 }
