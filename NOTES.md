@@ -26,7 +26,7 @@ None.
 - An ingredient's step is its `step kg`, or else `--step`. A recipe has none of it, or a whole number of those steps from its `least kg` to its `most kg`. That goes for each silo's batch, and not for the blends. An ingredient that no weight suits is left out, and is quoted as "not even free".
 - To decide whether a farm is small, the batch's steps are counted in the largest weight that divides `--step` and every `step kg`. Ingredients that no weight suits count too.
 - On a mixing sheet, ingredients with a `step kg` come last, in the sheet's order, marked `by hand`, and the readings leave them out. All weights get the most decimals that `--step` or any `step kg` needs, even an unused ingredient's.
-- If an ingredient's `min%` equals its `max%` in some stages, and those doses differ, the default blend step gets a plan whenever `--blend-step 5` does, and never a dearer one. A bar counts as a dose of 0. Such a farm is planned twice, which takes about twice as long.
+- If an ingredient's `min%` equals its `max%` in some stages, and those doses differ, the default blend step gets a plan whenever `--blend-step 5` does, and never a dearer one. A bar counts as a dose of 0. At that step, a farm that isn't small is planned twice.
 - A dose falls between two steps if a stage has both a `min%` and a `max%` for an ingredient, the min is no greater than the max, and none of its weights gives a percentage in that range, ends included, but one gives more. Its weights are those up to one batch that its step, least and most allow, 0 included. A limit on a nutrient is never a dose.
 - Each ingredient with such a dose gets one warning, which names its first such stage, whether or not the plan is dearer for it. The warnings are in the order of the ingredients' sheet. They follow a blank line at the end of the report, or of the explanation if there's no plan, and change neither the plan nor the exit code.
 - A warning suggests the nearest percentages below and above the range that those weights give, with two decimals, the lower rounded down and the upper rounded up. They have decimal points, like the rest of the report, so a sheet with semicolons needs them typed with commas.

@@ -61,7 +61,7 @@ A farm is **small** if its sheet has at most 3 ingredients and a batch has at mo
 
 Any other farm gets the best plan that a search finds. From many starts, it alternates a linear program for the recipes with one for the blends. If a silo gives less than the least share, it tries both shutting it off and raising it, while the other blends follow. It rounds the potent ingredients, such as amino acids, in the same way, one at a time. Branch and bound then turns the best results into weights that are allowed: it first decides whether to use each ingredient that has a least, and then rounds from the coarsest steps to the finest. If a farm has few ingredients and few possible blends, every blend is tried. Fixed doses that differ from stage to stage leave only a few blends, so those are worked out exactly. Such a farm is also planned with `--blend-step 5`, unless you gave another step, and gets the cheaper plan. If some least is a tenth of a batch or more, a second search first decides which ingredients each silo has, and finds blends for each choice. That search only proposes: [src/plan.stet](src/plan.stet) accepts or refuses each plan in exact arithmetic. An unused ingredient is priced by planning again with its price lowered.
 
-The search can miss a cheaper plan, or the only one, most of all with coarse steps, large leasts, a large least share or very narrow limits. For the same reason, an ingredient may pay at a higher price than the one quoted, even if that's "not even free". On four cores the example takes about 7 seconds, or 10 to 20 with steps of 2 kg in 500, and the second example about 10. A small farm usually takes under a second. 40 ingredients with narrow limits on 20 nutrients in 10 stages take about a minute.
+The search can miss a cheaper plan, or the only one, most of all with coarse steps, large leasts, a large least share, very narrow limits, or doses that are fixed in only some stages. For the same reason, an ingredient may pay at a higher price than the one quoted, even if that's "not even free". On four cores the example takes about 7 seconds, or 10 to 20 with steps of 2 kg in 500, and the second example about 10. Fixed doses that differ between stages about double that. A small farm usually takes under a second. 40 ingredients with narrow limits on 20 nutrients in 10 stages take about a minute.
 
 ## What you can rely on
 ### Proved
@@ -86,6 +86,11 @@ Of the list of warnings about doses:
 - It has just the ingredients with a dose that falls between two steps, once each, in the sheet's order and with the first such stage.
 - With either suggested figure, some weight that the ingredient may have gives a dose in that stage's range. With a hundredth less of a change, none would. That doesn't show that the other ingredients can make up the batch, or that there's a plan.
 
+Of "no mix of the ingredients can meet these limits":
+- For each stage that's named, no mixture keeps the limits, bars and mosts that are picked out for its line, however finely it's weighed. That's **checked on every run,** in exact arithmetic, and the program would stop if the check failed.
+
+Of the ingredients' sheet: no heading that's recognized as close to a weighing column becomes a nutrient. Recognizing one is only tested, on drawn spellings.
+
 Of the stages' sheet, once it's split into cells: every column becomes a stage, and every limit or bar that a cell under the headings is understood to ask for is put on that stage. Only a blank cell or a `no` asks for nothing.
 
 The weights, blends, limits, bars and quotes are **checked on every run.** What's proved is that those checks can't be skipped, and that they pass a plan if and only if it keeps the rules. The search drops any plan that fails them. If a quote or a small farm's plan failed them, the program would stop without a report. It isn't proved that this never happens, or that the program always finishes.
@@ -96,6 +101,7 @@ The weights, blends, limits, bars and quotes are **checked on every run.** What'
 - **The warnings about steps.** test/audit.py works them out by itself, and no recipe of a tiny farm gets round one about a single ingredient. test/shared_steps.py draws farms for those about a shared step.
 - **Which farms count as small.** test/small.py plans farms up to the largest of each size by itself, with and without steps, leasts, mosts and a least share, and the program has to match it exactly.
 - **That the search finds a plan, a cheap one, and the highest quotes, on farms that aren't small.** When it's run on tiny farms of many shapes, with up to four stages and blend steps of 10 or more, it matches trying every possibility. test/hidden.py hides plans in farms with ingredients that look alike, many bars, prices far apart, a fixed dose, a least share, or steps, leasts and mosts. test/weighed.py holds the second example under 99 kr, and test/trickle.py holds what a least share of 10 adds to either example, in batches of 2000 kg, under 0.20 kr. Larger farms have no known optimum, so test/compare.py, test/weighed.py, test/trickle.py and slow/compare.sh set runs with other prices, steps, least shares and row orders side by side. On those farms no run's plan beats another's by more than 0.5%, at that one's prices or just above one of its quotes.
-- **Explaining a failure.**
+- **Falling doses and large leasts.** test/falling.py hides plans in farms whose fixed doses differ from stage to stage. On the examples it checks that `--blend-step 5` never gets a cheaper plan, and slow/falling.sh does so for more rows. test/leasts.py cuts farms from the second example, with leasts of up to half a batch, and neither reversing their ingredients nor barring an unused one saves more than 0.5%.
+- **Explaining a failure:** the wording, that every impossible stage is named, that its line has nothing to spare, and which explanation is given if no stage is impossible.
 
 To run a script in slow/, set PROGRAM to the built program's path.
