@@ -8,8 +8,8 @@ import ./rounding
 // Blends that the feeder can be set to, and the least that a plan with them could cost.
 pub data Setting { blends: List<Percent>, cost: F64 }
 
-// Starts from each mix's nearest setting and those that suit the fixed doses, and keeps trying the
-// neighbors of the cheapest one that it hasn't yet visited. Returns all that it tried, cheapest
+// Starts from each mix's nearest setting, and keeps trying the neighbors of the cheapest one that
+// it hasn't yet visited. Returns all that it tried and that can give the fixed doses, cheapest
 // first.
 pub fn settings_near(
   model: Model,
@@ -17,22 +17,34 @@ pub fn settings_near(
   equipment: Equipment,
   visits: Int,
 ) -> List<Setting> {
-  var seen = Set<List<Percent>>(), visited = List<Setting>()
-  var nearest = List<List<Percent>>()
-  for mix in mixes { nearest.push(nearest_blends(mix.shares, equipment)) }
-  if mixes.min_by(mix => mix.cost) is some(best) {
-    for shares in squeezed(best.shares) + nudged(best.shares, equipment.blend_step) {
-      nearest.push(nearest_blends(shares, equipment))
-    }
+  best = mixes.min_by(mix => mix.cost) else return []
+  var nearest = mixes.map(mix => nearest_blends(mix.shares, equipment))
+  for shares in squeezed(best.shares) + nudged(best.shares, equipment.blend_step) {
+    nearest.push(nearest_blends(shares, equipment))
+  }
 
-    for schedule in model.schedules {
-      for shares in schedule.all_shares(every_blend(equipment), best.fed(schedule.ingredient)) {
-        nearest.push(nearest_blends(shares, equipment))
-      }
+  // The way to a setting that gives the fixed doses may lead through some that don't.
+  near = explore(Model { ..model, schedules: [] }, nearest, equipment, visits)
+  if model.schedules.is_empty() { return near }
+
+  var dosed = near.map(setting => setting.blends)
+  for schedule in model.schedules {
+    for shares in schedule.all_shares(every_blend(equipment), best.fed(schedule.ingredient)) {
+      dosed.push(nearest_blends(shares, equipment))
     }
   }
 
-  var waiting = evaluate(model, nearest, edit seen)
+  explore(model, dosed, equipment, visits)
+}
+
+fn explore(
+  model: Model,
+  starts: [List<Percent>],
+  equipment: Equipment,
+  visits: Int,
+) -> List<Setting> {
+  var seen = Set<List<Percent>>(), visited = List<Setting>()
+  var waiting = evaluate(model, starts, edit seen)
   for _ in 0..visits {
     cheapest = waiting.find_min_by(setting => setting.cost) else break
     next = waiting.remove(cheapest)

@@ -63,7 +63,8 @@ if __name__ == "__main__":
         cost = audit(with_doses(SECOND, row.split(","))).cost
         assert cost < Fraction(most), (row, float(cost))
 
-    for seed in range(40):
+    # The last four are only reached by way of blends that can't give the doses.
+    for seed in *range(40), 198, 271, 859, 924:
         print("hidden doses", seed, flush=True)
         farm, feeds = with_hidden_doses(random.Random(seed))
         assert audit(farm).cost <= farm.cost(feeds)
