@@ -35,7 +35,7 @@ A heading that only comes close, such as `most (kg)` or `Max_kg`, is refused. Th
 
 What's weighed by hand comes last on a mixing sheet, and isn't counted in what the scale reads. An ingredient that no weight suits is left out. The other ingredients have to make up the batch, so a step of 0.5 kg is no use if all the rest come in 2.5 kg. The report then ends with a warning that gives the steps that can be used.
 
-Two or more ingredients with the same `step kg` can make up for each other, but their total has to suit the rest of the sheet. If selenite and iodate are weighed in grams, and all else in 100 g or more, the two must add up to a multiple of 0.1 kg. You're warned of that if the multiple is more than their step, and that much of any one of them in a batch would by itself put some stage over a `max` or `max%`. Bars don't count, nor does just reaching a limit. Giving a cheap ingredient, such as limestone, the same step mends it. Differing steps aren't grouped, so there's no such warning for one ingredient in steps of 1 g and another in steps of 2 g.
+Two or more ingredients with the same `step kg` can make up for each other, but their total has to suit the rest of the sheet. If selenite and iodate are weighed in grams, and all else in 100 g or more, the two must add up to a multiple of 0.1 kg. You're warned of that if they aren't the whole sheet, the multiple is more than their step, and that much of any one of them in a batch would by itself put some stage over a `max` or `max%`. Bars don't count, nor does just reaching a limit. Giving a cheap ingredient, such as limestone, the same step mends it. Differing steps aren't grouped, so there's no such warning for one ingredient in steps of 1 g and another in steps of 2 g.
 
 The stages have a column each. A blank cell sets no limit.
 
@@ -59,7 +59,7 @@ If `min%` and `max%` fix a dose, make it a whole number of weighing steps, or le
 ## How it works
 A farm is **small** if its sheet has at most 3 ingredients and a batch has at most 60 weighing steps, or at most 4 and 20, or at most 5 and 12. Those steps are counted in the largest weight that divides `--step` and every `step kg`. It may have any stages and blend step. On a small farm every pair of recipes is tried, so the plan is the cheapest there is, "no plan" means that none exists, and each quote is the highest that it can be.
 
-Any other farm gets the best plan that a search finds. From many starts, it alternates a linear program for the recipes with one for the blends. If a silo gives less than the least share, it tries both shutting it off and raising it, while the other blends follow. It rounds the potent ingredients, such as amino acids, in the same way, one at a time. Branch and bound then turns the best results into weights that are allowed: it first decides whether to use each ingredient that has a least, and then rounds from the coarsest steps to the finest. If a farm has few ingredients and few possible blends, every blend is tried. Fixed doses that differ from stage to stage leave only a few blends, so those are worked out exactly. Such a farm is also planned with `--blend-step 5`, unless you gave another step, and gets the cheaper plan. If some least is a tenth of a batch or more, a second search first decides which ingredients each silo has, and finds blends for each choice. That search only proposes: [src/plan.stet](src/plan.stet) accepts or refuses each plan in exact arithmetic. An unused ingredient is priced by planning again with its price lowered.
+Any other farm gets the best plan that a search finds. From many starts, it alternates a linear program for the recipes with one for the blends. If a silo gives less than the least share, it tries both shutting it off and raising it, while the other blends follow. It rounds the potent ingredients, such as amino acids, in the same way, one at a time. Branch and bound then turns the best results into weights that are allowed: it first decides whether to use each ingredient that has a least, and then rounds from the coarsest steps to the finest. If a farm has few ingredients and few possible blends, every blend is tried. Fixed doses that differ from stage to stage leave only a few blends, so those are worked out exactly. Such a farm is also planned with `--blend-step 5`, unless you gave another step, and gets the cheaper plan. If some least is a tenth of a batch or more, a second search first decides which ingredients each silo has, and finds blends for each choice. All of that only proposes: [src/plan.stet](src/plan.stet) accepts or refuses each plan in exact arithmetic. An unused ingredient is priced by planning again with its price lowered.
 
 The search can miss a cheaper plan, or the only one, most of all with coarse steps, large leasts, a large least share, very narrow limits, or doses that are fixed in only some stages. For the same reason, an ingredient may pay at a higher price than the one quoted, even if that's "not even free". On four cores the example takes about 7 seconds, or 10 to 20 with steps of 2 kg in 500, and the second example about 10. Fixed doses that differ between stages about double that. A small farm usually takes under a second. 40 ingredients with narrow limits on 20 nutrients in 10 stages take about a minute.
 
