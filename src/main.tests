@@ -497,3 +497,84 @@ test "contents that are far apart don't make a stage impossible" with scenarios 
       == refusal(1, message)
   })
 }
+
+const one_feed: Str = embed "../test/reports/one_feed.txt"
+
+test "one feed may suit every stage" with scenarios {
+  needs = "stage,early,late\nfeed,2,10\nmin protein,160,155\nmax protein,165,165\n"
+  with_tool(() => {
+    expect run_on(barley_and_soy, needs, "--batch 100 --step 10 --blend-step 100")
+      == CommandResult { stdout: one_feed }
+  })
+}
+
+const falling_dose: Str = embed "../test/reports/falling_dose.txt"
+
+test "a fixed dose may fall from stage to stage, on a farm that isn't small" with scenarios {
+  listed = "ingredient,price,protein\nbarley,1.5,100\npremix,18,0\n"
+  needs = "stage,early,middle,late\nfeed,2,5,10\nmin% premix,9,6.13,2\nmax% premix,9,6.13,2\n"
+  with_tool(() => {
+    expect run_on(listed, needs, "--batch 100 --step 1") == CommandResult { stdout: falling_dose }
+  })
+}
+
+const large_leasts: Str = embed "../test/reports/large_leasts.txt"
+
+test "each least may be half a batch, on a farm that isn't small" with scenarios {
+  listed = "ingredient,price,protein,least kg\nbarley,1.5,100,50\nsoy,3.1,450,50\npeas,2.4,220,50\n"
+  needs = "stage,early,middle,late\nfeed,2,5,10\nmin protein,230,191,163\n"
+  with_tool(() => {
+    expect run_on(listed, needs, "--batch 100 --step 1") == CommandResult { stdout: large_leasts }
+  })
+}
+
+const negative_contents: Str = embed "../test/reports/negative_contents.txt"
+
+test "a Danish spreadsheet may have negative contents and limits" with scenarios {
+  listed = "\u{feff}ingredient;price;protein;balance\r\n"
+    + "barley;1,5;100;20,5\r\nsoy;3,1;450;480\r\nacid salt;6,125;0;-9000\r\n"
+  needs = "\u{feff}stage;early;late\r\n"
+    + "feed;2,5;10\r\nmin protein;200;160\r\nmax balance;-150,125;90\r\n"
+  with_tool(() => {
+    expect run_on(listed, needs, "--batch 500 --step 10")
+      == CommandResult { stdout: negative_contents }
+  })
+}
+
+test "stages that would take a third silo are told to ease their limits" with scenarios {
+  listed = "ingredient,price\nbarley,1\nsoy,3\nfish,9\n"
+  needs = "stage,early,middle,late\nfeed,2,5,10\nmin% fish,80,,\nmin% soy,,80,\nmin% barley,,,80\n"
+  message = "each stage could have a feed of its own, but no two feeds were found whose blends "
+    + "suit them all. Try wider limits or fewer bars"
+  with_tool(() => {
+    expect run_on(listed, needs, "--batch 100 --step 5") == refusal(1, message)
+  })
+}
+
+test "a bar that makes a stage impossible is named" with scenarios {
+  needs = "stage,early,late\nfeed,2,10\nmin protein,200,160\nmax protein,220,\nbar soy,yes,\n"
+  message = "no mix of the ingredients can meet these limits:\n  early: min protein 200, bar soy"
+  with_tool(() => {
+    expect run_on(barley_and_soy, needs, "--batch 100 --step 5") == refusal(1, message)
+  })
+}
+
+test "a least share that's in the way is named" with scenarios {
+  needs = "stage,early,middle,late\nfeed,2,5,10\nmin% soy,100,10,\nmax% soy,,10,0\n"
+  message = "two feeds can meet the limits, but none were found that still do after rounding. "
+    + "Try a smaller --step or --blend-step, a larger --batch, or wider limits, "
+    + "or lower --least-share"
+  with_tool(() => {
+    expect run_on(barley_and_soy, needs, "--batch 100 --step 5 --least-share 11")
+      == refusal(1, message)
+  })
+}
+
+test "a point in a sheet with semicolons is refused" with scenarios {
+  needs = "stage;early;late\nfeed;2;10\nmin protein;200.000;160\n"
+  message = "stages.csv, line 3: min protein, early: \"200.000\" has a point, "
+    + "but a file with semicolons has decimal commas"
+  with_tool(() => {
+    expect run_on(barley_and_soy, needs, "--batch 100 --step 5") == refusal(2, message)
+  })
+}
