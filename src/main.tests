@@ -1,12 +1,22 @@
-// These tests run the real main on a simulated machine.
+// These tests run the real main on a simulated machine. Those in main_no_plan.tests and
+// main_warnings.tests share the helpers and sheets here.
 import server/scenarios { CommandResult, run_command, start_command, write_file }
 import ./farm { Kg }
 
 const ingredients = "ingredient,price,protein\nbarley,1,100\nsoy,4,400\nfish,11,500\npeas,4,200\n"
-const stages = "stage,early,late\nfeed,2,10\nmin protein,200,160\nmax% fish,30,\nbar soy,yes,\n"
-const usual = "in.csv stages.csv --batch 100 --step 2.5 --blend-step 10"
+pub const stages = "stage,early,late\nfeed,2,10\nmin protein,200,160\nmax% fish,30,\nbar soy,yes,\n"
+pub const usual = "in.csv stages.csv --batch 100 --step 2.5 --blend-step 10"
+pub const small_plan: Str = embed "../test/small_plan.txt"
 
-fn with_tool(scene: fn()) {
+pub const barley_and_soy = "ingredient,price,protein\nbarley,1,100\nsoy,4,400\n"
+pub const with_premix = "ingredient,price,protein\nbarley,1.5,100\nsoy,3.1,460\npremix,18,0\n"
+pub const needing_protein = "stage,early,late\nfeed,2,10\nmin protein,200,120\n"
+
+pub fn needing_premix(most: Int) -> Text {
+  "stage,early,late\nfeed,4,16\nmin protein,220,165\nmin% premix,4,4\nmax% premix,{most},{most}\n"
+}
+
+pub fn with_tool(scene: fn()) {
   scenarios.run(
     main,
     autostart: false,
@@ -15,11 +25,16 @@ fn with_tool(scene: fn()) {
   )
 }
 
-fn refusal(exit_code: u8, message: Str) -> CommandResult {
-  CommandResult { exit_code, stderr: "piglet-feed: {message}\n" }
+// Runs the tool on these sheets, in place of the usual ones.
+pub fn run_on(listed: Str, needs: Str, options: Str) -> CommandResult {
+  write_file("in.csv", listed)
+  write_file("stages.csv", needs)
+  run_command("in.csv stages.csv {options}")
 }
 
-const small_plan: Str = embed "../test/small_plan.txt"
+pub fn refusal(exit_code: u8, message: Str) -> CommandResult {
+  CommandResult { exit_code, stderr: "piglet-feed: {message}\n" }
+}
 
 test "prints the plan that was worked out by hand" with scenarios {
   with_tool(() => {
@@ -39,14 +54,6 @@ test "a level is shown to as many places as its limit" with scenarios {
     write_file("in.csv", "navn;price;selen\nbyg;1,5;0,3541")
     write_file("stages.csv", "fase;uge 1\nfeed;1\nmin selen;0,354")
     expect run_command(usual).stdout.contains("selen  0.354\n")
-  })
-}
-
-test "nothing is printed if there's no plan" with scenarios {
-  with_tool(() => {
-    write_file("stages.csv", "stage,a\nfeed,1\nmin protein,501")
-    expect run_command(usual)
-      == refusal(1, "no mix of the ingredients can meet these limits:\n  a: min protein 501")
   })
 }
 
@@ -79,13 +86,6 @@ test "lost output is reported" with scenarios {
     process.close_output()
     expect process.wait_for_exit(1m) == 3
   })
-}
-
-// Runs the tool on these sheets, in place of the usual ones.
-fn run_on(listed: Str, needs: Str, options: Str) -> CommandResult {
-  write_file("in.csv", listed)
-  write_file("stages.csv", needs)
-  run_command("in.csv stages.csv {options}")
 }
 
 const twenty_steps: Str = embed "../test/reports/twenty_steps.txt"
@@ -149,12 +149,6 @@ test "a farm that mixes whole sacks gets the highest quote" with scenarios {
   })
 }
 
-const with_premix = "ingredient,price,protein\nbarley,1.5,100\nsoy,3.1,460\npremix,18,0\n"
-
-fn needing_premix(most: Int) -> Text {
-  "stage,early,late\nfeed,4,16\nmin protein,220,165\nmin% premix,4,4\nmax% premix,{most},{most}\n"
-}
-
 test "a batch of 2.000 isn't taken for 2 kg" with scenarios {
   // With the second step, 2 kg isn't a whole number of steps, but that's not the farmer's mistake.
   options = each("--batch 2.000 --step 0.5", "--step 25 --batch=2.000")
@@ -202,53 +196,6 @@ test "a step may have three decimals" with scenarios {
   })
 }
 
-const fixed_dose: Str = embed "../test/reports/fixed_dose.txt"
-
-test "the report ends with a warning of a dose between two steps" with scenarios {
-  with_tool(() => {
-    expect run_on(with_premix, needing_premix(4), "--batch 300 --step 10")
-      == CommandResult { stdout: fixed_dose }
-  })
-}
-
-const dose_on_a_step: Str = embed "../test/reports/dose_on_a_step.txt"
-
-test "there's no warning if whole steps give one end of the range" with scenarios {
-  with_tool(() => {
-    expect run_on(with_premix, needing_premix(5), "--batch 0.600 --step 0.01")
-      == CommandResult { stdout: dose_on_a_step }
-  })
-}
-
-test "the warnings follow the explanation if there's no plan" with scenarios {
-  message = "two feeds can meet the limits, but none were found that still do after rounding. "
-    + "Try a smaller --step or --blend-step, a larger --batch, or wider limits\n\n"
-    + "Warning: the dose of premix in early falls between two weighing steps, which can cost a lot. "
-    + "Lower min% to 3.33 or raise max% to 6.67."
-  with_tool(() => {
-    expect run_on(with_premix, needing_premix(4), "--batch 300 --step 10 --blend-step 100")
-      == refusal(1, message)
-  })
-}
-
-const two_doses: Str = embed "../test/reports/two_doses.txt"
-
-test "each ingredient is warned of once, in the order of its sheet" with scenarios {
-  listed = "ingredient,price,protein\nbarley,1.5,100\nsoy,3.1,460\nwhey,8.2,125\npremix,18,0\n"
-  needs = """
-    stage,early,middle,late
-    feed,4,10,16
-    min protein,215,190,170
-    min% premix,,2,2
-    max% premix,8,4,4.5
-    min% whey,13,5,
-    max% whey,14,10,
-    """
-  with_tool(() => {
-    expect run_on(listed, needs, "--batch 450 --step 25") == CommandResult { stdout: two_doses }
-  })
-}
-
 const least_and_most: Str = embed "../test/reports/least_and_most.txt"
 
 test "the plan and its quotes keep to each least and most" with scenarios {
@@ -265,8 +212,6 @@ test "the plan and its quotes keep to each least and most" with scenarios {
       == CommandResult { stdout: least_and_most }
   })
 }
-
-const needing_protein = "stage,early,late\nfeed,2,10\nmin protein,200,120\n"
 
 test "a least above its most is refused" with scenarios {
   listed = "ingredient,price,protein,least kg,most kg\nbarley,1,100,,\nsoy,4,400,50,40\n"
@@ -311,62 +256,6 @@ test "weights get the most decimals that any step needs, used or not" with scena
   })
 }
 
-const dose_below_least: Str = embed "../test/reports/dose_below_least.txt"
-
-test "a dose below the least is warned of, and what no weight suits is left out" with scenarios {
-  listed = """
-    ingredient,price,protein,step kg,least kg,most kg
-    barley,1.5,100,,,
-    soy,3.1,450,,,
-    fish,11,700,,30,
-    whey,2,300,20,25,35
-    """
-  needs = "stage,early,late\nfeed,2,10\nmin protein,275,160\nmin% fish,12.7,\nmax% fish,14,\n"
-  with_tool(() => {
-    expect run_on(listed, needs, "--batch 200 --step 10")
-      == CommandResult { stdout: dose_below_least }
-  })
-}
-
-const whey_in_sacks: Str = embed "../test/reports/whey_in_sacks.txt"
-
-test "a step that the other ingredients can't make up for is warned of" with scenarios {
-  listed = """
-    ingredient,price,protein,lactose,step kg
-    whey,8.20,125,700,25
-    barley,1.51,95,0,
-    soy,3.05,460,0,
-    """
-  needs = "stage,early,middle,late\nfeed,3,8,15\nmin protein,190,180,165\nmin lactose,110,40,\n"
-  with_tool(() => {
-    expect run_on(listed, needs, "--batch 280 --step 10") == CommandResult { stdout: whey_in_sacks }
-  })
-}
-
-const both_warnings: Str = embed "../test/reports/both_warnings.txt"
-
-test "warnings of steps follow those of doses, with or without a plan" with scenarios {
-  listed = "ingredient,price,protein,step kg\nbarley,1.5,100,\nsoy,3.1,450,\npremix,18,0,0.5\n"
-  needs = "stage,early,late\nfeed,2,10\nmin protein,210,160\nmin% premix,4,2\nmax% premix,4.5,\n"
-  with_tool(() => {
-    expect run_on(listed, needs, "--batch 30 --step 2.5") == CommandResult { stdout: both_warnings }
-
-    outcome = run_on(listed, needs, "--batch 30 --step 2.5 --blend-step 100")
-    expect outcome.exit_code == 1
-    expect outcome.stderr.lines().last_items(3) == both_warnings.lines().last_items(3)
-  })
-}
-
-test "a most that makes a stage impossible is named" with scenarios {
-  listed = "ingredient,price,protein,most kg\nbarley,1,100,\nsoy,4,400,10\n"
-  message =
-    "no mix of the ingredients can meet these limits:\n  early: min protein 200, most kg soy 10"
-  with_tool(() => {
-    expect run_on(listed, needing_protein, "--batch 100 --step 5") == refusal(1, message)
-  })
-}
-
-const barley_and_soy = "ingredient,price,protein\nbarley,1,100\nsoy,4,400\n"
 const trickle: Str = embed "../test/reports/trickle.txt"
 const no_trickle: Str = embed "../test/reports/no_trickle.txt"
 
@@ -450,54 +339,6 @@ test "a misspelled weighing column is refused, and kept to once it's mended" wit
   })
 }
 
-const shared_step: Str = embed "../test/reports/shared_step.txt"
-
-test "a step that's shared is warned of if each ingredient would pass a max" with scenarios {
-  listed = "ingredient,price,step kg,zinc\nbarley,1.5,,0\npremix,18,0.5,0\nzinc mix,6,0.5,1000\n"
-  needs = "stage,early,late\nfeed,2,10\nmin zinc,80,20\nmax zinc,120,\nmin% premix,6,2\n"
-  options = "--batch 25 --step 5"
-  with_tool(() => {
-    expect run_on(listed, "{needs}max% premix,,19.9", options)
-      == CommandResult { stdout: shared_step }
-
-    // 5 kg of premix only just reaches this limit.
-    expect run_on(listed, "{needs}max% premix,,20", options)
-      == CommandResult { stdout: shared_step.cut_text("\nWarning").0 }
-  })
-}
-
-test "a step that's shared is warned of if there's no plan" with scenarios {
-  listed = "ingredient,price,step kg\nbarley,1,\npremix,18,0.1\nzinc,20,0.1\n"
-  needs = "stage,all\nfeed,10\nmin% zinc,0.3\nmax% zinc,0.3\nmin% premix,0.4\nmax% premix,0.405\n"
-  warning = "Warning: premix + zinc must be a multiple of 5 kg, since the other ingredients must "
-    + "make up the batch. Give a cheap ingredient the same step kg."
-  with_tool(() => {
-    outcome = run_on(listed, needs, "--batch 1000 --step 5 --blend-step 100")
-    expect outcome.exit_code == 1 and outcome.stdout.is_empty()
-    expect outcome.stderr.ends_with("most kg\n\n{warning}\n")
-  })
-}
-
-const far_apart: Str = embed "../test/reports/far_apart.txt"
-
-test "contents that are far apart don't make a stage impossible" with scenarios {
-  listed = """
-    ingredient,price,a,b,c
-    p,1,0.1,1,1
-    q,2,0.1,0.02,0
-    r,1.1,5000,0,0
-    s,1.1,0.7,0.5,40000
-    t,1.1,1.2,0.019,9000000
-    """
-  needs = "stage,early,late\nfeed,4,6\nmax a,,0.1\nmax b,,0.03\nmin c,0.02,\nmax c,,0\n"
-  message = "no mix of the ingredients can meet these limits:\n  late: max a 0.1, max b 0.01"
-  with_tool(() => {
-    expect run_on(listed, needs, "--batch 1000 --step 1") == CommandResult { stdout: far_apart }
-    expect run_on(listed, needs.replace("0.03", "0.01"), "--batch 1000 --step 1")
-      == refusal(1, message)
-  })
-}
-
 const one_feed: Str = embed "../test/reports/one_feed.txt"
 
 test "one feed may suit every stage" with scenarios {
@@ -538,35 +379,6 @@ test "a Danish spreadsheet may have negative contents and limits" with scenarios
   with_tool(() => {
     expect run_on(listed, needs, "--batch 500 --step 10")
       == CommandResult { stdout: negative_contents }
-  })
-}
-
-test "stages that would take a third silo are told to ease their limits" with scenarios {
-  listed = "ingredient,price\nbarley,1\nsoy,3\nfish,9\n"
-  needs = "stage,early,middle,late\nfeed,2,5,10\nmin% fish,80,,\nmin% soy,,80,\nmin% barley,,,80\n"
-  message = "each stage could have a feed of its own, but no two feeds were found whose blends "
-    + "suit them all. Try wider limits or fewer bars"
-  with_tool(() => {
-    expect run_on(listed, needs, "--batch 100 --step 5") == refusal(1, message)
-  })
-}
-
-test "a bar that makes a stage impossible is named" with scenarios {
-  needs = "stage,early,late\nfeed,2,10\nmin protein,200,160\nmax protein,220,\nbar soy,yes,\n"
-  message = "no mix of the ingredients can meet these limits:\n  early: min protein 200, bar soy"
-  with_tool(() => {
-    expect run_on(barley_and_soy, needs, "--batch 100 --step 5") == refusal(1, message)
-  })
-}
-
-test "a least share that's in the way is named" with scenarios {
-  needs = "stage,early,middle,late\nfeed,2,5,10\nmin% soy,100,10,\nmax% soy,,10,0\n"
-  message = "two feeds can meet the limits, but none were found that still do after rounding. "
-    + "Try a smaller --step or --blend-step, a larger --batch, or wider limits, "
-    + "or lower --least-share"
-  with_tool(() => {
-    expect run_on(barley_and_soy, needs, "--batch 100 --step 5 --least-share 11")
-      == refusal(1, message)
   })
 }
 
