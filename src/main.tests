@@ -1,7 +1,6 @@
-// These tests run the real main on a simulated machine. Those in main_no_plan.tests and
-// main_warnings.tests share the helpers and sheets here.
+// These tests run the real main on a simulated machine, and check its plans and reports. Those in
+// main_input.tests, main_no_plan.tests and main_warnings.tests share the helpers and sheets here.
 import server/scenarios { CommandResult, run_command, start_command, write_file }
-import ./farm { Kg }
 
 const ingredients = "ingredient,price,protein\nbarley,1,100\nsoy,4,400\nfish,11,500\npeas,4,200\n"
 pub const stages = "stage,early,late\nfeed,2,10\nmin protein,200,160\nmax% fish,30,\nbar soy,yes,\n"
@@ -36,6 +35,8 @@ pub fn refusal(exit_code: u8, message: Str) -> CommandResult {
   CommandResult { exit_code, stderr: "piglet-feed: {message}\n" }
 }
 
+// The report
+
 test "prints the plan that was worked out by hand" with scenarios {
   with_tool(() => {
     expect run_command(usual) == CommandResult { stdout: small_plan }
@@ -49,6 +50,16 @@ test "a silo that nobody draws on gets no mixing sheet" with scenarios {
   })
 }
 
+const one_feed: Str = embed "../test/reports/one_feed.txt"
+
+test "one feed may suit every stage" with scenarios {
+  needs = "stage,early,late\nfeed,2,10\nmin protein,160,155\nmax protein,165,165\n"
+  with_tool(() => {
+    expect run_on(barley_and_soy, needs, "--batch 100 --step 10 --blend-step 100")
+      == CommandResult { stdout: one_feed }
+  })
+}
+
 test "a level is shown to as many places as its limit" with scenarios {
   with_tool(() => {
     write_file("in.csv", "navn;price;selen\nbyg;1,5;0,3541")
@@ -57,26 +68,29 @@ test "a level is shown to as many places as its limit" with scenarios {
   })
 }
 
-test "a mistake in a sheet is reported with its file and line" with scenarios {
+const by_hand: Str = embed "../test/reports/by_hand.txt"
+
+test "what's weighed by hand comes last, and isn't on the scale" with scenarios {
+  listed = """
+    ingredient,price,step kg,protein,lysine
+    L-lysine,12.50,0.5,950,780
+    soy,3.05,0.5,460,25
+    barley,1.51,,95,2.6
+    """
+  needs = "stage,early,middle,late\nfeed,3,8,15\nmin protein,190,175,160\nmin lysine,19,14,10\n"
   with_tool(() => {
-    write_file("stages.csv", "{stages}bar oats,yes,")
-    expect run_command(usual) == refusal(2, "stages.csv, line 6: no ingredient is named \"oats\"")
-    expect run_command("x y --batch 1 --step 1") == refusal(2, "x: no such file or folder")
+    expect run_on(listed, needs, "--batch 30 --step 5") == CommandResult { stdout: by_hand }
   })
 }
 
-test "equipment that can't make a batch or a blend is refused" with scenarios {
-  (options, message) = each(
-    ("--batch 100 --step 3", "--batch must be a whole number of --step"),
-    ("--batch 0 --step 1", "--batch: must be from 0.001 to 100000 kg"),
-    ("--batch 2,5 --step 1", "--batch has to be a number with at most 3 decimal places"),
-    ("--batch 100 --step 0", "must be from 0.001 to 100000 kg"),
-    ("--batch 100 --step 1 --blend-step 3", "must divide 100"),
-    ("--batch 100 --step 1 --blend-step 0", "must divide 100"),
-  )
+test "weights get the most decimals that any step needs, used or not" with scenarios {
+  (own, step, shown) = each(("0.25", "1", "2.00"), ("2", "0.5", "2.0"), ("1.000", "1", "2"))
+  listed = "name,price,step kg\noats,1,\nrye,2,{own}"
   with_tool(() => {
-    outcome = run_command("in.csv stages.csv {options}")
-    expect outcome.exit_code == 2 and outcome.stderr.contains(message)
+    lines = run_on(listed, "stage,a\nfeed,1", "--batch 2 --step {step}").stdout
+      .lines()
+      .map(line => copy line)
+    expect lines[0].contains(" {shown} kg ") and lines[2].words().list() == ["oats", shown, shown]
   })
 }
 
@@ -87,6 +101,8 @@ test "lost output is reported" with scenarios {
     expect process.wait_for_exit(1m) == 3
   })
 }
+
+// Batches of few steps
 
 const twenty_steps: Str = embed "../test/reports/twenty_steps.txt"
 
@@ -149,52 +165,7 @@ test "a farm that mixes whole sacks gets the highest quote" with scenarios {
   })
 }
 
-test "a batch of 2.000 isn't taken for 2 kg" with scenarios {
-  // With the second step, 2 kg isn't a whole number of steps, but that's not the farmer's mistake.
-  options = each("--batch 2.000 --step 0.5", "--step 25 --batch=2.000")
-  message = "--batch: the point could be a thousands separator. 2000 or 2 would be clear"
-  with_tool(() => {
-    expect run_on(with_premix, needing_premix(5), options) == refusal(2, "{message} (see --help)")
-  })
-}
-
-// The number with a point between its thousands, as a Dane writes it.
-fn in_danish(kg: Int) -> Text { kg.with_commas().replace(",", ".") }
-
-fn batch_on_sheet(batch: Str) -> Weight? {
-  outcome = run_on("name,price\noats,1", "stage,a\nfeed,1", "--batch {batch} --step 0.001")
-  Weight.of(try Kg.read(try outcome.stdout.words().get(5)))
-}
-
-type Thousands = Int where 1000 <= it <= 100_000
-
-test "a batch with a point between its thousands is refused, and told two clear ways" (
-  kg: Thousands,
-) with scenarios {
-  with_tool(() => {
-    outcome = run_command("in.csv stages.csv --batch {in_danish(kg)} --step 0.001")
-    expect outcome.exit_code == 2 and outcome.stdout.is_empty()
-    advice = outcome.stderr.cut_text("thousands separator. ").1 else panic("it says why")
-    [large, "or", small, ..] = advice.words().list() else panic("it suggests two ways")
-    expect batch_on_sheet(large) == Kg(kg) and batch_on_sheet(small) == Kg.units(kg)
-  })
-}
-
-test "no other way to write a batch is refused" with scenarios {
-  whole = each("", "0", "2", "02", "25", "250", "025", "1000")
-  batch = "{whole}.{each("5", "00", "60", "600", "000", "5000")}"
-  could_be_thousands = ["2", "25", "250"].has(whole) and batch.size == whole.size + 4
-  meant = Weight.of(Kg.read(batch) else panic("it's a number"))
-  with_tool(() => {
-    expect batch_on_sheet(batch) == if could_be_thousands { none } else { meant }
-  })
-}
-
-test "a step may have three decimals" with scenarios {
-  with_tool(() => {
-    expect run_command(usual.replace("2.5", "2.500")) == CommandResult { stdout: small_plan }
-  })
-}
+// Leasts, mosts and fixed doses
 
 const least_and_most: Str = embed "../test/reports/least_and_most.txt"
 
@@ -213,48 +184,27 @@ test "the plan and its quotes keep to each least and most" with scenarios {
   })
 }
 
-test "a least above its most is refused" with scenarios {
-  listed = "ingredient,price,protein,least kg,most kg\nbarley,1,100,,\nsoy,4,400,50,40\n"
+const large_leasts: Str = embed "../test/reports/large_leasts.txt"
+
+test "each least may be half a batch, on a farm that isn't small" with scenarios {
+  listed = "ingredient,price,protein,least kg\nbarley,1.5,100,50\nsoy,3.1,450,50\npeas,2.4,220,50\n"
+  needs = "stage,early,middle,late\nfeed,2,5,10\nmin protein,230,191,163\n"
   with_tool(() => {
-    expect run_on(listed, needing_protein, "--batch 100 --step 5")
-      == refusal(2, "in.csv, line 3: soy: its least kg is above its most kg")
+    expect run_on(listed, needs, "--batch 100 --step 1") == CommandResult { stdout: large_leasts }
   })
 }
 
-test "a step of 0 is refused" with scenarios {
-  listed = "ingredient,price,protein,step kg\nbarley,1,100,0\nsoy,4,400,\n"
-  message = "expected a number from 0.001 to 100000 with at most 3 decimals, but found \"0\""
+const falling_dose: Str = embed "../test/reports/falling_dose.txt"
+
+test "a fixed dose may fall from stage to stage, on a farm that isn't small" with scenarios {
+  listed = "ingredient,price,protein\nbarley,1.5,100\npremix,18,0\n"
+  needs = "stage,early,middle,late\nfeed,2,5,10\nmin% premix,9,6.13,2\nmax% premix,9,6.13,2\n"
   with_tool(() => {
-    expect run_on(listed, needing_protein, "--batch 100 --step 5")
-      == refusal(2, "in.csv, line 2: barley, step kg: {message}")
+    expect run_on(listed, needs, "--batch 100 --step 1") == CommandResult { stdout: falling_dose }
   })
 }
 
-const by_hand: Str = embed "../test/reports/by_hand.txt"
-
-test "what's weighed by hand comes last, and isn't on the scale" with scenarios {
-  listed = """
-    ingredient,price,step kg,protein,lysine
-    L-lysine,12.50,0.5,950,780
-    soy,3.05,0.5,460,25
-    barley,1.51,,95,2.6
-    """
-  needs = "stage,early,middle,late\nfeed,3,8,15\nmin protein,190,175,160\nmin lysine,19,14,10\n"
-  with_tool(() => {
-    expect run_on(listed, needs, "--batch 30 --step 5") == CommandResult { stdout: by_hand }
-  })
-}
-
-test "weights get the most decimals that any step needs, used or not" with scenarios {
-  (own, step, shown) = each(("0.25", "1", "2.00"), ("2", "0.5", "2.0"), ("1.000", "1", "2"))
-  listed = "name,price,step kg\noats,1,\nrye,2,{own}"
-  with_tool(() => {
-    lines = run_on(listed, "stage,a\nfeed,1", "--batch 2 --step {step}").stdout
-      .lines()
-      .map(line => copy line)
-    expect lines[0].contains(" {shown} kg ") and lines[2].words().list() == ["oats", shown, shown]
-  })
-}
+// The least share
 
 const trickle: Str = embed "../test/reports/trickle.txt"
 const no_trickle: Str = embed "../test/reports/no_trickle.txt"
@@ -297,96 +247,5 @@ test "a least share needn't be a multiple of the blend step" with scenarios {
   with_tool(() => {
     expect run_on(barley_and_soy, needs, "--batch 100 --step 10 --blend-step 20 --least-share 30")
       == CommandResult { stdout: least_share_between_steps }
-  })
-}
-
-test "a least share is a whole number from 1 to 50" with scenarios {
-  value = each("0", "51", "7.5", "-1", "10%", "ten", "", "99999999999999999999")
-  with_tool(() => {
-    outcome = run_command("{usual} --least-share {value}")
-    expect outcome.exit_code == 2 and outcome.stdout.is_empty()
-    expect outcome.stderr.contains("--least-share")
-    expect run_command("{usual} --least-share 50") == CommandResult { stdout: small_plan }
-  })
-}
-
-test "the help describes the least share" with scenarios {
-  with_tool(() => {
-    expect run_command("--help").stdout.contains("--least-share PERCENT  the least that a silo")
-  })
-}
-
-const misspelled_most = """
-  ingredient,price,protein g/kg,minerals,most (kg)
-  barley,1,100,20,100
-  soy,4,400,60,10
-  fish,11,500,150,100
-  peas,4,200,30,100
-  """
-const most_kept: Str = embed "../test/reports/most_kept.txt"
-
-test "a misspelled weighing column is refused, and kept to once it's mended" with scenarios {
-  heading = each("most (kg)", "Max_kg")
-  needs = stages.replace("protein", "protein g/kg")
-  options = "--batch 100 --step 5"
-  message = "in.csv, line 1: \"{heading}\" looks like a weighing column, "
-    + "which must be headed \"step kg\", \"least kg\" or \"most kg\""
-  with_tool(() => {
-    expect run_on(misspelled_most.replace("most (kg)", heading), needs, options)
-      == refusal(2, message)
-    expect run_on(misspelled_most.replace("most (kg)", "most kg"), needs, options)
-      == CommandResult { stdout: most_kept }
-  })
-}
-
-const one_feed: Str = embed "../test/reports/one_feed.txt"
-
-test "one feed may suit every stage" with scenarios {
-  needs = "stage,early,late\nfeed,2,10\nmin protein,160,155\nmax protein,165,165\n"
-  with_tool(() => {
-    expect run_on(barley_and_soy, needs, "--batch 100 --step 10 --blend-step 100")
-      == CommandResult { stdout: one_feed }
-  })
-}
-
-const falling_dose: Str = embed "../test/reports/falling_dose.txt"
-
-test "a fixed dose may fall from stage to stage, on a farm that isn't small" with scenarios {
-  listed = "ingredient,price,protein\nbarley,1.5,100\npremix,18,0\n"
-  needs = "stage,early,middle,late\nfeed,2,5,10\nmin% premix,9,6.13,2\nmax% premix,9,6.13,2\n"
-  with_tool(() => {
-    expect run_on(listed, needs, "--batch 100 --step 1") == CommandResult { stdout: falling_dose }
-  })
-}
-
-const large_leasts: Str = embed "../test/reports/large_leasts.txt"
-
-test "each least may be half a batch, on a farm that isn't small" with scenarios {
-  listed = "ingredient,price,protein,least kg\nbarley,1.5,100,50\nsoy,3.1,450,50\npeas,2.4,220,50\n"
-  needs = "stage,early,middle,late\nfeed,2,5,10\nmin protein,230,191,163\n"
-  with_tool(() => {
-    expect run_on(listed, needs, "--batch 100 --step 1") == CommandResult { stdout: large_leasts }
-  })
-}
-
-const negative_contents: Str = embed "../test/reports/negative_contents.txt"
-
-test "a Danish spreadsheet may have negative contents and limits" with scenarios {
-  listed = "\u{feff}ingredient;price;protein;balance\r\n"
-    + "barley;1,5;100;20,5\r\nsoy;3,1;450;480\r\nacid salt;6,125;0;-9000\r\n"
-  needs = "\u{feff}stage;early;late\r\n"
-    + "feed;2,5;10\r\nmin protein;200;160\r\nmax balance;-150,125;90\r\n"
-  with_tool(() => {
-    expect run_on(listed, needs, "--batch 500 --step 10")
-      == CommandResult { stdout: negative_contents }
-  })
-}
-
-test "a point in a sheet with semicolons is refused" with scenarios {
-  needs = "stage;early;late\nfeed;2;10\nmin protein;200.000;160\n"
-  message = "stages.csv, line 3: min protein, early: \"200.000\" has a point, "
-    + "but a file with semicolons has decimal commas"
-  with_tool(() => {
-    expect run_on(barley_and_soy, needs, "--batch 100 --step 5") == refusal(2, message)
   })
 }
