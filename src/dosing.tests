@@ -1,4 +1,4 @@
-import ./farm { Equipment, Farm }
+import ./farm { Equipment }
 import ./fixtures { farm_of, is_near }
 
 const beam = Beam { width: 4, depth: 8 }
@@ -53,9 +53,9 @@ fn shares_without_trickle(blend_step: Int, least_share: Int, last_feed: Int) -> 
   farm = farm_of(
     "name,price,protein\nbarley,1,0\nsoy,3,100",
     "stage,a,b,c\nfeed,1,1,{last_feed}\nmin protein,100,4,0",
+    Equipment { batch: 1000, step: 0.001, blend_step, least_share },
   )
-  equipment = Equipment { batch: 1000, step: 0.001, blend_step, least_share }
-  model = Model(Farm { ..farm, equipment })
+  model = Model(farm)
   start = model.best_recipes([1.0, 0.04, 0.0]) else panic("there are recipes")
   round(model, start, beam, F64.infinity())[0].shares
 }

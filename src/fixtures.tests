@@ -4,6 +4,8 @@ import ./farm { Equipment, Farm, Ingredient, Limit, Measure, Stage }
 import ./input
 import ./plan { Plan }
 
+const usual_equipment = Equipment { batch: 100, step: 5, blend_step: 10 }
+
 // Small enough to solve by hand. The early stage needs 25% fish meal, since it can't have soy, and
 // the late stage needs 20% soy. Peas alone would suit the early stage, but cost 0.50 kr/kg more.
 pub fn small_farm() -> Farm {
@@ -31,20 +33,21 @@ pub fn small_farm() -> Farm {
         ],
       },
     ],
-    equipment: Equipment { batch: 100, step: 5, blend_step: 10 },
+    equipment: usual_equipment,
   }
 }
 
 pub const example_ingredients: Str = embed "../example/ingredients.csv"
 pub const example_stages: Str = embed "../example/stages.csv"
 
-pub fn example_farm() -> Farm {
-  equipment = Equipment { batch: 2000, step: 0.5, blend_step: 1 }
-  input.read_stages(example_stages, input.read_ingredients(example_ingredients), equipment)
+pub fn example_farm(
+  equipment: Equipment = Equipment { batch: 2000, step: 0.5, blend_step: 1 },
+) -> Farm {
+  farm_of(example_ingredients, example_stages, equipment)
 }
 
-pub fn farm_of(ingredients: Text, stages: Text) -> Farm {
-  input.read_stages(stages, input.read_ingredients(ingredients), small_farm().equipment)
+pub fn farm_of(ingredients: Text, stages: Text, equipment: Equipment = usual_equipment) -> Farm {
+  input.read_stages(stages, input.read_ingredients(ingredients), equipment)
 }
 
 pub fn is_near(found: [F64], expected: [F64]) -> Bool {

@@ -41,7 +41,7 @@ test "the largest prices, contents and feeds are worked out exactly" {
   farm = farm_of(
     "name,price,n\nlow,0,-1000000000\nhigh,1000000,1000000000",
     "stage,a,b\nfeed,100000,100000\nmin n,1000000000,-999999999.999999",
+    Equipment { batch: 60, step: 1, blend_step: 1 },
   )
-  equipment = Equipment { batch: 60, step: 1, blend_step: 1 }
-  expect costs(cheapest_plan(Farm { ..farm, equipment }, none), 1.01e11)
+  expect costs(cheapest_plan(farm, none), 1.01e11)
 }

@@ -90,8 +90,9 @@ test "an ingredient may only pay at blends that look poor before rounding" {
   farm = farm_of(
     "i,price,n0\ni0,3.34,29\ni1,1.97,58\ni2,7.03,56\ni3,1.23,38",
     "s,s0,s1,s2,s3\nfeed,6,3,1,6\nmin n0,,,,30\nmin% i2,29,,,\nmax% i2,,,30,",
+    Equipment { batch: 10, step: 10, blend_step: 20 },
   )
-  found = advice_for(Farm { ..farm, equipment: Equipment { batch: 10, step: 10, blend_step: 20 } })
+  found = advice_for(farm)
   expect costs(found.plan, 33.6)
 
   // If it's free, a plan that feeds 12.4 kg of it costs 25.308 kr.

@@ -68,9 +68,9 @@ test "soy from a second supplier doesn't stand in the way" {
   farm = farm_of(
     "name,price,protein\nbarley,1.5,95\nsoy,3,460\nother soy,{each("3", "3.01")},460",
     "stage,a,b,c\nfeed,2,5,9\nmin protein,210,190,170",
+    Equipment { batch: 2000, step: 0.5, blend_step: 1 },
   )
-  equipment = Equipment { batch: 2000, step: 0.5, blend_step: 1 }
-  expect kroner(cheapest_plan(Farm { ..farm, equipment })) == 29.67
+  expect kroner(cheapest_plan(farm)) == 29.67
 }
 
 test "bars may send the stages to the two silos in any order" {
@@ -85,9 +85,9 @@ test "an ingredient that's needed is bought, however cheap the others are" {
   farm = farm_of(
     "name,price,protein\nown barley,0.0001,100\nsoy,3,400",
     "s,a,b,c,d,e\nfeed,1,1,1,1,1\nmin protein,220,205,190,175,160\nmax protein,230,215,200,185,170",
+    Equipment { batch: 1000, step: 1, blend_step: 1 },
   )
-  equipment = Equipment { batch: 1000, step: 1, blend_step: 1 }
-  expect kroner(cheapest_plan(Farm { ..farm, equipment })) == 4.50
+  expect kroner(cheapest_plan(farm)) == 4.50
 }
 
 test "blends are rounded away from the nearest if no recipe can make up for that" {
@@ -103,9 +103,9 @@ test "blends are rounded away from the nearest if no recipe can make up for that
       bar peas,,yes,,,,,
       bar fish,,yes,yes,,,,
       """,
+    Equipment { batch: 20_000, step: 0.001, blend_step: 1 },
   )
-  equipment = Equipment { batch: 20_000, step: 0.001, blend_step: 1 }
-  expect kroner(cheapest_plan(Farm { ..farm, equipment })) == 215.26
+  expect kroner(cheapest_plan(farm)) == 215.26
 }
 
 test "a fixed dose that falls between two steps is blended from both silos" {
@@ -119,9 +119,9 @@ test "a fixed dose that falls between two steps is blended from both silos" {
       min% whey,12.5,12.5,12.5
       max% whey,12.5,12.5,12.5
       """,
+    Equipment { batch: 250, step: 1, blend_step: 1 },
   )
-  equipment = Equipment { batch: 250, step: 1, blend_step: 1 }
-  expect kroner(cheapest_plan(Farm { ..farm, equipment })) == 15.93
+  expect kroner(cheapest_plan(farm)) == 15.93
 }
 
 test "a feed is found where the limits leave just one, however far apart the contents" (seed: u32) {
@@ -138,9 +138,9 @@ test "a feed is found where the limits leave just one, however far apart the con
   farm = farm_of(
     "name,price,a,b,c\n{rows.join("\n")}",
     "stage,early,late\nfeed,4,6\nmax a,,0.1\nmax b,,0.03\nmin c,0.02,\nmax c,,0",
+    Equipment { batch: 1000, step: 1, blend_step: 10 },
   )
-  equipment = Equipment { batch: 1000, step: 1, blend_step: 10 }
-  expect kroner(cheapest_plan(Farm { ..farm, equipment })) == 16.00
+  expect kroner(cheapest_plan(farm)) == 16.00
 }
 
 const large_leasts: List<Text> = [
@@ -172,7 +172,7 @@ test "leasts of half a batch don't hide a cheap plan, in either order" {
       max% vegetable oil,4,4,4
       max% soybean meal,9,14,21
       """,
+    Equipment { batch: 100, step: 1, blend_step: 1 },
   )
-  equipment = Equipment { batch: 100, step: 1, blend_step: 1 }
-  expect kroner(cheapest_plan(Farm { ..farm, equipment })) is some(found) and found <= 38.34
+  expect kroner(cheapest_plan(farm)) is some(found) and found <= 38.34
 }

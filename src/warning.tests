@@ -1,16 +1,17 @@
 import ./farm { Equipment, Level, Weight }
-import ./fixtures { example_farm }
-import ./input
+import ./fixtures { example_farm, farm_of }
 
 fn warnings_for(rows: Str, steps: Int = 30) -> List<Warning> {
-  catalog = input.read_ingredients("name,price,salt,% premix\nbarley,1,0,0\npremix,18,100,100")
-  equipment = Equipment { batch: Weight.units(steps), step: 0.001, blend_step: 1 }
-  all_for(input.read_stages("stage,a,b\nfeed,1,1\n{rows}", catalog, equipment))
+  farm = farm_of(
+    "name,price,salt,% premix\nbarley,1,0,0\npremix,18,100,100",
+    "stage,a,b\nfeed,1,1\n{rows}",
+    Equipment { batch: Weight.units(steps), step: 0.001, blend_step: 1 },
+  )
+  all_for(farm)
 }
 
 test "the example's premix is between steps of 1 kg in 600, and not of 0.5 kg in 2000" {
-  equipment = Equipment { batch: 600, step: 1, blend_step: 1 }
-  expect all_for(Farm { ..example_farm(), equipment })
+  expect all_for(example_farm(Equipment { batch: 600, step: 1, blend_step: 1 }))
     == [Warning { ingredient: 21, stage: 0, remedy: Remedy { min: 0.33, max: 0.50 } }]
   expect all_for(example_farm()) == []
 }
@@ -54,11 +55,12 @@ test "typing either suggestion into the sheet clears the warning" (millionths: M
 
 // The premix's step, least and most are in a batch of 100 kg, whose mixer has steps of 1 kg.
 fn remedy_with(cells: Str, low: Str, high: Str) -> Remedy? {
-  catalog =
-    input.read_ingredients("name,price,step kg,least kg,most kg\noats,1,,,\npremix,18,{cells}")
-  rows = "stage,a\nfeed,1\nmin% premix,{low}\nmax% premix,{high}"
-  all_for(input.read_stages(rows, catalog, Equipment { batch: 100, step: 1, blend_step: 1 }))
-    .first()?.remedy
+  farm = farm_of(
+    "name,price,step kg,least kg,most kg\noats,1,,,\npremix,18,{cells}",
+    "stage,a\nfeed,1\nmin% premix,{low}\nmax% premix,{high}",
+    Equipment { batch: 100, step: 1, blend_step: 1 },
+  )
+  all_for(farm).first()?.remedy
 }
 
 test "a dose is judged by the ingredient's own step and least" {
