@@ -38,7 +38,7 @@ test "a plan that's cheaper at today's prices is taken instead" {
 fn true_least_cost(farm: Farm) -> F64 { least_cost(farm) else panic("there's a plan") }
 
 test "trying every plan finds a saving at the quoted price, and none a step above it" (seed: u32) {
-  farm = tiny_farm(seed)
+  farm = each(tiny_farm(seed), tiny_farm_of_any_shape(seed), tiny_farm_weighed_by_hand(seed))
   plan = planner.cheapest_plan(farm) else return
   today = true_least_cost(farm)
   for quote in advise(plan).quotes {
@@ -49,27 +49,6 @@ test "trying every plan finds a saving at the quoted price, and none a step abov
     }
 
     expect true_least_cost(farm.with_price(quote.ingredient, too_dear)) > today - 1e-9
-  }
-}
-
-test "quotes are the highest that they can be, on tiny farms of any shape" (seed: u32) {
-  farm = if each(true, false) {
-    tiny_farm_of_any_shape(seed)
-  } else {
-    tiny_farm_weighed_by_hand(seed)
-  }
-
-  plan = planner.cheapest_plan(farm) else return
-  today = true_least_cost(farm)
-  for quote in advise(plan).quotes {
-    var too_dear = Price(0)
-    if quote.price() is some(price) {
-      expect true_least_cost(farm.with_price(quote.ingredient, price)) < today - 1e-9
-      too_dear = price + 0.01
-    }
-
-    // NOTES.md says that savings under a millionth of the cost aren't searched for.
-    expect true_least_cost(farm.with_price(quote.ingredient, too_dear)) >= today * (1.0 - 1e-6)
   }
 }
 
