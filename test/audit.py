@@ -3,10 +3,8 @@
 
 With arguments, as in `audit.py SEEDS INGREDIENTS NUTRIENTS STAGES`, it tries farms of that size.
 """
-import os
 import random
 import re
-import subprocess
 import sys
 from bisect import bisect_right
 from dataclasses import dataclass
@@ -16,6 +14,7 @@ from itertools import accumulate
 from math import ceil, floor, gcd, lcm
 
 import farms
+import program
 
 
 @dataclass
@@ -182,9 +181,7 @@ def audit_warnings(farm, output):
     return report
 
 
-def audit(farm):
-    command = [os.environ["PROGRAM"], *farm.save()]
-    output = subprocess.run(command, stdout=subprocess.PIPE, text=True, check=True).stdout
+def audit_report(farm, output):
     silo_a, silo_b, blends, total, levels, left_out = audit_warnings(farm, output).split("\n\n")
     recipes = audit_mixing_sheet(farm, "A", silo_a), audit_mixing_sheet(farm, "B", silo_b)
 
@@ -198,6 +195,19 @@ def audit(farm):
     assert Fraction(re.fullmatch(r"Cost per piglet: (\S+) kr", total)[1]) == half_up(cost, 2), total
     audit_levels(farm, feeds, levels)
     return Run(farm, recipes, from_a, feeds, cost, audit_left_out(farm, feeds, left_out))
+
+
+def audit(farm):
+    """Runs the program on a farm that has to get a plan."""
+    outcome = program.run(farm)
+    assert outcome.returncode == program.PLAN, outcome.stderr
+    return audit_report(farm, outcome.stdout)
+
+
+def audit_if_planned(farm):
+    """Returns None if the program finds no plan."""
+    outcome = program.run(farm)
+    return audit_report(farm, outcome.stdout) if outcome.returncode == program.PLAN else None
 
 
 def audit_planted(seeds, *size):

@@ -7,10 +7,9 @@ import random
 import sys
 from dataclasses import replace
 from fractions import Fraction
-from subprocess import CalledProcessError
 
 import farms
-from audit import audit
+from audit import audit, audit_if_planned
 from compare import compare
 
 FIRST = "2000", "0.5"
@@ -28,11 +27,9 @@ def compare_with_coarser_feeder(example, doses):
     """Returns whether --blend-step 5 got a plan."""
     print(example, doses, flush=True)
     farm = with_doses(example, doses)
-    try:
-        coarse = audit(replace(farm, blend_step=5))
-    except CalledProcessError as error:
-        assert error.returncode == 1  # No blends in steps of 5 may give the doses.
-        return False
+    coarse = audit_if_planned(replace(farm, blend_step=5))
+    if coarse is None:
+        return False  # No blends in steps of 5 may give the doses.
 
     fine = audit(farm)
     assert fine.cost <= coarse.cost, (float(fine.cost), float(coarse.cost))

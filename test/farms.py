@@ -34,14 +34,14 @@ class Farm:
     is_danish: bool = False
     least_share: int = 1
 
-    def save(self):
-        """Writes the sheets, and returns the program's arguments."""
+    def save(self, folder):
+        """Writes the sheets, and returns the arguments for a run in that folder."""
         separator, mark = ";," if self.is_danish else ",."
         for path, sheet in ("ingredients.csv", self.ingredients), ("stages.csv", self.stages):
             rows = [["name", *next(iter(sheet.values()))]]
             rows += [[label, *cells.values()] for label, cells in sheet.items()]
             lines = [separator.join(cell.replace(".", mark) for cell in row) for row in rows]
-            Path(path).write_text("\n".join(lines) + "\n")
+            Path(folder, path).write_text("\n".join(lines) + "\n")
         blending = [] if self.blend_step == 1 else ["--blend-step", str(self.blend_step)]
         blending += [] if self.least_share == 1 else ["--least-share", str(self.least_share)]
         return ["ingredients.csv", "stages.csv", "--batch", self.batch, "--step", self.step, *blending]

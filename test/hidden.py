@@ -3,10 +3,9 @@
 import random
 from dataclasses import replace
 from fractions import Fraction
-from subprocess import CalledProcessError
 
 import farms
-from audit import audit
+from audit import audit, audit_if_planned
 from compare import SLACK
 
 
@@ -84,12 +83,10 @@ KINDS = [
 
 
 def is_missed(kind, seed):
-    try:
-        farm, feeds = kind(random.Random(seed))
-        assert all(farm.suits(feed, stage) for stage, feed in feeds.items())
-        return audit(farm).cost * (1 - SLACK) > farm.cost(feeds)
-    except CalledProcessError:
-        return True
+    farm, feeds = kind(random.Random(seed))
+    assert all(farm.suits(feed, stage) for stage, feed in feeds.items())
+    run = audit_if_planned(farm)
+    return run is None or run.cost * (1 - SLACK) > farm.cost(feeds)
 
 
 if __name__ == "__main__":

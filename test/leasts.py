@@ -5,10 +5,9 @@ Neither the order of the ingredients nor a bar on one that isn't used may save a
 import random
 from dataclasses import replace
 from math import inf
-from subprocess import CalledProcessError
 
 import farms
-from audit import audit
+from audit import audit_if_planned
 from compare import SLACK
 
 ALWAYS = ["wheat", "barley", "soybean meal", "vegetable oil", "limestone", "premix"]
@@ -33,10 +32,8 @@ def cut_from_the_example(rng):
 
 
 def cost_and_unused(farm):
-    try:
-        run = audit(farm)
-    except CalledProcessError as error:
-        assert error.returncode == 1
+    run = audit_if_planned(farm)
+    if run is None:
         return inf, [name for name in farm.ingredients if name in SOMETIMES]
     return run.cost, list(run.quotes)
 

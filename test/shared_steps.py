@@ -1,12 +1,11 @@
 #!/usr/bin/env python3
 """Draws farms whose ingredients share steps. With or without a plan, the warnings have to be just
 those that the audit works out."""
-import os
 import random
-import subprocess
 from collections import Counter
 
 import farms
+import program
 from audit import audit_warnings
 
 
@@ -50,10 +49,10 @@ def with_trace_minerals():
 
 
 def audited_output(farm):
-    run = subprocess.run([os.environ["PROGRAM"], *farm.save()], capture_output=True, text=True)
-    assert run.returncode in (0, 1), run.stderr
-    audit_warnings(farm, run.stdout + run.stderr)
-    return run.returncode, run.stdout + run.stderr
+    outcome = program.run(farm)
+    output = outcome.stdout + outcome.stderr
+    audit_warnings(farm, output)
+    return outcome.returncode, output
 
 
 seen = Counter()
@@ -61,6 +60,6 @@ for seed in range(1500):
     print("farm", seed, flush=True)
     exit_code, output = audited_output(with_shared_steps(random.Random(seed)))
     seen[exit_code, output.count("must be a multiple")] += 1
-assert all(seen[exit_code, count] for exit_code in (0, 1) for count in (0, 1, 2)), seen
+assert all(seen[exit_code, count] for exit_code in (program.PLAN, program.NO_PLAN) for count in (0, 1, 2)), seen
 
 assert "Warning: selenite + iodate must be a multiple of 0.1 kg" in audited_output(with_trace_minerals())[1]

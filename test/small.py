@@ -10,10 +10,9 @@ from bisect import bisect_left, bisect_right
 from fractions import Fraction
 from itertools import combinations_with_replacement, product
 from math import ceil, floor
-from subprocess import CalledProcessError
 
 import farms
-from audit import audit
+from audit import audit_if_planned
 from compare import just_too_dear
 
 # The most weighing steps that a small farm may have, by its number of ingredients.
@@ -125,10 +124,8 @@ def least_cost(farm, diets, unit):
 
 def fault_in(farm):
     diets, unit = all_diets(farm)
-    try:
-        run = audit(farm)
-    except CalledProcessError as failure:
-        assert failure.returncode == 1
+    run = audit_if_planned(farm)
+    if run is None:
         return "no plan" if diets else None
 
     if run.cost != least_cost(farm, diets, unit):
