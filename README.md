@@ -97,7 +97,7 @@ The weights, blends, limits, bars and quotes are **checked on every run.** What'
 
 ### Only tested
 - **Reading:** splitting a sheet into cells, noticing that its headings are missing, what each label and number means, that a nutrient's limit isn't taken for a dose, that no stage gets a limit or bar that wasn't asked for, the options, each stage's feed, and the ingredients' sheet, with its steps, leasts and mosts. Generated farms are written in both notations and read back.
-- **The report:** which figure goes where, its decimals and its text, that the warnings are printed, what's marked `by hand`, and what the scale reads. test/audit.py rechecks every printed figure in exact fractions, with every kind of row and option, and slow/large.sh does so for a large farm. On tiny farms it also finds a cheaper plan at each quoted price by itself.
+- **The report:** which figure goes where, its decimals and its text, that the warnings are printed, what's marked `by hand`, and what the scale reads. test/audit.py rechecks every printed figure in exact fractions. test/figures.py runs it with every kind of row and option, and slow/large.sh on a large farm. On tiny farms, test/figures.py also finds a cheaper plan at each quoted price by itself.
 - **The warnings about steps.** test/audit.py works them out by itself, and no recipe of a tiny farm gets round one about a single ingredient. test/shared_steps.py draws farms for those about a shared step.
 - **Which farms count as small.** test/small.py plans farms up to the largest of each size by itself, with and without steps, leasts, mosts and a least share, and the program has to match it exactly.
 - **That the search finds a plan, a cheap one, and the highest quotes, on farms that aren't small.** When it's run on tiny farms of many shapes, with up to four stages and blend steps of 10 or more, it matches trying every possibility. test/hidden.py hides plans in farms with ingredients that look alike, many bars, prices far apart, a fixed dose, a least share, or steps, leasts and mosts. test/weighed.py holds the second example under 99 kr, and test/trickle.py holds what a least share of 10 adds to either example, in batches of 2000 kg, under 0.20 kr. Larger farms have no known optimum, so test/compare.py, test/weighed.py, test/trickle.py and slow/compare.sh set runs with other prices, steps, least shares and row orders side by side. On those farms no run's plan beats another's by more than 0.5%, at that one's prices or just above one of its quotes.

@@ -10,7 +10,7 @@ from fractions import Fraction
 
 import farms
 from audit import audit, audit_if_planned
-from compare import compare
+from comparison import compare
 
 FIRST = "2000", "0.5"
 SECOND = "1000", "5", "weighed_ingredients.csv"

@@ -6,7 +6,7 @@ from fractions import Fraction
 
 import farms
 from audit import audit, audit_if_planned
-from compare import SLACK
+from comparison import SLACK
 
 
 def with_lookalikes(rng):

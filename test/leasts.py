@@ -8,7 +8,7 @@ from math import inf
 
 import farms
 from audit import audit_if_planned
-from compare import SLACK
+from comparison import SLACK
 
 ALWAYS = ["wheat", "barley", "soybean meal", "vegetable oil", "limestone", "premix"]
 SOMETIMES = ["oats", "maize", "soy concentrate", "rapeseed meal", "fava beans", "fish meal", "whey powder"]

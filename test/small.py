@@ -13,7 +13,7 @@ from math import ceil, floor
 
 import farms
 from audit import audit_if_planned
-from compare import just_too_dear
+from comparison import just_too_dear
 
 # The most weighing steps that a small farm may have, by its number of ingredients.
 MOST_STEPS = {1: 60, 2: 60, 3: 60, 4: 20, 5: 12}

@@ -5,7 +5,7 @@ from dataclasses import replace
 
 import farms
 from audit import audit
-from compare import compare
+from comparison import compare
 
 
 def with_any_least_share(seed):

@@ -4,7 +4,7 @@ import resource
 
 import farms
 from audit import audit
-from compare import compare, repriced_runs
+from comparison import compare, repriced_runs
 
 farm = farms.example("1000", "5", "weighed_ingredients.csv")
 run = audit(farm)
