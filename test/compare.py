@@ -31,11 +31,11 @@ def compare_varied(seeds):
 
 
 if __name__ == "__main__":
-    coarse = farms.example("500", "2")
+    coarse = farms.first_example("500", "2")
     if sys.argv[1:] == ["all"]:
         compare_variants(coarse, [("oats", 0.3)])
-        compare_variants(farms.example("2000", "0.5"))
-        compare_variants(farms.example("1000", "5", "weighed_ingredients.csv"))
+        compare_variants(farms.first_example())
+        compare_variants(farms.second_example())
         compare_varied(40)
     else:
         cheaper = [("oats", 0), ("fava beans", 1.3)]

@@ -12,12 +12,9 @@ import farms
 from audit import audit, audit_if_planned
 from comparison import compare
 
-FIRST = "2000", "0.5"
-SECOND = "1000", "5", "weighed_ingredients.csv"
-
 
 def with_doses(example, doses):
-    farm = farms.example(*example)
+    farm = example()
     for side in "min", "max":
         farm.stages[f"{side}% premix"] = dict(zip(farm.stages["feed"], doses))
     return farm
@@ -25,7 +22,7 @@ def with_doses(example, doses):
 
 def compare_with_coarser_feeder(example, doses):
     """Returns whether --blend-step 5 got a plan."""
-    print(example, doses, flush=True)
+    print(example.__name__, doses, flush=True)
     farm = with_doses(example, doses)
     coarse = audit_if_planned(replace(farm, blend_step=5))
     if coarse is None:
@@ -57,7 +54,7 @@ def with_hidden_doses(rng):
 if __name__ == "__main__":
     # These are what --blend-step 5 used to get, where the default got no plan and 109.45 kr.
     for row, most in ("0.9,0.8,0.7,0.7,0.65,0.4,0.35", "112.195"), ("1,0.95,0.85,0.5,0.5,0.4,0.35", "103.845"):
-        cost = audit(with_doses(SECOND, row.split(","))).cost
+        cost = audit(with_doses(farms.second_example, row.split(","))).cost
         assert cost < Fraction(most), (row, float(cost))
 
     # The last four are only reached by way of blends that can't give the doses.
@@ -68,8 +65,9 @@ if __name__ == "__main__":
 
     # With weeks 1 and 4 on the same blend, calcium has to be exactly 7.5, which few recipes give.
     for doses in ["1.75"] * 6 + ["0.05"], ["0.55"] + ["0.10"] * 6:
-        assert compare_with_coarser_feeder(SECOND, doses)
+        assert compare_with_coarser_feeder(farms.second_example, doses)
 
     rows = [falling_row(random.Random(seed)) for seed in range(int(sys.argv[1]) if sys.argv[1:] else 2)]
-    compared = [compare_with_coarser_feeder([FIRST, SECOND][at % 2], row) for at, row in enumerate(rows)]
+    examples = farms.first_example, farms.second_example
+    compared = [compare_with_coarser_feeder(examples[at % 2], row) for at, row in enumerate(rows)]
     assert sum(compared) > len(rows) / 2

@@ -129,13 +129,22 @@ class Farm:
         return False
 
 
-def example(batch, step, ingredients="ingredients.csv"):
+def read_example(ingredients, batch, step):
     def read(name):
         path = Path(__file__).parent.parent / "example" / name
         header, *rows = csv.reader(path.read_text().splitlines())
         return {row[0]: dict(zip(header[1:], row[1:])) for row in rows}
 
     return Farm(read(ingredients), read("stages.csv"), batch, step)
+
+
+def first_example(batch="2000", step="0.5"):
+    return read_example("ingredients.csv", batch, step)
+
+
+def second_example(batch="1000", step="5"):
+    """Its ingredients have steps, leasts and mosts of their own."""
+    return read_example("weighed_ingredients.csv", batch, step)
 
 
 def plant(rng, ingredient_count, nutrient_count, stage_count, steps, blend_step, weigh=None, least_share=1):
@@ -219,8 +228,8 @@ def varied(rng, *size, steps):
     return farm
 
 
-def small(rng, bar_chance=0.3, least_share=1):
-    """Returns a farm of few ingredients with a fine scale, and the feeds of a plan that suits it."""
+def with_few_ingredients(rng, bar_chance=0.3, least_share=1):
+    """Returns a farm whose scale is too fine for it to be small, and the feeds of a plan that suits it."""
     names = [f"i{at}" for at in range(rng.randint(2, 5))]
     nutrients = [f"n{at}" for at in range(rng.randint(1, 2))]
     ingredients = {

@@ -41,7 +41,7 @@ if __name__ == "__main__":
         audit_planted(*map(int, sys.argv[1:]))
     else:
         for batch, step in ("2000", "0.5"), ("600", "1"), ("100000", "0.001"):
-            audit(farms.example(batch, step))
+            audit(farms.first_example(batch, step))
         audit_planted(12, 12, 6, 5)
         audit_varied(24)
         audit_quotes(24)

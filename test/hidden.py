@@ -11,7 +11,7 @@ from comparison import SLACK
 
 def with_lookalikes(rng):
     """Other suppliers offer much the same ingredients. The hidden plan is the one found without them."""
-    farm, _ = farms.small(rng, bar_chance=0)
+    farm, _ = farms.with_few_ingredients(rng, bar_chance=0)
     offers = {}
     for name in rng.sample(list(farm.ingredients), 2):
         offer = {**farm.ingredients[name]}
@@ -23,11 +23,11 @@ def with_lookalikes(rng):
 
 
 def with_many_bars(rng):
-    return farms.small(rng, bar_chance=rng.choice([0.6, 1]))
+    return farms.with_few_ingredients(rng, bar_chance=rng.choice([0.6, 1]))
 
 
 def with_prices_far_apart(rng):
-    farm, feeds = farms.small(rng)
+    farm, feeds = farms.with_few_ingredients(rng)
     for name in farm.ingredients:
         farm = farm.with_price(name, rng.choice([0, 0.0001, 0.01, 2, 300, 1_000_000]))
     return farm, feeds
@@ -67,7 +67,7 @@ def with_mosts_and_many_bars(rng):
 def with_a_least_share(rng):
     least_share = rng.randint(2, 50)
     if rng.random() < 0.5:
-        return farms.small(rng, least_share=least_share)
+        return farms.with_few_ingredients(rng, least_share=least_share)
     return farms.plant(rng, 10, 5, 6, steps=400, blend_step=1, least_share=least_share)
 
 

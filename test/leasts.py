@@ -15,7 +15,7 @@ SOMETIMES = ["oats", "maize", "soy concentrate", "rapeseed meal", "fava beans", 
 
 
 def cut_from_the_example(rng):
-    farm = farms.example(rng.choice(["100", "100", "125", "150", "200"]), "1", "weighed_ingredients.csv")
+    farm = farms.second_example(rng.choice(["100", "100", "125", "150", "200"]), "1")
     kept = ALWAYS + rng.sample(SOMETIMES, rng.randint(1, 4))
     farm.ingredients = {name: cells for name, cells in farm.ingredients.items() if name in kept}
     for cells in farm.ingredients.values():

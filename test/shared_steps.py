@@ -36,7 +36,7 @@ def with_shared_steps(rng):
 
 
 def with_trace_minerals():
-    farm = farms.example("1000", "5", "weighed_ingredients.csv")
+    farm = farms.second_example()
     blank = {heading: "0" if heading in farm.nutrients() else "" for heading in farm.ingredients["salt"]}
     for name, price in ("selenite", "400"), ("iodate", "300"):
         farm.ingredients[name] = {**blank, "price": price, "step kg": "0.001"}

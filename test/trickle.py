@@ -16,8 +16,7 @@ def with_any_least_share(seed):
 
 
 # With a trickle in week 5, these cost 97.83 and 99.47 kr.
-for step, ingredients, most in ("0.5", "ingredients.csv", 98), ("5", "weighed_ingredients.csv", 99.6):
-    farm = farms.example("2000", step, ingredients)
+for farm, most in (farms.first_example(), 98), (farms.second_example(batch="2000"), 99.6):
     runs = {least: audit(replace(farm, least_share=least)) for least in (10, 20)}
     assert runs[10].cost < most, float(runs[10].cost)
     compare(runs)

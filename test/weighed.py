@@ -6,7 +6,7 @@ import farms
 from audit import audit
 from comparison import compare, repriced_runs
 
-farm = farms.example("1000", "5", "weighed_ingredients.csv")
+farm = farms.second_example()
 run = audit(farm)
 assert run.cost < 99 and all(run.quotes.values()), (float(run.cost), run.quotes)
 
