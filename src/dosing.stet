@@ -8,25 +8,18 @@
 // far that the other stages can't stay where they are.
 import parallel
 import ./alternation
+import ./beam { Beam, Trial }
 import ./ladder { Gap }
 import ./model { Hold, Mix, Model, ShareHold }
-
-pub data Beam {
-  width: Size,            // how many partly rounded mixes are kept
-  depth: Int,             // how many times each is split
-  keeping: Size? = none,  // a barred ingredient that every mix has to keep
-}
 
 // An ingredient is potent if one step of it moves some level by this much of its limit.
 const potent_step = 0.05
 
-// A mix, and the ranges that its doses and shares are held to.
-data Trial { holds: List<Hold>, share_holds: List<ShareHold> = [], mix: Mix }
-
 // The cheapest mixes below `cutoff` that are found by rounding this one's trickles and doses.
-pub fn round(model: Model, mix: Mix, beam: Beam, cutoff: F64) -> List<Mix> {
+// `kept` is a barred ingredient that they all have to keep, if any.
+pub fn round(model: Model, mix: Mix, beam: Beam, cutoff: F64, kept: Size? = none) -> List<Mix> {
   var choices = choices_of_barred(model, mix)
-  if beam.keeping is some(ingredient) {
+  if kept is some(ingredient) {
     choices.retain(
       holds => holds.any(hold => hold.variable % mix.a.size == ingredient and hold.low > 0.0)
     )
@@ -75,27 +68,28 @@ fn keeping(model: Model, variable: Size) -> Hold {
 
 fn round_from(model: Model, start: Trial, beam: Beam, cutoff: F64) -> List<Mix> {
   order = model.most_potent_first().sorted_by(at => -model.potency(at) * one_step(model, at))
-  var trials: List<Trial> = [start.settled(model) else return []]
-  for _ in 0..beam.depth {
-    var kept = List<Trial>(), halves = List<Trial>()
-    for trial in trials {
-      if worst_trickle(model, trial.mix) is some(ways_out) {
-        for hold in ways_out { halves.push(trial.holding_share(hold)) }
-      } else if next_dose(model, trial.mix, order) is some((variable, gap)) {
-        ladder = model.ladder(variable)
-        halves.push(trial.holding(variable, 0.0, ladder.fraction(gap.below)))
-        halves.push(trial.holding(variable, ladder.fraction(gap.above), 1.0))
-      } else {
-        kept.push(trial)
-      }
-    }
+  mix = settle(model, start) else return []
+  trials = beam.search(
+    Trial { ..start, mix },
+    :cheapest,
+    cutoff,
+    trial => split(model, trial, order),
+    trial => settle(model, trial),
+  )
+  trials.map(trial => trial.mix)
+}
 
-    kept.append(parallel.map(halves, half => half.settled(model)).filter_map(trial => trial))
-    trials = kept.filter(trial => trial.mix.cost < cutoff).sorted_by(trial => trial.mix.cost)
-    trials.truncate(beam.width)
+fn split(model: Model, trial: Trial, order: [Size]) -> [Trial; 2]? {
+  if worst_trickle(model, trial.mix) is some([shut, running]) {
+    return [trial.holding_share(shut), trial.holding_share(running)]
   }
 
-  trials.map(trial => trial.mix)
+  (variable, gap) = try next_dose(model, trial.mix, order)
+  trial.either_side(model, variable, gap)
+}
+
+fn settle(model: Model, trial: Trial) -> Mix? {
+  alternation.resettle(trial.held(model), trial.mix.shares)
 }
 
 // The first variable that's between two rungs which are a potent step apart.
@@ -131,19 +125,4 @@ fn worst_trickle(model: Model, mix: Mix) -> [ShareHold; 2]? {
   }
 
   [ShareHold { stage, low: shut, high: shut }, ShareHold { stage, low, high }]
-}
-
-fn Trial.holding_share(take self, hold: ShareHold) -> Trial {
-  @share_holds.push(hold)
-  @mix.shares[hold.stage] = @mix.shares[hold.stage].clamp(hold.low, hold.high)
-  self
-}
-
-fn Trial.holding(self, variable: Size, low: F64, high: F64) -> Trial {
-  Trial { ..self, holds: @holds + [Hold { variable, low, high }] }
-}
-
-fn Trial.settled(self, model: Model) -> Trial? {
-  held = Model { ..model, holds: @holds, share_holds: @share_holds }
-  Trial { ..self, mix: try alternation.resettle(held, @mix.shares) }
 }

@@ -1,7 +1,7 @@
 import ./farm { Equipment }
 import ./fixtures { farm_of, is_near }
 
-const beam = Beam { width: 4, depth: 8 }
+const narrow = Beam { width: 4, depth: 8 }
 
 // The stages need 2% and 1% of lysine, and one step of it is 5% of a batch.
 fn lysine_model(more_rows: Text) -> Model {
@@ -23,19 +23,19 @@ fn drawn_from_dosed_silo(mix: Mix) -> List<F64> {
 
 test "a dose that's less than a step goes in one silo, and the shares dilute it" {
   model = lysine_model("")
-  mix = round(model, settled(model), beam, F64.infinity())[0]
+  mix = round(model, settled(model), narrow, F64.infinity())[0]
   expect is_near([min(mix.a[2], mix.b[2]), max(mix.a[2], mix.b[2])], [0.0, 0.05])
   expect is_near(drawn_from_dosed_silo(mix), [0.4, 0.2])
 }
 
 test "nothing is kept that costs as much as the cutoff" {
   model = lysine_model("")
-  expect round(model, settled(model), beam, 1.0).is_empty()
+  expect round(model, settled(model), narrow, 1.0).is_empty()
 }
 
 test "a stage may draw on both silos once what it bars is left out" {
   model = lysine_model("bar rye,yes,")
-  mixes = round(model, settled(model), beam, F64.infinity())
+  mixes = round(model, settled(model), narrow, F64.infinity())
   expect mixes.any(mix => mix.b[1] > 0.0 and mix.shares[0] == 1.0)
 
   mix = mixes.min_by(mix => mix.cost) else panic("there are mixes")
@@ -44,7 +44,7 @@ test "a stage may draw on both silos once what it bars is left out" {
 
 test "a barred ingredient can be kept, whatever that costs" {
   model = lysine_model("bar rye,yes,")
-  mixes = round(model, settled(model), Beam { ..beam, keeping: 1 }, F64.infinity())
+  mixes = round(model, settled(model), narrow, F64.infinity(), kept: 1)
   expect not mixes.is_empty() and mixes.all(mix => mix.b[1] >= 0.05 - 1e-9)
 }
 
@@ -57,7 +57,7 @@ fn shares_without_trickle(blend_step: Int, least_share: Int, last_feed: Int) -> 
   )
   model = Model(farm)
   start = model.best_recipes([1.0, 0.04, 0.0]) else panic("there are recipes")
-  round(model, start, beam, F64.infinity())[0].shares
+  round(model, start, narrow, F64.infinity())[0].shares
 }
 
 test "a trickle is shut off or raised to the least share, whichever is cheaper" {

@@ -3,50 +3,33 @@
 // A silo then has room for only a few of them, and the stages may have to blend two feeds that are
 // nothing like the unrounded ones. So this closes one wide gap at a time, and looks for the shares
 // afresh after each.
-import parallel
 import ./alternation
+import ./beam { Beam, Trial }
 import ./ladder { Gap }
-import ./model { Hold, Mix, Model, ShareHold }
+import ./model { Mix, Model, ShareHold }
 
 // A gap between two rungs is wide if it's this much of a batch.
 const wide = 0.1
 
-// How many partly decided choices are kept, and how many times each is split.
-const beam_width = 16
-const beam_depth = 40
-
 // Each of these is tried as every stage's share.
 const fresh_starts = [0.5, 0.7, 0.9]
 
-// The ranges that some fractions are held to, and the cheapest mix that was found within them.
-pub data Choice { holds: List<Hold>, mix: Mix }
-
 // Choices below `cutoff` that leave no fraction in a wide gap, cheapest first. There are none
 // unless some least is that large.
-pub fn choices(model: Model, start: Mix, cutoff: F64) -> List<Choice> {
+pub fn choices(model: Model, mix: Mix, beam: Beam, cutoff: F64) -> List<Trial> {
   if not model.ladders.any(each => each.least > each.step and each.fraction(each.least) >= wide) {
     return []
   }
 
-  var open: List<Choice> = [Choice { holds: [], mix: start }], decided = List<Choice>()
-  for _ in 0..beam_depth {
-    var halves = List<Choice>()
-    for choice in take open {
-      if worst_gap(model, choice.mix) is some((variable, gap)) {
-        ladder = model.ladder(variable)
-        halves.push(choice.holding(variable, 0.0, ladder.fraction(gap.below)))
-        halves.push(choice.holding(variable, ladder.fraction(gap.above), 1.0))
-      } else {
-        decided.push(choice)
-      }
-    }
+  // The first stage draws mostly on silo A, or else each choice would come again with the silos
+  // swapped.
+  start = Trial { share_holds: [ShareHold { stage: 0, low: 0.5, high: 1.0 }], mix }
+  beam.search(start, :finished, cutoff, trial => split(model, trial), trial => settle(model, trial))
+}
 
-    settled = parallel.map(halves, half => half.settled(model)).filter_map(choice => choice)
-    open = settled.filter(choice => choice.mix.cost < cutoff).sorted_by(choice => choice.mix.cost)
-    open.truncate(beam_width)
-  }
-
-  decided.sorted_by(choice => choice.mix.cost)
+fn split(model: Model, trial: Trial) -> [Trial; 2]? {
+  (variable, gap) = try worst_gap(model, trial.mix)
+  trial.either_side(model, variable, gap)
 }
 
 // The variable that's furthest inside a wide gap.
@@ -63,20 +46,10 @@ fn worst_gap(model: Model, mix: Mix) -> (Size, Gap)? {
   worst
 }
 
-fn Choice.holding(self, variable: Size, low: F64, high: F64) -> Choice {
-  Choice { ..self, holds: @holds + [Hold { variable, low, high }] }
-}
-
-// The first stage draws mostly on silo A, or else each choice would come again with the silos
-// swapped.
-pub fn Choice.held(self, model: Model) -> Model {
-  Model { ..model, holds: @holds, share_holds: [ShareHold { stage: 0, low: 0.5, high: 1.0 }] }
-}
-
-fn Choice.settled(self, model: Model) -> Choice? {
-  held = @held(model)
-  last = @mix.shares.map(share => if @mix.shares[0] < 0.5 { 1.0 - share } else { share })
+// The cheapest mix that's found from the trial's own shares, or from fresh ones.
+fn settle(model: Model, trial: Trial) -> Mix? {
+  held = trial.held(model)
+  last = trial.mix.shares.map(share => if trial.mix.shares[0] < 0.5 { 1.0 - share } else { share })
   starts = [last] + fresh_starts.map(share => List.filled(last.size, share))
-  mixes = starts.filter_map(shares => alternation.resettle(held, shares))
-  Choice { ..self, mix: try mixes.min_by(mix => mix.cost) }
+  starts.filter_map(shares => alternation.resettle(held, shares)).min_by(mix => mix.cost)
 }

@@ -1,14 +1,15 @@
 import ./fixtures { farm_of, is_near }
 
 // The stage needs 20% soy, in a batch of 100 kg.
-fn choices_with(least: Int, cutoff: F64 = F64.infinity()) -> List<Choice> {
+fn choices_with(least: Int, cutoff: F64 = F64.infinity()) -> List<Trial> {
   model = Model(
     farm_of(
       "name,price,protein,least kg\nbarley,1,0,\nsoy,3,100,{least}",
       "stage,a\nfeed,1\nmin protein,20",
     )
   )
-  choices(model, model.best_recipes([1.0]) else panic("there are recipes"), cutoff)
+  start = model.best_recipes([1.0]) else panic("there are recipes")
+  choices(model, start, Beam { width: 16, depth: 40 }, cutoff)
 }
 
 test "an ingredient with a large least goes in one silo, and the shares dilute it" {

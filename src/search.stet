@@ -3,8 +3,9 @@
 // of those.
 import parallel
 import ./alternation
+import ./beam { Beam }
 import ./cost
-import ./dosing { Beam }
+import ./dosing
 import ./farm { Farm, Price }
 import ./feeder
 import ./leasts
@@ -19,6 +20,7 @@ data Effort {
   starts: Size,  // how many starts are drawn at random
   visits: Int,   // how many settings have their neighbors tried
   beam: Beam,
+  kept: Size? = none,  // a barred ingredient that the beam has to keep
   passes: List<Pass>,
   sweep: Int = 1_000_000,       // the most work that's spent on rounding every setting
   tries_uniform: Bool = false,  // whether each blend is tried for all the stages at once
@@ -70,7 +72,8 @@ fn second_look(ingredient: Size) -> Effort {
   Effort {
     starts: 0,
     visits: 0,
-    beam: Beam { ..full_effort.beam, keeping: ingredient },
+    beam: full_effort.beam,
+    kept: ingredient,
     passes: [Pass { settings: 1, splits_per_ingredient: 100 }],
     sweep: 0,
   }
@@ -84,6 +87,7 @@ const first_splits_per_ingredient = 30
 const sweeping_splits_per_ingredient = 100
 
 // Where leasts are large, this many choices of ingredients each get this pass.
+const beam_for_leasts = Beam { width: 16, depth: 40 }
 const choices_of_leasts = 16
 const pass_for_leasts = Pass { settings: 128, splits_per_ingredient: 10 }
 
@@ -214,7 +218,7 @@ fn dosed_blends(
   effort: Effort,
 ) -> List<List<Percent>> {
   cheapest = mixes.min_by(mix => mix.cost) else return []
-  dosed = dosing.round(model, cheapest, effort.beam, cutoff)
+  dosed = dosing.round(model, cheapest, effort.beam, cutoff, effort.kept)
   dosed.map(mix => feeder.silo_a_first(feeder.nearest_blends(mix.shares, farm.equipment)))
 }
 
@@ -254,7 +258,8 @@ fn Best.try_rounding(
 fn Best.try_leasts(edit self, farm: Farm, model: Model, start: Mix, visits: Int) {
   claim if is_for(old @plan, farm) { is_for(@plan, farm) }
 
-  for choice in leasts.choices(model, start, @cutoff).first_items(choices_of_leasts) {
+  for choice in leasts.choices(model, start, beam_for_leasts, @cutoff)
+      .first_items(choices_of_leasts) {
     if choice.mix.cost >= @cutoff { break }
     settings = feeder.settings_near(choice.held(model), [choice.mix], farm.equipment, visits)
     chosen = settings.first_items(pass_for_leasts.settings)
