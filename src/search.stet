@@ -5,7 +5,7 @@ import parallel
 import ./alternation
 import ./beam { Beam }
 import ./cost
-import ./dosing
+import ./trickles_and_doses
 import ./farm { Farm, Price }
 import ./feeder
 import ./leasts
@@ -218,7 +218,7 @@ fn dosed_blends(
   effort: Effort,
 ) -> List<List<Percent>> {
   cheapest = mixes.min_by(mix => mix.cost) else return []
-  dosed = dosing.round(model, cheapest, effort.beam, cutoff, effort.kept)
+  dosed = trickles_and_doses.round(model, cheapest, effort.beam, cutoff, effort.kept)
   dosed.map(mix => feeder.silo_a_first(feeder.nearest_blends(mix.shares, farm.equipment)))
 }
 

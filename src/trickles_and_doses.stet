@@ -1,11 +1,11 @@
-// Finds shares that suit whole weighing steps of the most potent ingredients.
+// Rounds a mix's trickles and then its potent doses, one at a time, and lets the shares follow.
 //
-// One step of an amino acid can be several times what a stage needs. It may then pay to leave it
-// out of one silo, and have every stage draw a little on the other. Such shares look poor before
-// rounding, so this rounds one dose at a time, and lets the shares follow.
+// A trickle is a share that's less than the feeder's least. It's either shut off or raised, and may
+// have to move so far that the other stages can't stay where they are.
 //
-// A share that's a trickle is rounded in the same way, and before any dose. It may have to move so
-// far that the other stages can't stay where they are.
+// One weighing step of an amino acid can be several times what a stage needs. It may then pay to
+// leave it out of one silo, and have every stage draw a little on the other. Such shares look poor
+// before rounding.
 import parallel
 import ./alternation
 import ./beam { Beam, Trial }
