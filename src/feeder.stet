@@ -8,9 +8,7 @@ import ./rounding
 // Blends that the feeder can be set to, and the least that a plan with them could cost.
 pub data Setting { blends: List<Percent>, cost: F64 }
 
-// Starts from each mix's nearest setting, and keeps trying the neighbors of the cheapest one that
-// it hasn't yet visited. Returns all that it tried and that can give the fixed doses, cheapest
-// first.
+// The settings that are found near these mixes, and that can give the fixed doses, cheapest first.
 pub fn settings_near(
   model: Model,
   mixes: [Mix],
@@ -24,31 +22,41 @@ pub fn settings_near(
   }
 
   // The way to a setting that gives the fixed doses may lead through some that don't.
-  near = explore(Model { ..model, schedules: [] }, nearest, equipment, visits)
+  near = explore(model, nearest, equipment, visits, _ => true)
   if model.schedules.is_empty() { return near }
 
-  var dosed = near.map(setting => setting.blends)
-  for schedule in model.schedules {
-    for shares in schedule.all_shares(every_blend(equipment), best.fed(schedule.ingredient)) {
-      dosed.push(nearest_blends(shares, equipment))
-    }
-  }
-
-  explore(model, dosed, equipment, visits)
+  starts = near.map(setting => setting.blends) + blends_for_schedules(model, best, equipment)
+  explore(
+    model,
+    starts,
+    equipment,
+    visits,
+    blends => model.schedules.all(schedule => schedule.allows(blends)),
+  )
 }
 
+// Blends that give each schedule's doses, and as nearly as they can the mix's in the other stages.
+fn blends_for_schedules(model: Model, mix: Mix, equipment: Equipment) -> List<List<Percent>> {
+  model.schedules
+    .flat_map(schedule => schedule.all_shares(every_blend(equipment), mix.fed(schedule.ingredient)))
+    .map(shares => nearest_blends(shares, equipment))
+}
+
+// Keeps trying the neighbors of the cheapest setting that it hasn't yet visited, and passes over
+// any that isn't allowed. Returns all that it tried, cheapest first.
 fn explore(
   model: Model,
   starts: [List<Percent>],
   equipment: Equipment,
   visits: Int,
+  is_allowed: fn([Percent]) -> Bool,
 ) -> List<Setting> {
   var seen = Set<List<Percent>>(), visited = List<Setting>()
-  var waiting = evaluate(model, starts, edit seen)
+  var waiting = evaluate(model, starts, edit seen, is_allowed)
   for _ in 0..visits {
     cheapest = waiting.find_min_by(setting => setting.cost) else break
     next = waiting.remove(cheapest)
-    waiting.append(evaluate(model, neighbors(next.blends, equipment, 1), edit seen))
+    waiting.append(evaluate(model, neighbors(next.blends, equipment, 1), edit seen, is_allowed))
     visited.push(next)
   }
 
@@ -107,16 +115,17 @@ fn nudged(shares: [F64], blend_step: Int) -> List<List<F64>> {
   [shares.map(share => share - reach), shares.map(share => share + reach)]
 }
 
-// Costs those of the candidates that can give the fixed doses, and haven't been seen before.
+// Costs those of the candidates that are allowed, and haven't been seen before.
 fn evaluate(
   model: Model,
   candidates: [List<Percent>],
   edit seen: Set<List<Percent>>,
+  is_allowed: fn([Percent]) -> Bool,
 ) -> List<Setting> {
   // A hold is on one silo, so then the two can't be swapped.
   unseen = candidates
     .map(blends => if model.holds.is_empty() { silo_a_first(blends) } else { blends })
-    .filter(blends => model.schedules.all(schedule => schedule.allows(blends)) and seen.add(blends))
+    .filter(blends => is_allowed(blends) and seen.add(blends))
   parallel.map(unseen, blends => setting_of(model, blends)).filter_map(setting => setting)
 }
 
