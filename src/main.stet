@@ -3,7 +3,6 @@ import cli
 import io
 import ./advice { is_highest }
 import ./batch { Batch }
-import ./coarser
 import ./cost
 import ./diagnosis
 import ./farm { BlendStep, Equipment, Farm, LeastShare, Weight }
@@ -108,7 +107,7 @@ fn run(options: Options, equipment: Equipment) {
   }
 
   farm = read_farm(options, equipment)
-  plan = coarser.improve(farm, planner.cheapest_plan(farm)) else {
+  plan = planner.cheapest_plan(farm) else {
     lines = "{diagnosis.explain(farm)}\n{report.warnings(farm)}"
     fail Failure { exit: :no_plan, message: lines.trim_suffix("\n") }
   }

@@ -1,9 +1,11 @@
 // Chooses how to plan. A small farm has so few recipes that every pair can be tried. Any other gets
 // a search, which may miss the cheapest plan.
 import ./cost
-import ./farm { Farm, Price }
+import ./farm { BlendStep, Equipment, Farm, Price }
+import ./model { Model }
 import ./pairing
-import ./plan { Draft, Plan, keeps_the_rules }
+import ./plan { Draft, Plan, accept, keeps_the_rules }
+import ./pricing
 import ./search
 
 pub fn cheapest_plan(farm: Farm) -> Plan? {
@@ -13,7 +15,31 @@ pub fn cheapest_plan(farm: Farm) -> Plan? {
     every draft: Draft { not keeps_the_rules(farm, draft) }
   }
 
-  if farm.is_small() { pairing.cheapest_plan(farm, none) } else { search.cheapest_plan(farm) }
+  if farm.is_small() { return pairing.cheapest_plan(farm, none) }
+
+  found = search.cheapest_plan(farm)
+  if farm.equipment.blend_step != 1 or Model(farm).schedules.is_empty() { return found }
+
+  // Fixed doses that differ from stage to stage can leave a nutrient just one level, and then it's
+  // partly luck which recipes are found. The farmer mustn't do better by asking for less.
+  other = plan_with_coarser_feeder(farm, blend_step: 5) else return found
+  if found is some(plan) and cost.per_piglet(plan) <= cost.per_piglet(other) {
+    found
+  } else {
+    other
+  }
+}
+
+// The plan that would be reported with this --blend-step.
+fn plan_with_coarser_feeder(farm: Farm, blend_step: BlendStep) -> Plan? {
+  claim if result is some(plan) { plan.farm == farm }
+
+  coarse = Farm { ..farm, equipment: Equipment { ..farm.equipment, blend_step } }
+
+  // Pricing the ingredients that are left out can turn up a cheaper plan.
+  reported = pricing.advise(try search.cheapest_plan(coarse)).plan
+  accept(farm, reported.draft)
+    else panic("a finer feeder can be set to every blend of a coarser one")
 }
 
 // The best plan that's found with one ingredient at another price, if it costs less than this plan.
