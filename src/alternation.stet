@@ -1,4 +1,5 @@
 // Alternates the linear programs for the recipes and for the shares, until the cost stops falling.
+import parallel
 import ./model { Mix, Model }
 
 const last_reach = 0.002  // This is well below the finest blend step.
@@ -12,6 +13,10 @@ const brisk = Pace { first_reach: 0.1, retreat: 3.0, least_saving: 1e-5, max_rou
 // Returns a mix that no small change improves. Another start may lead to a cheaper one.
 pub fn settle(model: Model, start: [F64]) -> Mix? {
   alternate(model, start, patient, shares => model.best_recipes(stretched(shares)))
+}
+
+pub fn settle_all(model: Model, starts: [List<F64>]) -> List<Mix> {
+  parallel.map(starts, start => settle(model, start)).filter_map(mix => mix)
 }
 
 // Lets settled shares follow a change to the model's holds. They aren't stretched, since the silos

@@ -2,7 +2,7 @@
 import ./farm { Equipment, Farm, Weighing }
 import ./mixture { cannot_be_fed }
 import ./model { Model }
-import ./search
+import ./planner
 
 pub fn explain(farm: Farm) -> Text {
   ideal = with_a_perfect_scale(farm)
@@ -111,7 +111,7 @@ fn describe(conflict: Farm) -> Text {
 
 fn works_before_rounding(farm: Farm) -> Bool {
   model = Model(farm)
-  search.unrounded_mixes(farm, model).any(mix => {
+  planner.unrounded_mixes(farm, model).any(mix => {
     var solver = model.strict_solver(mix.shares)
     solver.solve() is :optimal
   })

@@ -7,7 +7,7 @@ const ingredients = "name,price,protein,fat\nbarley,1,0,0\nsoy,3,100,0\noil,9,0,
 
 fn explanation(rows: Text, listed: Str = ingredients) -> Text {
   farm = farm_of(copy listed, "stage,a,b,c\nfeed,1,1,1\n{rows}")
-  expect search.cheapest_plan(farm) is none
+  expect planner.search_for_plan(farm) is none
   explain(farm)
 }
 
@@ -64,7 +64,7 @@ test "a least share is only blamed if it rules out a blend" {
     "stage,a,b,c\nfeed,1,1,1\nmin% soy,100,10,\nmax% soy,,10,0",
   )
   (free, stalling) = (with_least_share(farm, 10), with_least_share(farm, 11))
-  expect search.cheapest_plan(free) is not none and search.cheapest_plan(stalling) is none
+  expect planner.search_for_plan(free) is not none and planner.search_for_plan(stalling) is none
   expect explain(stalling).ends_with("or wider limits, or lower --least-share")
   expect explain(free).ends_with("or wider limits")
 }

@@ -3,7 +3,6 @@ import ./exhaustive { least_cost, tiny_farm, tiny_farm_of_any_shape, tiny_farm_w
 import ./farm { Content, Equipment, Farm, Grams, LeastShare, Weight }
 import ./fixtures { costs, farm_of, small_farm }
 import ./plan { Draft, Recipes }
-import ./search
 
 fn advice_for(farm: Farm) -> Advice {
   advise(planner.cheapest_plan(farm) else panic("there's a plan"))
@@ -55,13 +54,14 @@ test "trying every plan finds a saving at the quoted price, and none a step abov
 // Tiny farms are small, so their quotes don't come from the search that larger farms rely on.
 fn search_reaches(quote: Quote, plan: Plan) -> Bool {
   price = quote.price() else return true
-  when_free = search.rival_plan(plan, quote.ingredient, 0, none)
-  when_free is not none and search.rival_plan(plan, quote.ingredient, price, when_free) is not none
+  when_free = planner.search_for_rival(plan, quote.ingredient, 0, none)
+  when_free is not none
+    and planner.search_for_rival(plan, quote.ingredient, price, when_free) is not none
 }
 
 test "the search finds a rival at the highest quote too" (seed: u32) {
   farm = if each(true, false) { tiny_farm(seed) } else { tiny_farm_of_any_shape(seed) }
-  plan = search.cheapest_plan(farm) else return
+  plan = planner.search_for_plan(farm) else return
   expect advise(plan).quotes.all(quote => search_reaches(quote, plan))
 }
 
@@ -98,7 +98,7 @@ test "survives the ends of every range" (seed: u32) {
     blend_step: [1, 100][rng.below(2)],
   }
 
-  if farm.is_small() and search.cheapest_plan(farm) is some(plan) {
+  if farm.is_small() and planner.search_for_plan(farm) is some(plan) {
     for quote in advise(plan).quotes { _ = search_reaches(quote, plan) }
   }
 

@@ -2,7 +2,7 @@ import random
 import ./exhaustive {
   least_cost, tiny_farm, tiny_farm_of_any_shape, tiny_farm_weighed_by_hand, with_least_share,
 }
-import ./farm { Equipment, LeastShare }
+import ./farm { LeastShare }
 import ./fixtures { costs, farm_of, small_farm }
 
 fn kroner(found: Plan?) -> cost.Kroner? {
@@ -11,7 +11,7 @@ fn kroner(found: Plan?) -> cost.Kroner? {
 }
 
 test "finds the plan that was worked out by hand" {
-  plan = cheapest_plan(small_farm()) else panic("there's a plan")
+  plan = search_for_plan(small_farm()) else panic("there's a plan")
   expect plan.weights(:a) == [75, 0, 25, 0]
   expect plan.weights(:b) == [80, 20, 0, 0]
   expect plan.draft.blends == [100, 0]
@@ -22,7 +22,7 @@ test "needs may rise and fall" {
     "name,price,protein\nbarley,1,0\nsoy,3,100",
     "stage,a,b,c,d,e\nfeed,1,1,1,1,1\nmin protein,50,10,60,30,20",
   )
-  plan = cheapest_plan(farm) else panic("there's a plan")
+  plan = search_for_plan(farm) else panic("there's a plan")
   expect costs(plan, 5.0 + 2.0 * 1.7)  // No stage gets more soy than it needs.
 }
 
@@ -30,38 +30,38 @@ test "needs may rise and fall" {
 // It promises no optimum, but on these farms it should try everything that matters.
 test "matches trying every recipe and every blend, without a sweep" (seed: u32) {
   farm = tiny_farm(seed)
-  model = Model(farm)
-  effort = Effort { ..full_effort, sweep: 0 }
-  found = round_cheapest(farm, model, unrounded_mixes(farm, model), F64.infinity(), effort)
-  expect costs(found, least_cost(farm))
+  var search = start_search(farm)
+  try_promising_settings(edit search)
+  try_uniform_settings(edit search)
+  expect costs(search.best, least_cost(farm))
 }
 
 test "matches trying every recipe and every blend, on tiny farms of any shape" (seed: u32) {
   farm = tiny_farm_of_any_shape(seed)
-  expect costs(cheapest_plan(farm), least_cost(farm))
+  expect costs(search_for_plan(farm), least_cost(farm))
 }
 
 test "matches trying every recipe and every blend, with steps, leasts and mosts" (seed: u32) {
   farm = tiny_farm_weighed_by_hand(seed)
-  expect costs(cheapest_plan(farm), least_cost(farm))
+  expect costs(search_for_plan(farm), least_cost(farm))
 }
 
 test "matches trying every blend that a least share allows" (seed: u32, least_share: LeastShare) {
   farm = with_least_share(tiny_farm_of_any_shape(seed), least_share)
-  expect costs(cheapest_plan(farm), least_cost(farm))
+  expect costs(search_for_plan(farm), least_cost(farm))
 }
 
 test "the only plans, or the cheapest, may be far from the best unrounded blends" {
   farm = tiny_farm_of_any_shape(each(1610, 4967, 8200, 9683, 24, 6896, 7676, 8295))
-  expect least_cost(farm) is some(least) and costs(cheapest_plan(farm), least)
+  expect least_cost(farm) is some(least) and costs(search_for_plan(farm), least)
 }
 
 test "the blends keep moving after rounding, for as long as that pays" {
   farm = small_farm()
-  var best = Best { plan: none, cutoff: F64.infinity() }
-  best.try_rounding(farm, Model(farm), [[100, 40]], 100)
-  best.adjust_blends(farm, Model(farm))
-  expect costs(best.plan, 23.0)
+  var search = Search(farm, Model(farm), mixes: [], visits: 0, cutoff: F64.infinity())
+  search.round([[100, 40]], splits: 100)
+  adjust_blends(edit search)
+  expect costs(search.best, 23.0)
 }
 
 test "soy from a second supplier doesn't stand in the way" {
@@ -70,7 +70,7 @@ test "soy from a second supplier doesn't stand in the way" {
     "stage,a,b,c\nfeed,2,5,9\nmin protein,210,190,170",
     Equipment { batch: 2000, step: 0.5, blend_step: 1 },
   )
-  expect kroner(cheapest_plan(farm)) == 29.67
+  expect kroner(search_for_plan(farm)) == 29.67
 }
 
 test "bars may send the stages to the two silos in any order" {
@@ -78,7 +78,7 @@ test "bars may send the stages to the two silos in any order" {
     "name,price\noats,1\nrye,1",
     "s,a,b,c,d,e,f,g\nfeed,1,1,1,1,1,1,1\nbar oats,yes,,yes,,yes,,yes\nbar rye,,yes,,yes,,yes,",
   )
-  expect cheapest_plan(farm)?.draft.blends == [100, 0, 100, 0, 100, 0, 100]
+  expect search_for_plan(farm)?.draft.blends == [100, 0, 100, 0, 100, 0, 100]
 }
 
 test "an ingredient that's needed is bought, however cheap the others are" {
@@ -87,7 +87,7 @@ test "an ingredient that's needed is bought, however cheap the others are" {
     "s,a,b,c,d,e\nfeed,1,1,1,1,1\nmin protein,220,205,190,175,160\nmax protein,230,215,200,185,170",
     Equipment { batch: 1000, step: 1, blend_step: 1 },
   )
-  expect kroner(cheapest_plan(farm)) == 4.50
+  expect kroner(search_for_plan(farm)) == 4.50
 }
 
 test "blends are rounded away from the nearest if no recipe can make up for that" {
@@ -105,7 +105,7 @@ test "blends are rounded away from the nearest if no recipe can make up for that
       """,
     Equipment { batch: 20_000, step: 0.001, blend_step: 1 },
   )
-  expect kroner(cheapest_plan(farm)) == 215.26
+  expect kroner(search_for_plan(farm)) == 215.26
 }
 
 test "a fixed dose that falls between two steps is blended from both silos" {
@@ -121,7 +121,7 @@ test "a fixed dose that falls between two steps is blended from both silos" {
       """,
     Equipment { batch: 250, step: 1, blend_step: 1 },
   )
-  expect kroner(cheapest_plan(farm)) == 15.93
+  expect kroner(search_for_plan(farm)) == 15.93
 }
 
 test "a feed is found where the limits leave just one, however far apart the contents" (seed: u32) {
@@ -140,7 +140,7 @@ test "a feed is found where the limits leave just one, however far apart the con
     "stage,early,late\nfeed,4,6\nmax a,,0.1\nmax b,,0.03\nmin c,0.02,\nmax c,,0",
     Equipment { batch: 1000, step: 1, blend_step: 10 },
   )
-  expect kroner(cheapest_plan(farm)) == 16.00
+  expect kroner(search_for_plan(farm)) == 16.00
 }
 
 const large_leasts: List<Text> = [
@@ -174,5 +174,5 @@ test "leasts of half a batch don't hide a cheap plan, in either order" {
       """,
     Equipment { batch: 100, step: 1, blend_step: 1 },
   )
-  expect kroner(cheapest_plan(farm)) is some(found) and found <= 38.34
+  expect kroner(search_for_plan(farm)) is some(found) and found <= 38.34
 }
