@@ -4,8 +4,7 @@ import ./advice { Advice }
 import ./cost
 import ./farm { Farm, Kg }
 import ./plan { Plan, Silo }
-import ./shared_step
-import ./warning
+import ./warning { Warning }
 
 pub fn describe(advice: Advice) -> Text {
   plan = advice.plan
@@ -20,48 +19,29 @@ pub fn describe(advice: Advice) -> Text {
 
 // A blank line and then a line for each warning, or nothing if there are none.
 pub fn warnings(farm: Farm) -> Text {
-  lines = dose_warnings(farm) + step_warnings(farm) + shared_step_warnings(farm)
+  lines = warning.all_for(farm).map(found => "Warning: {wording(farm, found)}\n").join("")
   if lines.is_empty() { "" } else { "\n{lines}" }
 }
 
-fn dose_warnings(farm: Farm) -> Text {
-  var lines = ""
-  for found in warning.all_for(farm) {
-    dose = "{farm.ingredients[found.ingredient].name} in {farm.stages[found.stage].name}"
-    lines.add(
-      "Warning: the dose of {dose} falls between two weighing steps, which can cost a lot. "
-    )
-    lines.add("Lower min% to {found.remedy.min} or raise max% to {found.remedy.max}.\n")
+fn wording(farm: Farm, found: Warning) -> Text {
+  match found {
+    :dose(dose) => {
+      "the dose of {farm.ingredients[dose.ingredient].name} in {farm.stages[dose.stage].name} "
+        + "falls between two weighing steps, which can cost a lot. "
+        + "Lower min% to {dose.remedy.min} or raise max% to {dose.remedy.max}."
+    }
+    :step(step) => {
+      kg = step.usable.text().without_trailing_zeros()
+      "{farm.ingredients[step.ingredient].name} can only be used in steps of {kg} kg, "
+        + "since the other ingredients must make up the batch."
+    }
+    :shared_step(step) => {
+      names = step.ingredients.map(at => farm.ingredients[at].name).join(" + ")
+      "{names} must be a multiple of {step.usable.text().without_trailing_zeros()} kg, "
+        + "since the other ingredients must make up the batch. "
+        + "Give a cheap ingredient the same step kg."
+    }
   }
-
-  lines
-}
-
-fn step_warnings(farm: Farm) -> Text {
-  var lines = ""
-  for at, ingredient in farm.ingredients {
-    step = ingredient.weighing.step else continue
-    usable = farm.usable_step([at])
-    if usable == step { continue }
-    kg = usable.text().without_trailing_zeros()
-    lines.add("Warning: {ingredient.name} can only be used in steps of {kg} kg, ")
-    lines.add("since the other ingredients must make up the batch.\n")
-  }
-
-  lines
-}
-
-fn shared_step_warnings(farm: Farm) -> Text {
-  var lines = ""
-  for group in shared_step.awkward_groups(farm) {
-    names = group.map(at => farm.ingredients[at].name).join(" + ")
-    kg = farm.usable_step(group).text().without_trailing_zeros()
-    lines.add("Warning: {names} must be a multiple of {kg} kg, ")
-    lines.add("since the other ingredients must make up the batch. ")
-    lines.add("Give a cheap ingredient the same step kg.\n")
-  }
-
-  lines
 }
 
 fn mixing_sheet(plan: Plan, silo: Silo) -> Text {

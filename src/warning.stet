@@ -1,15 +1,75 @@
-// Finds the doses that fall between two weighing steps. No single recipe can hold such a dose, so
-// the stage has to blend it from both silos, which can cost a lot.
-import ./farm { Farm, Limit, Stage }
+// Decides what the farmer is warned of. Each warning holds all that the report says of it.
+import ./farm { Farm, Kg, Limit, Stage }
 import ./ladder { Ladder, is_rung }
+
+pub type Warning = dose(Dose) | step(Step) | shared_step(SharedStep)
+
+// A dose that falls between two weighing steps, and the first stage in which it does. No single
+// recipe can hold it, so the stage has to blend it from both silos, which can cost a lot.
+pub data Dose { ingredient: Size, stage: Size, remedy: Remedy }
 
 pub type Percentage = Decimal(2)
 
 // What min% could be lowered to, or max% raised to, for a weight that's allowed to give the dose.
 pub data Remedy { min: Percentage, max: Percentage }
 
-// `stage` is the first in which the ingredient's dose falls between two steps.
-pub data Warning { ingredient: Size, stage: Size, remedy: Remedy }
+// An ingredient whose step kg the others can't make up for, and the step that it can be used in.
+pub data Step { ingredient: Size, usable: Kg }
+
+// Ingredients with the same step kg, in the sheet's order, whose total has to be a multiple of
+// `usable`. Whatever the others leave of a batch has to be filled with these, and that's too much
+// of any one of them.
+pub data SharedStep { ingredients: List<Size>, usable: Kg }
+
+// Those of each kind are in the order of their first ingredients.
+pub fn all_for(farm: Farm) -> List<Warning> {
+  // The warnings of doses are just the awkward doses, so what's proved of those holds here.
+  claim every at, dose in awkward_doses(farm) { result.get(at) == Warning.dose(dose) }
+  claim every at in awkward_doses(farm).size..result.size { result[at] is not :dose(_) }
+
+  awkward_doses(farm).map(dose => Warning.dose(dose))
+    + awkward_steps(farm).map(step => Warning.step(step))
+    + awkward_shared_steps(farm).map(step => Warning.shared_step(step))
+}
+
+fn awkward_steps(farm: Farm) -> List<Step> {
+  var steps = List<Step>()
+  for at, ingredient in farm.ingredients {
+    step = ingredient.weighing.step else continue
+    usable = farm.usable_step([at])
+    if usable != step { steps.push(Step { ingredient: at, usable }) }
+  }
+
+  steps
+}
+
+fn awkward_shared_steps(farm: Farm) -> List<SharedStep> {
+  var by_step = Map<Kg, List<Size>>(), steps = List<SharedStep>()
+  for at, ingredient in farm.ingredients {
+    if ingredient.weighing.step is some(step) { by_step.get_or_insert(step, []).push(at) }
+  }
+
+  for step, ingredients in by_step {
+    if not (2 <= ingredients.size < farm.ingredients.size) { continue }
+    usable = farm.usable_step(ingredients)
+    if usable != step and ingredients.all(ingredient => passes_a_max(farm, ingredient, usable)) {
+      steps.push(SharedStep { ingredients, usable })
+    }
+  }
+
+  steps
+}
+
+// Whether this much of the ingredient in one batch would by itself put some stage over a limit.
+fn passes_a_max(farm: Farm, ingredient: Size, weight: Kg) -> Bool {
+  farm.stages.any(stage => stage.limits.any(limit => {
+    content = farm.measures[limit.measure].contents[ingredient]
+    limit.side is :max
+      and i128(content.units) * weight.units > i128(limit.bound.units) * farm.equipment.batch.units
+  }))
+}
+
+// The rest of this file finds the doses, and says what's proved of them.
 
 // The whole batch, in a limit's units and in a Percentage's.
 const all_as_limit = 100_000_000
@@ -70,18 +130,18 @@ spec fn mends(remedy: Remedy, stage: Stage, ingredient: Size, ladder: Ladder) ->
   }
 }
 
-spec fn is_due(warning: Warning, farm: Farm) -> Bool {
-  ingredient = farm.ingredients.get(warning.ingredient) else return false
+spec fn is_due(dose: Dose, farm: Farm) -> Bool {
+  ingredient = farm.ingredients.get(dose.ingredient) else return false
   ladder = Ladder(ingredient.weighing, farm.equipment)
-  warning.stage < farm.stages.size
-    and mends(warning.remedy, farm.stages[warning.stage], warning.ingredient, ladder)
-    and every earlier in 0..warning.stage {
-      not falls_between_steps(farm.stages[earlier], warning.ingredient, ladder)
+  dose.stage < farm.stages.size
+    and mends(dose.remedy, farm.stages[dose.stage], dose.ingredient, ladder)
+    and every earlier in 0..dose.stage {
+      not falls_between_steps(farm.stages[earlier], dose.ingredient, ladder)
     }
 }
 
-pub fn all_for(farm: Farm) -> List<Warning> {
-  claim every warning in result { is_due(warning, farm) }
+fn awkward_doses(farm: Farm) -> List<Dose> {
+  claim every dose in result { is_due(dose, farm) }
   claim every at in 1..result.size { result[at - 1].ingredient < result[at].ingredient }
   claim every ingredient in 0..farm.ingredients.size {
     every stage in farm.stages {
@@ -90,24 +150,24 @@ pub fn all_for(farm: Farm) -> List<Warning> {
         ingredient,
         Ladder(farm.ingredients[ingredient].weighing, farm.equipment),
       ) {
-        any warning in result { warning.ingredient == ingredient }
+        any dose in result { dose.ingredient == ingredient }
       }
     }
   }
 
-  var warnings = List<Warning>()
+  var doses = List<Dose>()
   for ingredient in 0..farm.ingredients.size {
-    invariant every warning in warnings { warning.ingredient < ingredient }
+    invariant every dose in doses { dose.ingredient < ingredient }
 
-    if about(farm, ingredient) is some(warning) { warnings.push(warning) }
+    if awkward_dose(farm, ingredient) is some(dose) { doses.push(dose) }
   }
 
-  warnings
+  doses
 }
 
-fn about(farm: Farm, ingredient: Size) -> Warning? {
+fn awkward_dose(farm: Farm, ingredient: Size) -> Dose? {
   require ingredient < farm.ingredients.size
-  claim if result is some(warning) { warning.ingredient == ingredient and is_due(warning, farm) }
+  claim if result is some(dose) { dose.ingredient == ingredient and is_due(dose, farm) }
   claim if result is none {
     every stage in farm.stages {
       not falls_between_steps(
@@ -121,7 +181,7 @@ fn about(farm: Farm, ingredient: Size) -> Warning? {
   ladder = Ladder(farm.ingredients[ingredient].weighing, farm.equipment)
   for at, stage in farm.stages {
     remedy = remedy_in(stage, ingredient, ladder) else continue
-    return Warning { ingredient, stage: at, remedy }
+    return Dose { ingredient, stage: at, remedy }
   }
 
   none

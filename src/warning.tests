@@ -1,19 +1,19 @@
 import ./farm { Equipment, Level, Weight }
 import ./fixtures { example_farm, farm_of }
 
-fn warnings_for(rows: Str, steps: Int = 30) -> List<Warning> {
+fn warnings_for(rows: Str, steps: Int = 30) -> List<Dose> {
   farm = farm_of(
     "name,price,salt,% premix\nbarley,1,0,0\npremix,18,100,100",
     "stage,a,b\nfeed,1,1\n{rows}",
     Equipment { batch: Weight.units(steps), step: 0.001, blend_step: 1 },
   )
-  all_for(farm)
+  awkward_doses(farm)
 }
 
 test "the example's premix is between steps of 1 kg in 600, and not of 0.5 kg in 2000" {
-  expect all_for(example_farm(Equipment { batch: 600, step: 1, blend_step: 1 }))
-    == [Warning { ingredient: 21, stage: 0, remedy: Remedy { min: 0.33, max: 0.50 } }]
-  expect all_for(example_farm()) == []
+  expect awkward_doses(example_farm(Equipment { batch: 600, step: 1, blend_step: 1 }))
+    == [Dose { ingredient: 21, stage: 0, remedy: Remedy { min: 0.33, max: 0.50 } }]
+  expect awkward_doses(example_farm()) == []
 }
 
 test "only a range of percentages with no whole step in it is warned of" {
@@ -32,12 +32,12 @@ test "only a range of percentages with no whole step in it is warned of" {
 
 test "a dose that only just misses a step is warned of" {
   expect warnings_for("min% premix,,3.333334\nmax% premix,,6.666666")
-    == [Warning { ingredient: 1, stage: 1, remedy: Remedy { min: 3.33, max: 6.67 } }]
+    == [Dose { ingredient: 1, stage: 1, remedy: Remedy { min: 3.33, max: 6.67 } }]
 }
 
 type Millionths = Int where 0 < it <= 100_000_000
 
-fn dosed(low: Str, high: Str, steps: Int) -> List<Warning> {
+fn dosed(low: Str, high: Str, steps: Int) -> List<Dose> {
   warnings_for("min% premix,{low},\nmax% premix,{high},", steps)
 }
 
@@ -60,7 +60,7 @@ fn remedy_with(cells: Str, low: Str, high: Str) -> Remedy? {
     "stage,a\nfeed,1\nmin% premix,{low}\nmax% premix,{high}",
     Equipment { batch: 100, step: 1, blend_step: 1 },
   )
-  all_for(farm).first()?.remedy
+  awkward_doses(farm).first()?.remedy
 }
 
 test "a dose is judged by the ingredient's own step and least" {
