@@ -1,6 +1,6 @@
 // Tells the farmer what stood in the way when no plan was found.
-import ./farm { Equipment, Farm, Weighing }
-import ./mixture { cannot_be_fed }
+import ./farm { Equipment, Farm, Stage, Weighing }
+import ./mixture { Restriction, cannot_be_kept }
 import ./model { Model }
 import ./planner
 
@@ -8,8 +8,9 @@ pub fn explain(farm: Farm) -> Text {
   ideal = with_a_perfect_scale(farm)
   var conflicts = ""
   for stage in farm.stages {
-    alone = Farm { ..copy ideal, stages: [stage] }
-    if is_impossible(alone) { conflicts.add("\n  {describe(smallest_conflict(alone))}") }
+    if conflict_in(ideal, stage) is some(conflict) {
+      conflicts.add("\n  {stage.name}: {describe(ideal, conflict)}")
+    }
   }
 
   if not conflicts.is_empty() {
@@ -40,73 +41,72 @@ fn with_a_perfect_scale(take farm: Farm) -> Farm {
   farm
 }
 
-spec fn is_conflict(farm: Farm) -> Bool {
-  farm.stages.size > 0 and cannot_be_fed(farm, farm.stages[0])
+// Restrictions on the stage that no mixture keeps, with none to spare. Returns none if the stage
+// could be fed from a silo of its own.
+fn conflict_in(farm: Farm, stage: Stage) -> List<Restriction>? {
+  claim if result is some(conflict) { cannot_be_kept(farm, conflict) }
+
+  all = mixture.restrictions_on(farm, stage)
+  if not mixture.is_impossible(farm, all) { return none }
+
+  // Floats are far quicker, but may be wrong either way, so they only give exact arithmetic a
+  // start.
+  guess = pared_down(all, fewer => seems_impossible(farm, fewer))
+  start = if mixture.is_impossible(farm, guess) { guess } else { all }
+  pared_down(start, fewer => mixture.is_impossible(farm, fewer))
 }
 
-// Floats are far quicker, but may be wrong either way.
-type Arithmetic = floats | exact
+// Drops each restriction that the rest still conflict without: first the limits, then the bars and
+// then the mosts, and each kind from its last.
+fn pared_down(conflict: [Restriction], conflicts: fn([Restriction]) -> Bool) -> List<Restriction> {
+  claim if conflicts(conflict) { conflicts(result) }
 
-// Whether the farm's one stage couldn't be fed even with a silo to itself.
-fn is_impossible(farm: Farm, arithmetic: Arithmetic = :exact) -> Bool {
-  claim if result and arithmetic is :exact { is_conflict(farm) }
+  var kept = copy conflict
+  for dropped in conflict.reversed().sorted_by(rank) {
+    fewer = kept.filter(restriction => restriction != dropped)
+    if conflicts(fewer) { kept = fewer }
+  }
 
-  if arithmetic is :exact { return mixture.is_impossible(farm, farm.stages[0]) }
-  var solver = Model(farm).strict_solver([1.0])
+  kept
+}
+
+table rank(restriction: Restriction) -> Int {
+  :limit(_)   => 0
+  :bar(_)     => 1
+  :most(_, _) => 2
+}
+
+// Asks the search's own linear program, for a farm that has only these restrictions.
+fn seems_impossible(farm: Farm, restrictions: [Restriction]) -> Bool {
+  var stage = Stage { name: "", feed: 1 }, ingredients = copy farm.ingredients
+  for edit ingredient in ingredients { ingredient.weighing.most = none }
+  for restriction in restrictions {
+    match restriction {
+      :limit(limit) => stage.limits.push(limit)
+      :bar(ingredient) => stage.barred.push(ingredient)
+      :most(ingredient, most) => ingredients[ingredient].weighing.most = most
+    }
+  }
+
+  var solver = Model(Farm { ..farm, ingredients, stages: [stage] }).strict_solver([1.0])
   solver.solve() is :infeasible
 }
 
-fn smallest_conflict(farm: Farm) -> Farm {
-  claim if is_conflict(farm) { is_conflict(result) }
-
-  guess = pared_down(farm, :floats)
-  pared_down(if is_impossible(guess) { guess } else { farm }, :exact)
-}
-
-// Drops each limit, bar and most that the farm's one stage is still impossible without.
-fn pared_down(take farm: Farm, arithmetic: Arithmetic) -> Farm {
-  claim if arithmetic is :exact and is_conflict(old farm) { is_conflict(result) }
-
-  for at in reverse 0..farm.stages[0].limits.size {
-    var eased = copy farm
-    eased.stages[0].limits.remove(at)
-    if is_impossible(eased, arithmetic) { farm = eased }
-  }
-
-  for at in reverse 0..farm.stages[0].barred.size {
-    var eased = copy farm
-    eased.stages[0].barred.remove(at)
-    if is_impossible(eased, arithmetic) { farm = eased }
-  }
-
-  for at in reverse 0..farm.ingredients.size {
-    if farm.ingredients[at].weighing.most is none { continue }
-    var eased = copy farm
-    eased.ingredients[at].weighing.most = none
-    if is_impossible(eased, arithmetic) { farm = eased }
-  }
-
-  farm
-}
-
-fn describe(conflict: Farm) -> Text {
+fn describe(farm: Farm, conflict: [Restriction]) -> Text {
   // The farmer is told that no mix can meet what's listed here, so that has to be so.
-  proved require is_conflict(conflict)
+  proved require cannot_be_kept(farm, conflict)
 
-  stage = conflict.stages[0]
-  var parts = List<Text>()
-  for limit in stage.limits {
-    bound = limit.bound.text().without_trailing_zeros()
-    parts.push("{limit.side.name} {conflict.measures[limit.measure].name} {bound}")
-  }
+  parts = conflict.map(restriction => match restriction {
+    :limit(limit) => {
+      bound = limit.bound.text().without_trailing_zeros()
+      "{limit.side.name} {farm.measures[limit.measure].name} {bound}"
+    }
+    :bar(ingredient) => "bar {farm.ingredients[ingredient].name}"
+    :most(ingredient, most) =>
+      "most kg {farm.ingredients[ingredient].name} {most.text().without_trailing_zeros()}"
+  })
 
-  for ingredient in stage.barred { parts.push("bar {conflict.ingredients[ingredient].name}") }
-  for ingredient in conflict.ingredients {
-    most = ingredient.weighing.most else continue
-    parts.push("most kg {ingredient.name} {most.text().without_trailing_zeros()}")
-  }
-
-  "{stage.name}: {parts.join(", ")}"
+  parts.join(", ")
 }
 
 fn works_before_rounding(farm: Farm) -> Bool {

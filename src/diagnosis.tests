@@ -1,6 +1,6 @@
 import random
 import ./exhaustive { with_least_share }
-import ./farm { Content, Ingredient, Level, Limit, Measure, Price, Side, Stage }
+import ./farm { Content, Ingredient, Level, Limit, Measure, Price, Side }
 import ./fixtures { farm_of, small_farm }
 
 const ingredients = "name,price,protein,fat\nbarley,1,0,0\nsoy,3,100,0\noil,9,0,100\nfish,11,200,0"
@@ -98,6 +98,8 @@ fn fed_by_the_first(seed: Int) -> Farm {
 
   Farm { ingredients: listed, measures, stages: [stage], equipment: small_farm().equipment }
 }
+
+fn is_impossible(farm: Farm) -> Bool { conflict_in(farm, farm.stages[0]) is not none }
 
 test "a stage that can just be fed isn't impossible, however far apart the contents" (seed: u32) {
   for offset in 0..20 {

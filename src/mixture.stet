@@ -1,21 +1,38 @@
-// Says whether any mixture of the ingredients could feed a stage, given a perfect scale.
+// Says whether any mixture of the ingredients could keep to some restrictions, given a perfect
+// scale.
 part proofs/mixture
 
-import ./farm { Content, Farm, Grams, Limit, Stage }
+import ./farm { Amount, Content, Farm, Grams, Limit, Stage }
 import ./inequalities { Row, satisfies, solves }
 
+pub type Restriction = limit(Limit) | bar(ingredient: Size) | most(ingredient: Size, weight: Amount)
+
+// All that a stage's feed would have to keep to, if the stage had a silo to itself.
+pub fn restrictions_on(farm: Farm, stage: Stage) -> List<Restriction> {
+  var restrictions = stage.limits.map(limit => Restriction.limit(limit))
+  for ingredient in stage.barred { restrictions.push(:bar(ingredient)) }
+  for at, ingredient in farm.ingredients {
+    if ingredient.weighing.most is some(most) { restrictions.push(:most(at, most)) }
+  }
+
+  restrictions
+}
+
 // A mixture is any number of parts of each ingredient, so it may be as fine as you like.
-pub spec fn can_feed(farm: Farm, stage: Stage, parts: [Int]) -> Bool {
+pub spec fn keeps_all(farm: Farm, parts: [Int], restrictions: [Restriction]) -> Bool {
   parts.size == farm.ingredients.size
     and (every part in parts { part >= 0 })
     and parts.sum() > 0
-    and (every limit in stage.limits { is_within(farm, parts, limit) })
-    and (every barred in stage.barred { parts.get(barred) == 0 })
-    and every at, ingredient in farm.ingredients {
-      if ingredient.weighing.most is some(most) {
-        parts[at] * farm.equipment.batch.units <= most.units * parts.sum()
-      }
-    }
+    and every restriction in restrictions { keeps(farm, parts, restriction) }
+}
+
+spec fn keeps(farm: Farm, parts: [Int], restriction: Restriction) -> Bool {
+  match restriction {
+    :limit(limit) => is_within(farm, parts, limit)
+    :bar(ingredient) => parts.get(ingredient) == 0
+    :most(ingredient, most) => parts.get(ingredient) is some(part)
+      and part * farm.equipment.batch.units <= most.units * parts.sum()
+  }
 }
 
 spec fn is_within(farm: Farm, parts: [Int], limit: Limit) -> Bool {
@@ -30,35 +47,29 @@ spec fn held(parts: [Int], contents: [Content]) -> Int {
   range_list(0, min(parts.size, contents.size)).sum(at => parts[at] * contents[at].units)
 }
 
-pub spec fn cannot_be_fed(farm: Farm, stage: Stage) -> Bool {
-  every parts: List<Int> { not can_feed(farm, stage, parts) }
+pub spec fn cannot_be_kept(farm: Farm, restrictions: [Restriction]) -> Bool {
+  every parts: List<Int> { not keeps_all(farm, parts, restrictions) }
 }
 
-// Floats won't do here, since a stage that can only just be fed may seem impossible in them.
-pub fn is_impossible(farm: Farm, stage: Stage) -> Bool {
-  require every limit in stage.limits { limit.measure < farm.measures.size }
-  claim if result { cannot_be_fed(farm, stage) }
+// Floats won't do here, since restrictions that can only just be kept may seem impossible in them.
+pub fn is_impossible(farm: Farm, restrictions: [Restriction]) -> Bool {
+  claim if result { cannot_be_kept(farm, restrictions) }
 
-  inequalities.is_unsolvable(rows_for(farm, stage), farm.ingredients.size)
+  rows = restrictions.map(restriction => row_for(farm, restriction))
+  inequalities.is_unsolvable(rows, farm.ingredients.size)
 }
 
-fn rows_for(farm: Farm, stage: Stage) -> List<Row> {
-  require every limit in stage.limits { limit.measure < farm.measures.size }
-  claim every row in result { row.size == farm.ingredients.size }
+fn row_for(farm: Farm, restriction: Restriction) -> Row {
+  claim result.size == farm.ingredients.size
   claim every parts: List<Int> {
-    if can_feed(farm, stage, parts) { solves(parts, result) }
+    if parts.size == result.size and keeps(farm, parts, restriction) { satisfies(parts, result) }
   }
 
-  var rows = stage.limits.map(limit => limit_row(farm, limit))
-  for at, ingredient in farm.ingredients {
-    if stage.barred.has(at) {
-      rows.push(most_row(farm, at, 0))
-    } else if ingredient.weighing.most is some(most) {
-      rows.push(most_row(farm, at, most.units))
-    }
+  match restriction {
+    :limit(limit) => limit_row(farm, limit)
+    :bar(ingredient) => most_row(farm, ingredient, 0)
+    :most(ingredient, most) => most_row(farm, ingredient, most.units)
   }
-
-  rows
 }
 
 fn limit_row(farm: Farm, limit: Limit) -> Row {
