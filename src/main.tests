@@ -2,8 +2,9 @@
 // main_input.tests, main_no_plan.tests and main_warnings.tests share the helpers and sheets here.
 import server/scenarios { CommandResult, run_command, start_command, write_file }
 
-const ingredients = "ingredient,price,protein\nbarley,1,100\nsoy,4,400\nfish,11,500\npeas,4,200\n"
-pub const stages = "stage,early,late\nfeed,2,10\nmin protein,200,160\nmax% fish,30,\nbar soy,yes,\n"
+// README.md shows this run, and its report.
+const ingredients: Str = embed "../example/sample_ingredients.csv"
+pub const stages: Str = embed "../example/sample_stages.csv"
 pub const usual = "in.csv stages.csv --batch 100 --step 2.5 --blend-step 10"
 pub const small_plan: Str = embed "../test/small_plan.txt"
 
