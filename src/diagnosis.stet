@@ -49,15 +49,15 @@ fn conflict_in(farm: Farm, stage: Stage) -> List<Restriction>? {
   all = mixture.restrictions_on(farm, stage)
   if not mixture.is_impossible(farm, all) { return none }
 
-  // Floats are far quicker, but may be wrong either way, so they only give exact arithmetic a
-  // start.
+  // Floats are far quicker, but may be wrong either way, so they only make a first guess.
   guess = pared_down(all, fewer => seems_impossible(farm, fewer))
   start = if mixture.is_impossible(farm, guess) { guess } else { all }
   pared_down(start, fewer => mixture.is_impossible(farm, fewer))
 }
 
 // Drops each restriction that the rest still conflict without: first the limits, then the bars and
-// then the mosts, and each kind from its last.
+// then the mosts, and each kind from its last. If there are several conflicts, that order decides
+// which one the farmer is told of.
 fn pared_down(conflict: [Restriction], conflicts: fn([Restriction]) -> Bool) -> List<Restriction> {
   claim if conflicts(conflict) { conflicts(result) }
 

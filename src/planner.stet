@@ -65,6 +65,8 @@ pub fn search_for_plan(farm: Farm) -> Plan? {
   search.best
 }
 
+// Lists the settings near the mixes. Nothing leads from those to the few blends that give fixed
+// doses which differ between stages, so the feeder module also works those out exactly.
 fn start_search(farm: Farm) -> Search {
   model = Model(farm)
   Search(farm, model, unrounded_mixes(farm, model), visits: 60, cutoff: F64.infinity())
@@ -155,8 +157,8 @@ pub fn rival_plan(plan: Plan, ingredient: Size, price: Price, last: Plan?) -> Pl
 }
 
 // This runs several times for each unused ingredient, so it does far less than the search for a
-// plan. It starts near the plan, and tries neither uniform settings, the coarser feeder nor large
-// leasts.
+// plan. It starts near the plan, and skips the uniform settings and all the extra work for fixed
+// doses and large leasts.
 pub fn search_for_rival(plan: Plan, ingredient: Size, price: Price, last: Plan?) -> Plan? {
   claim if result is some(rival) { rival.farm == plan.farm.with_price(ingredient, price) }
 

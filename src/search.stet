@@ -17,8 +17,8 @@ pub type Search {
   pub readonly farm: Farm,
   pub readonly model: Model,
   pub readonly best: Plan? = none,
-  pub readonly cutoff: F64,  // the cost that another plan has to be under
   cheapest_mix: Mix?,
+  pub readonly cutoff: F64,   // the cost that another plan has to be under
   settings: List<Setting>,    // those near the mixes, cheapest first
   is_adjusted: Bool = false,  // whether the blends near the best plan's have been tried
 }
